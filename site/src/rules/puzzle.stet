@@ -1,0 +1,37 @@
+// A puzzle that keeps the brief's rules. There's no way to make one that doesn't.
+import ./answers { has_one_answer, is_answer }
+import ./pieces { Line, total_width }
+
+pub type Puzzle {
+  pub readonly lines: List<Line>,
+  pub readonly width: Int,
+  pub readonly probes: List<Int>,
+}
+  // Every line fills the frame exactly, and every probe is inside the frame.
+  claim every line in @lines { total_width(line) == @width }
+  claim every column in @probes { 0 <= column < @width }
+  // The pieces and the probes allow no other answer, whether or not it spells anything.
+  claim every rival: List<Line> {
+    if is_answer(rival, @lines, @probes) { rival == @lines }
+  }
+
+pub fn Puzzle.checked(take lines: List<Line>, width: Int, take probes: List<Int>) -> Puzzle? {
+  claim if result is some(puzzle) {
+    puzzle.lines == lines and puzzle.width == width and puzzle.probes == probes
+  }
+
+  if not lines.all(line => total_width(line) == width) { return none }
+  if not probes.all(column => 0 <= column < width) { return none }
+  if not has_one_answer(lines, probes) { return none }
+  Puzzle { lines, width, probes }
+}
+
+pub fn Puzzle.accepts(self, lines: List<Line>) -> Bool {
+  // Nobody who keeps the rules is told that they're wrong, and nobody who breaks one wins.
+  claim result == is_answer(lines, @lines, @probes)
+  claim if result {
+    every line in lines { total_width(line) == @width }
+  }
+
+  lines == @lines
+}
