@@ -1,0 +1,35 @@
+import ./pieces { spell }
+
+// Its tray is L, O, W and a space.
+fn owl() -> Row { Row.spilled(spell("1OWL"), 10) }
+
+expect owl().pieces == spell("LOW1")
+
+test "a piece has to be wholly inside the frame" {
+  expect owl().fits(2, 0) and owl().fits(2, 6)
+  expect not owl().fits(2, -1) and not owl().fits(2, 7) and not owl().fits(4, 0)
+}
+
+test "a piece knocks out those that it lands on, but not those that it touches" {
+  var row = owl()
+  row.set(0, 0)
+  row.set(1, 2)
+  row.set(3, 5)
+  expect row.has_room(2, 6) and not row.has_room(2, 5)
+  row.set(2, 1)
+  expect row.starts == [none, none, 1, 5]
+  expect row.loose() == [0, 1]
+  expect [0, 1, 4, 5, 6].map(column => row.index_at(column)) == [none, 2, 2, 3, none]
+}
+
+test "a row can only be read once it's full" {
+  var row = owl()
+  row.set(2, 0)
+  row.set(1, 4)
+  row.set(0, 8)
+  expect row.line() is none
+  row.set(3, 7)
+  expect row.line() == spell("WO1L")
+  row.lift(1)
+  expect row.line() is none
+}
