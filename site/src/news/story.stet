@@ -1,0 +1,58 @@
+// Makes a story and its puzzle. The same edition and number always give the same one.
+import json { Json }
+import random { Rng }
+import ../rules/pieces { Line }
+import ../rules/probing { choose_probes }
+import ../rules/puzzle { Puzzle }
+import ./typesetting { typeset }
+import ./words { Deed }
+
+pub table Edition | title: Str   | level: Str | line_count: Int | width: Int | fewest_probes: Int {
+  morning         | "Morning"    | "Gentle"   | 3               | 16         | 7
+  evening         | "Evening"    | "Tricky"   | 4               | 20         | 0
+  late            | "Late Final" | "Tough"    | 5               | 24         | 0
+}
+
+pub type StoryNumber = Int where it >= 1
+pub data StoryId { edition: Edition, number: StoryNumber }
+StoryId is Json
+
+pub data Event { adjective: Text?, subject: Text, deed: Deed, object: Text, sequel: Text? }
+pub data Story { event: Event, headline: List<Line>, puzzle: Puzzle }
+
+pub fn StoryId.rng(self) -> Rng { random.stream(@number, Int(@edition)) }
+
+// Many sentences don't fit the frame, so this tries one after another.
+pub fn write_story(id: StoryId) -> Story {
+  var rng = id.rng()
+  loop {
+    if attempt(id.edition, edit rng) is some(story) { return story }
+  }
+}
+
+fn attempt(edition: Edition, edit rng: Rng) -> Story? {
+  event = invent_event(edit rng)
+  sentence = event.sentence(event.deed.present) + (if rng.chance(0.3) { "!" } else { "" })
+  headline = try typeset(sentence, edition.line_count, edition.width, edit rng)
+  probes = try choose_probes(headline, edition.width, edition.fewest_probes, edit rng)
+  Story { event, puzzle: try Puzzle.checked(headline, edition.width, probes), headline }
+}
+
+fn invent_event(edit rng: Rng) -> Event {
+  Event {
+    adjective: if rng.chance(0.7) { pick(words.adjectives, edit rng) } else { none },
+    subject: pick(words.subjects, edit rng),
+    deed: pick(words.deeds, edit rng),
+    object: pick(words.objects, edit rng),
+    sequel: if rng.chance(0.6) { pick(words.sequels, edit rng) } else { none },
+  }
+}
+
+pub fn Event.sentence(self, verb: Str) -> Text {
+  parts: List<Text?> = [@adjective, @subject, Text(verb), @object, @sequel]
+  parts.filter_map(part => part).join(" ")
+}
+
+pub fn pick<T: Copy>(choices: [T], edit rng: Rng) -> T {
+  rng.choice(choices) else panic("there's nothing to pick from")
+}

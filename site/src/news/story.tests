@@ -1,0 +1,27 @@
+import ../rules/deduction { deductions }
+import ../rules/frame { Frame }
+import ../rules/reports { report }
+
+test "a story has its edition's size, and is the same each time" {
+  id = StoryId {
+    edition: Edition.all[each(0..Edition.all.size)],
+    number: each(1, 2, Int.max_value()),
+  }
+
+  puzzle = write_story(id).puzzle
+  expect puzzle.lines.size == id.edition.line_count and puzzle.width == id.edition.width
+  expect write_story(id).puzzle == puzzle
+}
+
+test "forced moves lead to the headline, in whatever order they're made" {
+  set_time_limit(120s)
+  id = StoryId { edition: Edition.all[each(0..Edition.all.size)], number: each(1..26) }
+  puzzle = write_story(id).puzzle
+  var frame = Frame.spilled(puzzle.lines, puzzle.width), rng = id.rng()
+  for _ in 0..puzzle.lines.sum(line => line.size) {
+    forced = deductions(frame, puzzle.probes.map(column => report(puzzle.lines, column, frame)))
+    frame.set(pick(forced, edit rng).move)
+  }
+
+  expect frame.lines() == puzzle.lines
+}
