@@ -73,3 +73,6 @@ pub spec fn face_under(line: [Piece], column: Int) -> Char? {
   if column < 0 { return none }
   if column < first.width { some(first.face) } else { face_under(line[1..], column - first.width) }
 }
+
+// What the line says, for someone who reads it.
+pub fn wording(line: [Piece]) -> Text { line.map(piece => "{piece.face}").join("").trim() }

@@ -1,0 +1,30 @@
+/* Everything is measured in the width of one column, which is as large as the window allows. */
+.bench {
+  --across: calc((100vw - 12rem) / (var(--columns) * 1.7));
+  --down: calc((100svh - 21rem) / (var(--lines) * 4.25));
+  --frame-unit: min(var(--across), max(var(--down), 18px), 46px);
+  --unit: var(--frame-unit);
+  --tray-unit: calc(var(--frame-unit) * 0.7);
+  --rim: 12px;
+  --leading: 4px;
+  --foot: 22px;
+  --line-pitch: calc(var(--frame-unit) * 3.5 + var(--leading));
+  display: flex;
+  align-items: end;
+  justify-content: center;
+  gap: 1rem;
+  user-select: none;
+  -webkit-user-select: none;
+}
+
+@media (width < 900px) {
+  .bench {
+    --frame-unit: min((100vw - 2rem) / var(--columns), 28px);
+    --tray-unit: calc(var(--frame-unit) * 0.72);
+    --rim: 6px;
+    --foot: 18px;
+    display: grid;
+    grid-template-columns: min-content;
+    gap: 0.6rem;
+  }
+}

@@ -1,0 +1,28 @@
+.chase {
+  padding: var(--rim) var(--rim) 0;
+  border-radius: 8px;
+  background: linear-gradient(160deg, #4b4f56, #2c2f34 55%, #24262a);
+  box-shadow: inset 0 1px 0 #fff4, inset 0 -2px 0 #0009, 0 14px 30px #0009;
+}
+
+.line {
+  position: relative;
+  width: calc(var(--unit) * var(--columns));
+  height: calc(var(--unit) * 3.5);
+  margin-bottom: var(--leading);
+  background: linear-gradient(90deg, #ffffff17 1px, #0000 0) 0 0 / var(--unit) 100% #111215;
+  box-shadow: inset 0 3px 8px #000;
+}
+
+.set { position: absolute; top: 0; left: calc(var(--unit) * var(--start)) }
+
+.ruler {
+  display: grid;
+  grid-template-columns: repeat(var(--columns), var(--unit));
+  height: var(--foot);
+  color: #a4a9b1;
+  font: clamp(0.5rem, var(--unit) * 0.45, 0.8rem) / calc(var(--foot) - var(--leading)) var(--font-sans);
+  text-align: center;
+}
+
+.probed { color: var(--brass); font-weight: 700 }

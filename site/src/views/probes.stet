@@ -1,0 +1,33 @@
+// The probes: a ticket above the frame, and a needle down through it.
+import ../game
+import ../rules/pieces { blank }
+import ../rules/reports { Report }
+
+pub view Probes() {
+  <ul class="probes" aria-label="Probes">
+    for report in game.reports { <Probe report={report}/> }
+  </ul>
+}
+
+view Probe(report: Report) {
+  <li class="probe {report.verdict().name}" style.--column={report.column}>
+    <div class="ticket" role="img" aria-label={describe(report)}>
+      for at, mark in report.marks key at {
+        <span class="mark" class.found={mark.is_met} class.blank={mark.face == blank}>
+          "{mark.face}"
+        </span>
+      }
+    </div>
+  </li>
+}
+
+fn describe(report: Report) -> Text {
+  marks = report.marks.map(mark => face_name(mark.face) + (if mark.is_met { " (set)" } else { "" }))
+  named = "Column {report.column + 1} crosses {marks.join(", ")}"
+  if report.strays.is_empty() { return named }
+  "{named}. It has a stray {report.strays.map(face_name).join(" and ")}"
+}
+
+fn face_name(face: Char) -> Text {
+  if face == blank { "space" } else { "{face}" }
+}

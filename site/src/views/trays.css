@@ -1,0 +1,27 @@
+.trays {
+  --unit: var(--tray-unit);
+  padding: var(--rim) var(--rim) var(--foot);
+  border-radius: 8px;
+  background: repeating-linear-gradient(1deg, #0000 0 5px, #00000012 6px 7px, #0000 8px 13px), linear-gradient(160deg, #8a5a31, #5d3a1e);
+  box-shadow: inset 0 1px 0 #fff4, inset 0 -2px 0 #0007, 0 14px 30px #0009;
+}
+
+.tray {
+  display: flex;
+  align-items: center;
+  height: calc(var(--line-pitch) - var(--leading));
+  margin-bottom: var(--leading);
+  padding-right: 4px;
+  border-radius: 3px;
+  background: #2c1b0e;
+  box-shadow: inset 0 3px 8px #000c;
+}
+
+.tray-number { flex: none; width: 1.4rem; color: #d3ab78; font: italic 700 0.9rem var(--font-heading); text-align: center }
+.loose { flex: none; padding: 0 2px }
+
+@media (width < 900px) {
+  .trays { padding-bottom: calc(var(--rim) - var(--leading)) }
+  .tray { flex-wrap: wrap; row-gap: 4px; height: auto; padding-block: 4px }
+  .loose { display: grid; justify-content: center; min-width: 24px }
+}
