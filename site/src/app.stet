@@ -1,10 +1,11 @@
 import ./rules/pieces { spell }
 import ./views/bench { Bench }
+import ./views/coach { Coach }
 import ./views/glyphs { Inked }
 
 view Page() {
   <div class="shop dark">
     <header><h1><Inked line={spell("LINES1OF1HOT1TYPE")}/></h1></header>
-    <main><Bench/></main>
+    <main><Bench/><Coach/></main>
   </div>
 }

@@ -1,9 +1,22 @@
-import test_tabs { css, open_tab }
+import test_tabs { css, open_tab, role }
 
 with test_tabs
 
 test "the page opens on an empty frame, with each line's pieces sorted in its tray" {
   tab = open_tab("/")
   expect tab.count(css(".line")) == 3 and tab.count(css(".set")) == 0
-  expect tab.count(css("#tray-0 .loose")) == 7 and tab.count(css(".probe")) == 7
+  names = List.filled_by(7, at => tab.name_of(css("#tray-0 button:nth-of-type({at + 1})")))
+  expect names == ["B", "E", "L", "O", "R", "S", "T"].map(face => "{face} in tray 1")
+}
+
+// LLOOOBBSSTTEERRR
+// SSNNNUUUBBSS AAA
+//  CCCOOOMMMMEETT
+test "each ticket names what's in its column of the headline" {
+  tab = open_tab("/")
+  expect tab.texts(css(".ruler .probed")) == ["4", "7", "8", "9", "11", "12", "16"]
+  expect tab.texts(css(".ticket")).map(text => text.replace(" ", ""))
+    == ["CNO", "BOU", "MSU", "BMS", "MST", "EES", "AR"]
+  expect tab.count(css(".mark.blank")) == 1
+    and tab.is_visible(role(:img, "Column 16 crosses A, R, space"))
 }

@@ -35,6 +35,8 @@ pub fn Frame.moves(self) -> List<Move> {
   moves
 }
 
+pub fn Frame.is_empty(self) -> Bool { @moves().is_empty() }
+
 pub fn Frame.loose_count(self) -> Int { @rows.sum(row => row.starts.count(start => start is none)) }
 
 // The faces that are set in a column, from top to bottom.

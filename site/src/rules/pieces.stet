@@ -46,6 +46,15 @@ pub fn Piece.name(self) -> Text {
   if @is_space() { "{@width}-unit space" } else { "{@face}" }
 }
 
+pub fn face_name(face: Char) -> Text {
+  if face == blank { "space" } else { "{face}" }
+}
+
+// The columns that the piece covers, as the page numbers them.
+pub fn Piece.span(self, start: Int) -> Text {
+  if @width == 1 { "column {start + 1}" } else { "columns {start + 1}–{start + @width}" }
+}
+
 // Whether the piece is in this column when its left edge is at `start`. Columns count from 0.
 pub fn Piece.covers(self, start: Int, column: Int) -> Bool { start <= column < start + @width }
 

@@ -91,6 +91,16 @@ pub fn Row.has_room(self, index: Int, start: Int) -> Bool {
   @fits(index, start) and every other in 0..@pieces.size { not @blocks(other, index, start) }
 }
 
+// Where a piece starts if it's dropped with its middle this many columns from the left. Over a gap
+// that's wide enough, it slides into the gap rather than knock out a neighbor.
+pub fn Row.landing(self, index: Int, middle: F64) -> Int {
+  width = @pieces[index].width
+  nearest = (middle - F64(width) / 2.0).round().to_int_clamped(0, @width - width)
+  column = middle.floor().to_int_clamped(0, @width - 1)
+  free = List.filled_by(width, offset => column - offset).filter(start => @has_room(index, start))
+  free.min_by(start => (start - nearest).abs()) else nearest
+}
+
 // Reads the row from left to right, or gives none if it has a gap.
 pub fn Row.line(self) -> Line? {
   claim if result is some(line) { total_width(line) == @width and @shows(line) }

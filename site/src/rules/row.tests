@@ -33,3 +33,10 @@ test "a row can only be read once it's full" {
   row.lift(1)
   expect row.line() is none
 }
+
+test "a dropped piece stays inside the frame, and slides into a gap that it's over" {
+  var row = owl()
+  expect [-3.0, 0.2, 5.0, 40.0].map(middle => row.landing(2, middle)) == [0, 0, 3, 6]
+  row.set(1, 0)
+  expect row.landing(2, 3.1) == 3 and row.landing(2, 2.9) == 1
+}

@@ -14,7 +14,19 @@
   box-shadow: inset 0 3px 8px #000;
 }
 
-.set { position: absolute; top: 0; left: calc(var(--unit) * var(--start)) }
+.line.target { background-color: #2e2012; outline: 2px solid #ffa64088; cursor: pointer }
+
+.set, .preview { position: absolute; top: 0; left: calc(var(--unit) * var(--start)) }
+.set { min-width: 0; min-height: 0; padding: 0; cursor: grab }
+.set.stray { --alloy: #e58a7a }
+.set[aria-pressed="true"] { --alloy: var(--molten) }
+.set:focus-visible { z-index: 1 }
+.preview { --alloy: var(--molten); opacity: 0.55; pointer-events: none }
+
+/* A piece is hot when it's set, and then cools. */
+.set::after { content: ""; position: absolute; inset: 0; background: #ff7a1a; mix-blend-mode: overlay; opacity: 0; animation: cool 1.1s ease-out }
+
+@keyframes cool { from { opacity: 1 } }
 
 .ruler {
   display: grid;

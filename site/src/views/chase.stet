@@ -1,11 +1,12 @@
 // The iron frame, which printers call a chase, and the type that's set in it.
 import ../game
-import ../rules/row { Row }
+import ../hand
+import ../rules/frame { Move, PieceId }
 import ./glyphs { Metal }
 
 pub view Chase() {
   <div class="chase">
-    for at, row in game.frame.rows key at { <FrameLine at={at} row={row}/> }
+    for at in 0..game.frame.rows.size { <FrameLine at={at}/> }
     <div class="ruler" aria-hidden="true">
       for column in 0..game.puzzle.width {
         <span class.probed={game.puzzle.probes.has(column)}>"{column + 1}"</span>
@@ -14,11 +15,68 @@ pub view Chase() {
   </div>
 }
 
-view FrameLine(at: Int, row: Row) {
-  <div class="line" id="line-{at}" role="group" aria-label="Line {at + 1}">
-    for index, piece in row.pieces key index {
-      start = row.starts[index] else continue
-      <div class="set" style.--start={start}><Metal piece={piece}/></div>
+view FrameLine(at: Int) {
+  live is_target = hand.held?.row == at
+
+  fn aim(event: PointerEvent) {
+    if @is_target { hand.aim(event.x / event.width * F64(game.puzzle.width)) }
+  }
+
+  fn choose_place(event: PointerEvent) {
+    aim(event)
+    if @is_target { hand.set_down() }
+  }
+
+  <div
+    class="line"
+    class.target={@is_target}
+    id="line-{at}"
+    role="group"
+    aria-label="Line {at + 1}"
+    on.pointermove={aim(event)}
+    on.pointerleave={hand.aim(none)}
+    on.click={choose_place(event)}
+  >
+    for move in game.frame.moves().sorted_by(move => move.start)
+        if move.id.row == at
+        key move.id.index {
+      <SetPiece move={move}/>
+    }
+    if @is_target and hand.landing is some(move) {
+      <div class="preview" style.--start={move.start}>
+        <Metal piece={game.frame.piece(move.id)}/>
+      </div>
     }
   </div>
+}
+
+view SetPiece(move: Move) {
+  live piece = game.frame.piece(move.id)
+  live is_stray = game.reports.any(
+    report => @piece.covers(move.start, report.column) and report.strays.has(@piece.face)
+  )
+
+  fn choose(event: PointerEvent) {
+    // A click with another of this line's pieces in hand goes on to the line, which sets it here.
+    if hand.held is some(held)
+        and held.row == move.id.row
+        and held != move.id
+        and event.click_count > 0 {
+      return
+    }
+
+    event.stop_propagation()
+    hand.toggle(move.id)
+  }
+
+  <button
+    class="plain set"
+    class.stray={@is_stray}
+    style.--start={move.start}
+    aria-label="{@piece.name()} in line {move.id.row + 1}, {@piece.span(move.start)}"
+    aria-pressed={hand.held == move.id}
+    on.click={choose(event)}
+  >
+    <Metal piece={@piece}/>
+  </button>
 }

@@ -50,3 +50,4 @@
 .mark.found { color: #0007 }
 .mark.blank::before { content: ""; position: absolute; inset: 0.55em calc(50% - 0.33em) 0.27em; border: 2px solid; border-top: 0 }
 .mark.found::after { content: ""; position: absolute; inset: 48% 12% auto; border-top: 1.5px solid #000a; rotate: -24deg }
+.mark.sought { background: var(--molten) }

@@ -1,6 +1,7 @@
 // The probes: a ticket above the frame, and a needle down through it.
 import ../game
-import ../rules/pieces { blank }
+import ../hand
+import ../rules/pieces { blank, face_name }
 import ../rules/reports { Report }
 
 pub view Probes() {
@@ -13,7 +14,12 @@ view Probe(report: Report) {
   <li class="probe {report.verdict().name}" style.--column={report.column}>
     <div class="ticket" role="img" aria-label={describe(report)}>
       for at, mark in report.marks key at {
-        <span class="mark" class.found={mark.is_met} class.blank={mark.face == blank}>
+        <span
+          class="mark"
+          class.sought={hand.piece?.face == mark.face}
+          class.found={mark.is_met}
+          class.blank={mark.face == blank}
+        >
           "{mark.face}"
         </span>
       }
@@ -26,8 +32,4 @@ fn describe(report: Report) -> Text {
   named = "Column {report.column + 1} crosses {marks.join(", ")}"
   if report.strays.is_empty() { return named }
   "{named}. It has a stray {report.strays.map(face_name).join(" and ")}"
-}
-
-fn face_name(face: Char) -> Text {
-  if face == blank { "space" } else { "{face}" }
 }

@@ -18,10 +18,14 @@
 }
 
 .tray-number { flex: none; width: 1.4rem; color: #d3ab78; font: italic 700 0.9rem var(--font-heading); text-align: center }
-.loose { flex: none; padding: 0 2px }
+.loose, .gone { flex: none; min-width: 0; min-height: 0; padding: 0 2px }
+.gone { opacity: 0.07 }
+.loose { background: none; rotate: calc(var(--tilt) * 0.9deg); cursor: grab; transition: rotate 0.15s, translate 0.15s }
+.loose:hover { rotate: 0deg }
+.loose[aria-pressed="true"] { --alloy: var(--molten); rotate: 0deg; translate: 0 -3px }
 
 @media (width < 900px) {
   .trays { padding-bottom: calc(var(--rim) - var(--leading)) }
   .tray { flex-wrap: wrap; row-gap: 4px; height: auto; padding-block: 4px }
-  .loose { display: grid; justify-content: center; min-width: 24px }
+  .loose, .gone { display: grid; justify-content: center; min-width: 24px }
 }

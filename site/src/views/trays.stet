@@ -1,5 +1,8 @@
 // The wooden case, with a tray of spilled pieces for each line.
 import ../game
+import ../hand
+import ../rules/frame { PieceId }
+import ../rules/pieces { Piece }
 import ../rules/row { Row }
 import ./glyphs { Metal }
 
@@ -10,12 +13,39 @@ pub view Trays() {
 }
 
 view Tray(at: Int, row: Row) {
-  <div class="tray" id="tray-{at}" role="group" aria-label="Tray {at + 1}">
+  <div
+    class="tray"
+    id="tray-{at}"
+    role="group"
+    aria-label="Tray {at + 1}"
+    on.click={if hand.held is some(id) { hand.put_back(id) }}
+  >
     <span class="tray-number" aria-hidden="true">"{at + 1}"</span>
     for index, piece in row.pieces key index {
-      <div class="loose" role="img" aria-label="{piece.name()} in tray {at + 1}">
-        <Metal piece={piece}/>
-      </div>
+      if row.starts[index] is none {
+        <LoosePiece id={PieceId { row: at, index }} piece={piece}/>
+      } else {
+        // A piece leaves its shadow behind, so that the others stay where they were.
+        <div class="gone"><Metal piece={piece}/></div>
+      }
     }
   </div>
+}
+
+view LoosePiece(id: PieceId, piece: Piece) {
+  fn choose(event: PointerEvent) {
+    event.stop_propagation()
+    hand.toggle(id)
+  }
+
+  <button
+    class="plain loose"
+    style.--tilt={(id.row * 2 + id.index * 3) % 5 - 2}
+    aria-label="{piece.name()} in tray {id.row + 1}"
+    aria-description="{piece.width.with_noun("unit", "units")} wide"
+    aria-pressed={hand.held == id}
+    on.click={choose(event)}
+  >
+    <Metal piece={piece}/>
+  </button>
 }

@@ -1,0 +1,18 @@
+// What page tests do as a player, and read back. The first story is LOBSTER / SNUBS A / COMET.
+import test_tabs { BrowserTab, css }
+
+pub fn coach(tab: BrowserTab) -> Text { tab.texts(css(".coach")).join("") }
+
+pub fn set_count(tab: BrowserTab) -> Int { tab.count(css(".set")) }
+
+// Lines and columns count from 1, as they do on the page. This points at a column's middle.
+pub fn point_at_column(tab: BrowserTab, line: Int, column: F64) {
+  target = css("#line-{line - 1}")
+  tab.point_at(target, tab.bounding_box(target).width * (column - 0.5) / 16.0, 30.0)
+}
+
+pub fn click_column(tab: BrowserTab, line: Int, column: F64) {
+  point_at_column(tab, line, column)
+  tab.pointer_down()
+  tab.pointer_up()
+}

@@ -1,0 +1,35 @@
+// One sentence under the frame, which says how things stand and what to do next.
+import ../game
+import ../hand
+import ../rules/pieces { face_name }
+import ../rules/reports { Report }
+
+pub view Coach() {
+  <p class="coach" role="status">{advice()}</p>
+}
+
+fn advice() -> Text {
+  if hand.held is some(id) {
+    ending = if game.frame.start(id) is none { "" } else { ", or choose its tray to put it back" }
+    return "Choose a place in line {id.row + 1} for the {game.frame.piece(id).name()}{ending}."
+  }
+
+  if game.is_solved { return "Every probe agrees. Roll the press!" }
+  if game.reports.first_where(report => report.verdict() == :broken) is some(report) {
+    return complaint(report)
+  }
+
+  if game.frame.is_empty() {
+    return "Move each tray’s pieces into its line. A ticket names what its probe must cross, in no particular order."
+  }
+
+  met = game.reports.count(report => report.verdict() == :met)
+  "{game.frame.loose_count().with_noun("piece", "pieces")} to set. {met} of {game.reports.size} probes satisfied."
+}
+
+fn complaint(report: Report) -> Text {
+  stray = report.strays[0]
+  named = report.marks.count(mark => mark.face == stray)
+  amount = if named == 0 { "no" } else { "no other" }
+  "The probe in column {report.column + 1} crosses {amount} {face_name(stray)}."
+}
