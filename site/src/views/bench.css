@@ -17,6 +17,16 @@
   -webkit-user-select: none;
 }
 
+.carried {
+  --alloy: var(--molten);
+  position: fixed;
+  z-index: 5;
+  translate: calc(var(--grip) * var(--unit) - 50%) -50%;
+  rotate: -2deg;
+  filter: drop-shadow(0 0 14px #ff6a00aa) drop-shadow(0 10px 8px #000a);
+  pointer-events: none;
+}
+
 @media (width < 900px) {
   .bench {
     --frame-unit: min((100vw - 2rem) / var(--columns), 28px);

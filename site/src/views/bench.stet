@@ -1,12 +1,30 @@
 // The workbench: the probes and the frame, with the trays beside them.
+import ../carry
 import ../game
+import ../hand
 import ./chase { Chase }
+import ./glyphs { Metal }
 import ./probes { Probes }
 import ./trays { Trays }
 
 pub view Bench() {
-  <div class="bench" style.--columns={game.puzzle.width} style.--lines={game.puzzle.lines.size}>
+  <div
+    class="bench"
+    id="bench"
+    style.--columns={game.puzzle.width}
+    style.--lines={game.puzzle.lines.size}
+  >
     <div class="stone"><Probes/><Chase/></div>
     <Trays/>
+    if carry.drag.is_lifted and hand.piece is some(piece) {
+      <div
+        class="carried"
+        style.left="{carry.drag.pointer.x}px"
+        style.top="{carry.drag.pointer.y}px"
+        style.--grip={carry.grip}
+      >
+        <Metal piece={piece}/>
+      </div>
+    }
   </div>
 }

@@ -17,7 +17,8 @@
 .line.target { background-color: #2e2012; outline: 2px solid #ffa64088; cursor: pointer }
 
 .set, .preview { position: absolute; top: 0; left: calc(var(--unit) * var(--start)) }
-.set { min-width: 0; min-height: 0; padding: 0; cursor: grab }
+.set { min-width: 0; min-height: 0; padding: 0; cursor: grab; touch-action: none }
+.set.lifted { opacity: 0.15 }
 .set.stray { --alloy: #e58a7a }
 .set[aria-pressed="true"] { --alloy: var(--molten) }
 .set:focus-visible { z-index: 1 }

@@ -1,11 +1,12 @@
 // The iron frame, which printers call a chase, and the type that's set in it.
+import ../carry
 import ../game
 import ../hand
 import ../rules/frame { Move, PieceId }
 import ./glyphs { Metal }
 
 pub view Chase() {
-  <div class="chase">
+  <div class="chase" id="chase">
     for at in 0..game.frame.rows.size { <FrameLine at={at}/> }
     <div class="ruler" aria-hidden="true">
       for column in 0..game.puzzle.width {
@@ -19,7 +20,9 @@ view FrameLine(at: Int) {
   live is_target = hand.held?.row == at
 
   fn aim(event: PointerEvent) {
-    if @is_target { hand.aim(event.x / event.width * F64(game.puzzle.width)) }
+    if @is_target and not carry.drag.is_lifted {
+      hand.aim(event.x / event.width * F64(game.puzzle.width))
+    }
   }
 
   fn choose_place(event: PointerEvent) {
@@ -34,7 +37,7 @@ view FrameLine(at: Int) {
     role="group"
     aria-label="Line {at + 1}"
     on.pointermove={aim(event)}
-    on.pointerleave={hand.aim(none)}
+    on.pointerleave={if not carry.drag.is_lifted { hand.aim(none) }}
     on.click={choose_place(event)}
   >
     for move in game.frame.moves().sorted_by(move => move.start)
@@ -76,6 +79,8 @@ view SetPiece(move: Move) {
     aria-label="{@piece.name()} in line {move.id.row + 1}, {@piece.span(move.start)}"
     aria-pressed={hand.held == move.id}
     on.click={choose(event)}
+    on.pointerdown={carry.begin(move.id, event)}
+    class.lifted={carry.drag.is_lifted and hand.held == move.id}
   >
     <Metal piece={@piece}/>
   </button>

@@ -19,8 +19,8 @@
 
 .tray-number { flex: none; width: 1.4rem; color: #d3ab78; font: italic 700 0.9rem var(--font-heading); text-align: center }
 .loose, .gone { flex: none; min-width: 0; min-height: 0; padding: 0 2px }
-.gone { opacity: 0.07 }
-.loose { background: none; rotate: calc(var(--tilt) * 0.9deg); cursor: grab; transition: rotate 0.15s, translate 0.15s }
+.gone, .lifted { opacity: 0.07 }
+.loose { background: none; rotate: calc(var(--tilt) * 0.9deg); cursor: grab; touch-action: none; transition: rotate 0.15s, translate 0.15s }
 .loose:hover { rotate: 0deg }
 .loose[aria-pressed="true"] { --alloy: var(--molten); rotate: 0deg; translate: 0 -3px }
 

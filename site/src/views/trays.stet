@@ -1,4 +1,5 @@
 // The wooden case, with a tray of spilled pieces for each line.
+import ../carry
 import ../game
 import ../hand
 import ../rules/frame { PieceId }
@@ -45,6 +46,8 @@ view LoosePiece(id: PieceId, piece: Piece) {
     aria-description="{piece.width.with_noun("unit", "units")} wide"
     aria-pressed={hand.held == id}
     on.click={choose(event)}
+    on.pointerdown={carry.begin(id, event)}
+    class.lifted={carry.drag.is_lifted and hand.held == id}
   >
     <Metal piece={piece}/>
   </button>
