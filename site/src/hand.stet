@@ -37,3 +37,11 @@ pub fn put_back(id: PieceId) {
   game.lift(id)
   let_go()
 }
+
+// Moves the held piece to the next free place, to the left for -1 or to the right for 1.
+pub fn slide(direction: Int) {
+  id = @held else return
+  start = game.frame.rows[id.row].next_room(id.index, direction) else return
+  @middle = none
+  game.set(Move { id, start })
+}

@@ -16,3 +16,9 @@ pub fn click_column(tab: BrowserTab, line: Int, column: F64) {
   tab.pointer_down()
   tab.pointer_up()
 }
+
+pub fn type_in(tab: BrowserTab, symbols: Str) {
+  for symbol in symbols.chars { tab.press("{symbol}") }
+}
+
+pub fn solve_first_story(tab: BrowserTab) { type_in(tab, "lobstersnubs1a1comet1") }

@@ -23,6 +23,10 @@ pub fn Frame.set(edit self, move: Move) { @rows[move.id.row].set(move.id.index, 
 
 pub fn Frame.lift(edit self, id: PieceId) { @rows[id.row].lift(id.index) }
 
+pub fn Frame.clear(edit self) {
+  for move in @moves() { @lift(move.id) }
+}
+
 // A move for each piece that's set.
 pub fn Frame.moves(self) -> List<Move> {
   var moves = List<Move>()

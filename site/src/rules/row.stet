@@ -91,6 +91,14 @@ pub fn Row.has_room(self, index: Int, start: Int) -> Bool {
   @fits(index, start) and every other in 0..@pieces.size { not @blocks(other, index, start) }
 }
 
+// The next start with room for the piece, in this direction. A loose piece comes in from the edge.
+pub fn Row.next_room(self, index: Int, direction: Int) -> Int? {
+  from = @starts[index] else (if direction > 0 { -1 } else { @width })
+  List
+    .filled_by(@width, steps => from + (steps + 1) * direction)
+    .first_where(start => @has_room(index, start))
+}
+
 // Where a piece starts if it's dropped with its middle this many columns from the left. Over a gap
 // that's wide enough, it slides into the gap rather than knock out a neighbor.
 pub fn Row.landing(self, index: Int, middle: F64) -> Int {

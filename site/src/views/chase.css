@@ -1,6 +1,7 @@
 .chase {
   padding: var(--rim) var(--rim) 0;
   border-radius: 8px;
+  outline: none;
   background: linear-gradient(160deg, #4b4f56, #2c2f34 55%, #24262a);
   box-shadow: inset 0 1px 0 #fff4, inset 0 -2px 0 #0009, 0 14px 30px #0009;
 }
@@ -16,7 +17,7 @@
 
 .line.target { background-color: #2e2012; outline: 2px solid #ffa64088; cursor: pointer }
 
-.set, .preview { position: absolute; top: 0; left: calc(var(--unit) * var(--start)) }
+.set, .preview, .cursor { position: absolute; top: 0; left: calc(var(--unit) * var(--start)) }
 .set { min-width: 0; min-height: 0; padding: 0; cursor: grab; touch-action: none }
 .set.lifted { opacity: 0.15 }
 .set.stray { --alloy: #e58a7a }
@@ -28,6 +29,10 @@
 .set::after { content: ""; position: absolute; inset: 0; background: #ff7a1a; mix-blend-mode: overlay; opacity: 0; animation: cool 1.1s ease-out }
 
 @keyframes cool { from { opacity: 1 } }
+
+.cursor { z-index: 3; width: 3px; height: 100%; margin-left: -1px; background: #fff; pointer-events: none; animation: blink 1.2s infinite }
+
+@keyframes blink { 50% { opacity: 0.25 } }
 
 .ruler {
   display: grid;

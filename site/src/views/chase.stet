@@ -1,12 +1,13 @@
 // The iron frame, which printers call a chase, and the type that's set in it.
 import ../carry
+import ../cursor
 import ../game
 import ../hand
 import ../rules/frame { Move, PieceId }
 import ./glyphs { Metal }
 
 pub view Chase() {
-  <div class="chase" id="chase">
+  <div class="chase" id="chase" tabindex="-1">
     for at in 0..game.frame.rows.size { <FrameLine at={at}/> }
     <div class="ruler" aria-hidden="true">
       for column in 0..game.puzzle.width {
@@ -20,14 +21,16 @@ view FrameLine(at: Int) {
   live is_target = hand.held?.row == at
 
   fn aim(event: PointerEvent) {
-    if @is_target and not carry.drag.is_lifted {
-      hand.aim(event.x / event.width * F64(game.puzzle.width))
-    }
+    if @is_target and not carry.drag.is_lifted { hand.aim(columns_across(event)) }
   }
 
   fn choose_place(event: PointerEvent) {
     aim(event)
-    if @is_target { hand.set_down() }
+    if @is_target {
+      hand.set_down()
+    } else if hand.held is none {
+      cursor.move_to(at, columns_across(event).floor().to_int_clamped(0, game.puzzle.width - 1))
+    }
   }
 
   <div
@@ -45,6 +48,9 @@ view FrameLine(at: Int) {
         key move.id.index {
       <SetPiece move={move}/>
     }
+    if cursor.is_shown and cursor.row == at and hand.held is none and not game.is_solved {
+      <div class="cursor" style.--start={cursor.column}></div>
+    }
     if @is_target and hand.landing is some(move) {
       <div class="preview" style.--start={move.start}>
         <Metal piece={game.frame.piece(move.id)}/>
@@ -52,6 +58,8 @@ view FrameLine(at: Int) {
     }
   </div>
 }
+
+fn columns_across(event: PointerEvent) -> F64 { event.x / event.width * F64(game.puzzle.width) }
 
 view SetPiece(move: Move) {
   live piece = game.frame.piece(move.id)

@@ -1,0 +1,8 @@
+.toolbar { display: flex; flex-wrap: wrap; justify-content: center; gap: 0.5rem }
+button { min-height: 2.6rem }
+
+/* A phone only has room for these buttons' icons, but a screen reader still needs their words. */
+@media (width < 600px) {
+  .toolbar { gap: 0.25rem }
+  .ghost span { position: absolute; width: 1px; overflow: hidden; clip-path: inset(50%) }
+}

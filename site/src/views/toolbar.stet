@@ -1,0 +1,17 @@
+import icons { Icon }
+import ../game
+import ../keys
+
+pub view Toolbar() {
+  <div class="toolbar">
+    <button class="ghost" disabled={not game.history.can_undo()} on.click={keys.run(:undo)}>
+      <Icon name={icons.undo_2}/><span>"Undo"</span>
+    </button>
+    <button class="ghost" disabled={not game.history.can_redo()} on.click={keys.run(:redo)}>
+      <Icon name={icons.redo_2}/><span>"Redo"</span>
+    </button>
+    <button class="ghost" disabled={game.frame.is_empty()} on.click={keys.run(:clear)}>
+      <Icon name={icons.eraser}/><span>"Clear"</span>
+    </button>
+  </div>
+}
