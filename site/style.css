@@ -9,6 +9,7 @@
   --ink: #1e1a16;
   --brass: #e6b85c;
   --molten: #ffa640;
+  --hint: #8fd3f4;
   --good: #7fd08a;
   --bad: #ff6a55;
 }

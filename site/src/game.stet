@@ -9,6 +9,10 @@ pub live story = write_story(@id)
 pub live puzzle = @story.puzzle
 pub var frame = Frame.spilled(@puzzle.lines, @puzzle.width)
 pub var history = undo.History<Frame>.new()
+
+// This counts the changes to the frame.
+pub var revision = 0
+
 pub live reports = @puzzle.probes.map(column => report(@puzzle.lines, column, @frame))
 pub live is_solved = @frame.lines() is some(lines) and @puzzle.accepts(lines)
 
@@ -18,9 +22,13 @@ pub fn lift(piece: PieceId) { change(it => it.lift(piece)) }
 
 pub fn clear() { change(it => it.clear()) }
 
-pub fn undo_step() { @history.undo(edit @frame) }
+pub fn undo_step() {
+  if @history.undo(edit @frame) { note_change() }
+}
 
-pub fn redo_step() { @history.redo(edit @frame) }
+pub fn redo_step() {
+  if @history.redo(edit @frame) { note_change() }
+}
 
 fn change(make_change: fn(edit Frame)) {
   var changed = @frame
@@ -28,4 +36,7 @@ fn change(make_change: fn(edit Frame)) {
   if changed == @frame { return }
   @history.record(@frame)
   @frame = changed
+  note_change()
 }
+
+fn note_change() { @revision += 1 }

@@ -17,12 +17,14 @@
 
 .line.target { background-color: #2e2012; outline: 2px solid #ffa64088; cursor: pointer }
 
-.set, .preview, .cursor { position: absolute; top: 0; left: calc(var(--unit) * var(--start)) }
+.set, .preview, .outline, .cursor { position: absolute; top: 0; left: calc(var(--unit) * var(--start)) }
 .set { min-width: 0; min-height: 0; padding: 0; cursor: grab; touch-action: none }
 .set.lifted { opacity: 0.15 }
 .set.stray { --alloy: #e58a7a }
+.set.hinted { --alloy: var(--hint) }
 .set[aria-pressed="true"] { --alloy: var(--molten) }
 .set:focus-visible { z-index: 1 }
+.outline { --alloy: var(--hint); opacity: 0.45; pointer-events: none }
 .preview { --alloy: var(--molten); opacity: 0.55; pointer-events: none }
 
 /* A piece is hot when it's set, and then cools. */

@@ -3,6 +3,7 @@ import ../carry
 import ../cursor
 import ../game
 import ../hand
+import ../hinting
 import ../rules/frame { Move, PieceId }
 import ./glyphs { Metal }
 
@@ -51,6 +52,11 @@ view FrameLine(at: Int) {
     if cursor.is_shown and cursor.row == at and hand.held is none and not game.is_solved {
       <div class="cursor" style.--start={cursor.column}></div>
     }
+    if hinting.hint is some(:forced(step)) and step.move.id.row == at {
+      <div class="outline" style.--start={step.move.start}>
+        <Metal piece={game.frame.piece(step.move.id)}/>
+      </div>
+    }
     if @is_target and hand.landing is some(move) {
       <div class="preview" style.--start={move.start}>
         <Metal piece={game.frame.piece(move.id)}/>
@@ -83,6 +89,7 @@ view SetPiece(move: Move) {
   <button
     class="plain set"
     class.stray={@is_stray}
+    class.hinted={hinting.piece == move.id}
     style.--start={move.start}
     aria-label="{@piece.name()} in line {move.id.row + 1}, {@piece.span(move.start)}"
     aria-pressed={hand.held == move.id}

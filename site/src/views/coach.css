@@ -9,6 +9,8 @@
   text-wrap: balance;
 }
 
+.hint { color: var(--hint) }
+
 @media (width < 900px) {
   .coach { min-height: 5.4rem; font-size: 0.95rem }
 }

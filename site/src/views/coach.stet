@@ -1,14 +1,16 @@
 // One sentence under the frame, which says how things stand and what to do next.
 import ../game
 import ../hand
+import ../hinting
 import ../rules/pieces { face_name }
 import ../rules/reports { Report }
 
 pub view Coach() {
-  <p class="coach" role="status">{advice()}</p>
+  <p class="coach" class.hint={hinting.hint is not none} role="status">{advice()}</p>
 }
 
 fn advice() -> Text {
+  if hinting.hint is some(hint) { return hint.explain(game.frame) }
   if hand.held is some(id) {
     ending = if game.frame.start(id) is none { "" } else { ", or choose its tray to put it back" }
     return "Choose a place in line {id.row + 1} for the {game.frame.piece(id).name()}{ending}."

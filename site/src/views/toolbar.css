@@ -1,5 +1,6 @@
 .toolbar { display: flex; flex-wrap: wrap; justify-content: center; gap: 0.5rem }
 button { min-height: 2.6rem }
+.hint { min-width: 5.6rem }
 
 /* A phone only has room for these buttons' icons, but a screen reader still needs their words. */
 @media (width < 600px) {

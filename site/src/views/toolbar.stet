@@ -1,5 +1,6 @@
 import icons { Icon }
 import ../game
+import ../hinting
 import ../keys
 
 pub view Toolbar() {
@@ -12,6 +13,14 @@ pub view Toolbar() {
     </button>
     <button class="ghost" disabled={game.frame.is_empty()} on.click={keys.run(:clear)}>
       <Icon name={icons.eraser}/><span>"Clear"</span>
+    </button>
+    <button class="hint" disabled={game.is_solved} on.click={hinting.press()}>
+      <Icon name={icons.lightbulb}/>
+      match hinting.hint {
+        none => "Hint"
+        some(:misplaced(_)) => "Lift it"
+        some(:forced(_)) => "Set it"
+      }
     </button>
   </div>
 }

@@ -22,6 +22,7 @@
 .gone, .lifted { opacity: 0.07 }
 .loose { background: none; rotate: calc(var(--tilt) * 0.9deg); cursor: grab; touch-action: none; transition: rotate 0.15s, translate 0.15s }
 .loose:hover { rotate: 0deg }
+.loose.hinted { --alloy: var(--hint) }
 .loose[aria-pressed="true"] { --alloy: var(--molten); rotate: 0deg; translate: 0 -3px }
 
 @media (width < 900px) {

@@ -2,6 +2,7 @@
 import ../carry
 import ../game
 import ../hand
+import ../hinting
 import ../rules/frame { PieceId }
 import ../rules/pieces { Piece }
 import ../rules/row { Row }
@@ -41,6 +42,7 @@ view LoosePiece(id: PieceId, piece: Piece) {
 
   <button
     class="plain loose"
+    class.hinted={hinting.piece == id}
     style.--tilt={(id.row * 2 + id.index * 3) % 5 - 2}
     aria-label="{piece.name()} in tray {id.row + 1}"
     aria-description="{piece.width.with_noun("unit", "units")} wide"

@@ -1,0 +1,32 @@
+import test_tabs { css, open_tab }
+import ./player { coach, set_count, type_in }
+
+with test_tabs
+
+test "a hint explains its move, and then makes just that move" {
+  tab = open_tab("/")
+  tab.click("Hint")
+
+  // The probes in columns 4, 7, 12 and 16 name no M, and leave just one gap that's four wide.
+  expect coach(tab).starts_with("Line 3’s M must go in columns 8–11. Anywhere else")
+  expect tab.name_of(css(".hinted")) == "M in tray 3" and set_count(tab) == 0
+  outline = tab.bounding_box(css(".outline"))
+  tab.click("Set it")
+  expect tab.bounding_box("M in line 3, columns 8–11") == outline
+  tab.click("Undo")
+  expect tab.count(css(".hinted")) == 0
+}
+
+test "hints clear up a mistake, and then lead all the way to the answer" {
+  tab = open_tab("/")
+  type_in(tab, "b")
+  tab.click("Hint")
+  expect coach(tab) == "Line 1’s B doesn’t belong in columns 1–2."
+  tab.click("Lift it")
+  for _ in 0..21 {
+    tab.click("Hint")
+    tab.click("Set it")
+  }
+
+  expect coach(tab) == "Every probe agrees. Roll the press!" and tab.is_disabled("Hint")
+}

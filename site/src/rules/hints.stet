@@ -1,0 +1,49 @@
+// Picks a hint, and puts its reasoning into words.
+import ./deduction { Deduction, deductions }
+import ./frame { Frame, Move }
+import ./pieces { Line, face_name, total_width }
+import ./reports { Report }
+
+pub type Hint = misplaced(Move) | forced(Deduction)
+
+// Deductions from a wrong piece would be wrong too, so such a piece is pointed out first.
+pub fn next_hint(lines: [Line], frame: Frame, reports: [Report]) -> Hint? {
+  if frame.moves().first_where(move => not is_right(move, lines, frame)) is some(move) {
+    return :misplaced(move)
+  }
+
+  // The more probes a piece crosses, the easier it is to see why it goes there.
+  :forced(try deductions(frame, reports).max_by(step => probes_crossed(step.move, frame, reports)))
+}
+
+fn is_right(move: Move, lines: [Line], frame: Frame) -> Bool {
+  line = lines[move.id.row]
+  any at in 0..line.size {
+    line[at] == frame.piece(move.id) and total_width(line[..at]) == move.start
+  }
+}
+
+fn probes_crossed(move: Move, frame: Frame, reports: [Report]) -> Int {
+  reports.count(report => frame.piece(move.id).covers(move.start, report.column))
+}
+
+pub fn Hint.move(self) -> Move {
+  match self {
+    :misplaced(move) => move
+    :forced(step) => step.move
+  }
+}
+
+pub fn Hint.explain(self, frame: Frame) -> Text {
+  move = @move()
+  piece = frame.piece(move.id)
+  (name, line, span) = (piece.name(), move.id.row + 1, piece.span(move.start))
+  :forced(step) = self else return "Line {line}’s {name} doesn’t belong in {span}."
+  elsewhere = "would cross a probe that doesn’t need it, or leave a gap that the tray can’t fill."
+  match step.reason {
+    :only_place(1) => "Line {line}’s {name} must go in {span}. Anywhere else, it {elsewhere}"
+    :only_place(copies) => "Line {line} has just {copies} places for its {name}s, and one is {span}. Elsewhere, each {elsewhere}"
+    :only_filler(column) => "Something must cover column {column + 1} of line {line}. The probes and the widths allow only the {name}, in {span}."
+    :probe_needs_it(column) => "The probe in column {column + 1} can’t get its {face_name(piece.face)} unless line {line}’s {name} goes in {span}."
+  }
+}
