@@ -5,7 +5,7 @@ import ../rules/pieces { Line }
 import ../rules/probing { choose_probes }
 import ../rules/puzzle { Puzzle }
 import ./typesetting { typeset }
-import ./words { Deed }
+import ./words { Deed, Subject }
 
 pub table Edition | title: Str   | level: Str | line_count: Int | width: Int | fewest_probes: Int {
   morning         | "Morning"    | "Gentle"   | 3               | 16         | 7
@@ -17,7 +17,7 @@ pub type StoryNumber = Int where it >= 1
 pub data StoryId { edition: Edition, number: StoryNumber }
 StoryId is Json
 
-pub data Event { adjective: Text?, subject: Text, deed: Deed, object: Text, sequel: Text? }
+pub data Event { adjective: Text?, subject: Subject, deed: Deed, object: Text, sequel: Text? }
 pub data Story { event: Event, headline: List<Line>, puzzle: Puzzle }
 
 pub fn StoryId.rng(self) -> Rng { random.stream(@number, Int(@edition)) }
@@ -49,7 +49,7 @@ fn invent_event(edit rng: Rng) -> Event {
 }
 
 pub fn Event.sentence(self, verb: Str) -> Text {
-  parts: List<Text?> = [@adjective, @subject, Text(verb), @object, @sequel]
+  parts: List<Text?> = [@adjective, @subject.noun, Text(verb), @object, @sequel]
   parts.filter_map(part => part).join(" ")
 }
 

@@ -6,11 +6,17 @@ pub const adjectives = phrases("""
   dapper, baffled, lonely, royal, fake, plucky, moody, dizzy, exiled, frozen, jolly, tipsy, vain
   """)
 
+pub data Subject { noun: Text, picture: Text }
+
 pub const subjects = phrases("""
-  goat, walrus, vicar, owl, turnip, mayor, goose, badger, wizard, squid, ferret, duke, llama, moth,
-  pigeon, yak, dentist, lobster, poet, hamster, waffle, bishop, newt, mime, toad, emu, wombat,
-  butler, crab, ghost, judge, otter, teapot, weasel, snail, puffin, admiral, gnome, plumber, swan
+  goat/🐐, walrus/🦭, vicar/⛪, owl/🦉, turnip/🧅, mayor/🎩, goose/🦆, badger/🦡, wizard/🧙,
+  squid/🦑, ferret/🐾, duke/🤴, llama/🦙, moth/🦋, pigeon/🐦, yak/🐂, dentist/🦷, lobster/🦞,
+  poet/📜, hamster/🐹, waffle/🧇, bishop/⛪, newt/🦎, mime/🎭, toad/🐸, emu/🦤, wombat/🐻,
+  butler/🤵, crab/🦀, ghost/👻, judge/🧐, otter/🦦, teapot/🫖, weasel/🦦, snail/🐌, puffin/🐧,
+  admiral/⚓, gnome/🍄, plumber/🔧, swan/🦢
   """)
+  .map(pair)
+  .map(((noun, picture)) => Subject { noun, picture })
 
 pub data Deed { present: Text, past: Text }
 
@@ -21,7 +27,8 @@ pub const deeds = phrases("""
   defeats/defeated, bribes/bribed, paints/painted, evicts/evicted, juggles/juggled, hugs/hugged,
   rescues/rescued, pawns/pawned, snubs/snubbed, forgives/forgave, inflates/inflated, hides/hid
   """)
-  .map(read_deed)
+  .map(pair)
+  .map(((present, past)) => Deed { present, past })
 
 pub const objects = phrases("""
   the moon, town hall, a bus, six nuns, the navy, a cloud, Tuesday, a piano, the sea, a top hat,
@@ -38,7 +45,7 @@ pub const sequels = phrases("""
 
 fn phrases(list: Str) -> List<Text> { list.split(',').list().map(phrase => Text(phrase.trim())) }
 
-fn read_deed(forms: Str) -> Deed {
-  (present, past) = forms.cut('/')
-  Deed { present, past: past else panic("a deed needs both of its tenses") }
+fn pair(entry: Str) -> (Text, Text) {
+  (first, second) = entry.cut('/')
+  (first, second else panic("this entry needs two parts"))
 }
