@@ -22,3 +22,10 @@ pub fn type_in(tab: BrowserTab, symbols: Str) {
 }
 
 pub fn solve_first_story(tab: BrowserTab) { type_in(tab, "lobstersnubs1a1comet1") }
+
+pub fn headline(tab: BrowserTab) -> List<Text> {
+  List.filled_by(
+    tab.count(css(".headline > svg")),
+    at => tab.name_of(css(".headline > svg:nth-child({at + 1})")),
+  )
+}

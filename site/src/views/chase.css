@@ -32,6 +32,11 @@
 
 @keyframes cool { from { opacity: 1 } }
 
+/* Heat spreads across a finished headline from left to right. */
+.solved { box-shadow: 0 0 60px #ff7a1a66 }
+.solved .set { --alloy: #f2bf6b }
+.solved .set :global(.metal) { transition: background-color 0.5s calc(var(--start) * 40ms) }
+
 .cursor { z-index: 3; width: 3px; height: 100%; margin-left: -1px; background: #fff; pointer-events: none; animation: blink 1.2s infinite }
 
 @keyframes blink { 50% { opacity: 0.25 } }

@@ -8,7 +8,7 @@ import ../rules/frame { Move, PieceId }
 import ./glyphs { Metal }
 
 pub view Chase() {
-  <div class="chase" id="chase" tabindex="-1">
+  <div class="chase" class.solved={game.is_solved} id="chase" tabindex="-1">
     for at in 0..game.frame.rows.size { <FrameLine at={at}/> }
     <div class="ruler" aria-hidden="true">
       for column in 0..game.puzzle.width {

@@ -2,6 +2,7 @@ import icons { Icon }
 import ../game
 import ../hinting
 import ../keys
+import ../press
 
 pub view Toolbar() {
   <div class="toolbar">
@@ -21,6 +22,14 @@ pub view Toolbar() {
         some(:misplaced(_)) => "Lift it"
         some(:forced(_)) => "Set it"
       }
+    </button>
+    <button
+      class="primary"
+      class.ready={game.is_solved}
+      disabled={game.frame.loose_count() > 0}
+      on.click={press.print()}
+    >
+      <Icon name={icons.stamp}/>"Print"
     </button>
   </div>
 }

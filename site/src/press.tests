@@ -1,0 +1,32 @@
+import test_tabs { css, open_tab }
+import ./player { headline, set_count, solve_first_story, type_in }
+
+with test_tabs
+
+test "the right headline is printed with its story" {
+  tab = open_tab("/")
+  solve_first_story(tab)
+  tab.click("Print")
+  expect headline(tab) == ["LOBSTER", "SNUBS A", "COMET"] and not tab.is_visible("Misprint")
+  expect tab.has_text(css(".report"), "Yesterday a lobster snubbed a comet")
+}
+
+test "a frame with a gap can't be printed" {
+  tab = open_tab("/")
+  type_in(tab, "lobstersnubs1a1comet")
+  expect tab.is_disabled("Print")
+}
+
+test "a wrong headline comes out as a misprint, which doesn't give the story away" {
+  tab = open_tab("/")
+  type_in(tab, "bolstersnubs1a1comet1")
+  tab.click("Print")
+  expect headline(tab) == ["BOLSTER", "SNUBS A", "COMET"] and tab.is_visible("Misprint")
+  expect tab.is_visible("The editor has fainted. 1 probe disagrees with this.")
+  expect not tab.screen().lower_ascii().contains("lobster")
+
+  // Keys don't reach the frame while the paper covers it.
+  tab.press("backspace")
+  tab.click("Back to the frame")
+  expect set_count(tab) == 21 and headline(tab).is_empty()
+}
