@@ -1,18 +1,21 @@
+import widgets/tabs
 import widgets/toasts
+import widgets/tooltips
+import ./game
 import ./keys
 import ./press
-import ./rules/pieces { spell }
 import ./views/bench { Bench }
 import ./views/coach { Coach }
 import ./views/front_page { FrontPage }
-import ./views/glyphs { Inked }
+import ./views/header { Header }
 import ./views/toolbar { Toolbar }
 
 view Page() {
   <div class="shop dark" on.keydown={keys.press(event)}>
-    <header><h1><Inked line={spell("LINES1OF1HOT1TYPE")}/></h1></header>
-    <main><Bench/><Coach/><Toolbar/></main>
+    <Header/>
+    <main><tabs.Panel id="editions"><Bench key={game.id}/><Coach/><Toolbar/></tabs.Panel></main>
     if press.printout is some(headline) { <FrontPage headline={headline}/> }
     <toasts.ToastList/>
+    <tooltips.Tooltips/>
   </div>
 }

@@ -1,13 +1,15 @@
 // The story that's on the bench, and how far the player has got with it.
 import extra/undo
+import ./drafts
+import ./links
 import ./news/story { StoryId, write_story }
 import ./rules/frame { Frame, Move, PieceId }
 import ./rules/reports { report }
 
-pub var id = StoryId { edition: :morning, number: 1 }
+pub var id = links.story_in_address() else drafts.latest()
 pub live story = write_story(@id)
 pub live puzzle = @story.puzzle
-pub var frame = Frame.spilled(@puzzle.lines, @puzzle.width)
+pub var frame = saved_frame()
 pub var history = undo.History<Frame>.new()
 
 // This counts the changes to the frame.
@@ -15,6 +17,23 @@ pub var revision = 0
 
 pub live reports = @puzzle.probes.map(column => report(@puzzle.lines, column, @frame))
 pub live is_solved = @frame.lines() is some(lines) and @puzzle.accepts(lines)
+
+pub fn open(next: StoryId) {
+  @id = next
+  @frame = saved_frame()
+  @history.clear()
+  note_change()
+}
+
+// Saved moves are played again, so even damaged ones can't break the frame's rules.
+fn saved_frame() -> Frame {
+  var restored = Frame.spilled(@puzzle.lines, @puzzle.width)
+  for move in drafts.moves_in(@id) {
+    if restored.fits(move) { restored.set(move) }
+  }
+
+  restored
+}
 
 pub fn set(move: Move) { change(it => it.set(move)) }
 
@@ -39,4 +58,7 @@ fn change(make_change: fn(edit Frame)) {
   note_change()
 }
 
-fn note_change() { @revision += 1 }
+fn note_change() {
+  @revision += 1
+  drafts.save(@id, @frame.moves())
+}

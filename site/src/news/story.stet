@@ -22,6 +22,10 @@ pub data Story { event: Event, headline: List<Line>, puzzle: Puzzle }
 
 pub fn StoryId.rng(self) -> Rng { random.stream(@number, Int(@edition)) }
 
+pub fn StoryId.plus(self, stories: Int) -> StoryId? {
+  StoryId { edition: @edition, number: try StoryNumber.of(try @number.checked_add(stories)) }
+}
+
 // Many sentences don't fit the frame, so this tries one after another.
 pub fn write_story(id: StoryId) -> Story {
   var rng = id.rng()

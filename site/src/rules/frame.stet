@@ -1,9 +1,12 @@
 // The whole frame, as the player has it.
+import json { Json }
 import ./pieces { Line, Piece }
 import ./row { Row }
 
 pub data PieceId { row: Int, index: Int }
 pub data Move { id: PieceId, start: Int }
+PieceId is Json
+Move is Json
 
 pub type Frame { pub readonly rows: List<Row> }
 

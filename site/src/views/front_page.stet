@@ -1,6 +1,7 @@
 // The newspaper that comes off the press.
 import icons { Icon }
 import widgets/dialog
+import ../desk
 import ../game
 import ../news/article { Article, write_article }
 import ../press
@@ -24,6 +25,7 @@ pub view FrontPage(headline: [Line]) {
         <button class="wide-only" on.click={Window.print()}>
           <Icon name={icons.printer}/>"Print on paper"
         </button>
+        <button class="primary" on.click={desk.leaf(1)}>"Next story"</button>
       }
     </div>
   </dialog.Dialog>

@@ -1,0 +1,54 @@
+import test_tabs { BrowserTab, css, open_tab }
+import ./player { headline, set_count, solve_first_story, type_in }
+
+with test_tabs
+
+fn choose_edition(tab: BrowserTab, title: Str) { tab.click(css("[role=tab] b", text: title)) }
+
+fn story_number(tab: BrowserTab) -> Text { tab.texts(css(".story-number")).join("") }
+
+test "each edition remembers its story and its pieces" {
+  tab = open_tab("/")
+  expect tab.is_disabled("Earlier story")
+  tab.click("Later story")
+  type_in(tab, "3n")
+  choose_edition(tab, "Late Final")
+  expect tab.count(css(".line")) == 5 and set_count(tab) == 0 and story_number(tab) == "No. 1"
+  tab.visit("/")
+  expect tab.count(css(".line")) == 5
+  choose_edition(tab, "Morning")
+  expect set_count(tab) == 2 and story_number(tab) == "No. 2"
+}
+
+test "a held piece, a hint, the cursor and Undo don't follow the player to another story" {
+  tab = open_tab("/?edition=late&story=1")
+  for _ in 0..4 { tab.press("down") }
+  type_in(tab, "f")
+  tab.click("Hint")
+  tab.click("V in tray 5")
+  expect tab.count(css("#bench [aria-pressed=true], .hinted")) == 2
+  choose_edition(tab, "Morning")
+  expect tab.count(css("#bench [aria-pressed=true], .hinted")) == 0 and tab.is_disabled("Undo")
+  type_in(tab, "l")
+  expect tab.is_visible("L in line 1, columns 1–2")
+}
+
+test "the front page leads on to the next story, which has an address of its own" {
+  tab = open_tab("/")
+  solve_first_story(tab)
+  tab.click("Print")
+  tab.click("Next story")
+  expect headline(tab).is_empty() and set_count(tab) == 0
+  friend = open_tab(tab.address(), browser: "friend")
+  expect story_number(friend) == "No. 2" and friend.is_visible("W in tray 1")
+}
+
+test "a broken link opens the first story" {
+  tab = open_tab(each("/?edition=noon&story=3", "/?edition=late&story=0", "/?edition=late&story=x"))
+  expect story_number(tab) == "No. 1" and tab.count(css(".line")) == 3
+}
+
+test "the last story that a link can name has no later one" {
+  tab = open_tab("/?edition=morning&story=9223372036854775807")
+  expect tab.is_disabled("Later story")
+}

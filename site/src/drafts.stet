@@ -1,0 +1,43 @@
+// The work on recent stories, which is kept in the browser.
+import json { Json }
+import storage
+import ./news/story { Edition, StoryId }
+import ./rules/frame { Move }
+
+const drafts_per_edition = 50
+
+data Draft { id: StoryId, moves: List<Move> }
+Draft is Json
+
+// The story that was touched last is at the end.
+live saved = storage.slot("drafts", List<Draft>())
+
+pub fn latest() -> StoryId { @saved.value.last()?.id else latest_in(:morning) }
+
+pub fn latest_in(edition: Edition) -> StoryId {
+  @saved.value.last_where(draft => draft.id.edition == edition)?.id
+    else StoryId { edition, number: 1 }
+}
+
+pub fn moves_in(id: StoryId) -> List<Move> {
+  @saved.value.first_where(draft => draft.id == id)?.moves else []
+}
+
+pub fn save(id: StoryId, moves: List<Move>) {
+  @saved.change(drafts => file(edit drafts, Draft { id, moves }))
+}
+
+fn file(edit drafts: List<Draft>, take newest: Draft) {
+  // An empty draft only marks the player's place in an edition, so leafing past stories uses no
+  // room.
+  drafts.retain(
+    draft => draft.id != newest.id
+      and not (draft.id.edition == newest.id.edition and draft.moves.is_empty())
+  )
+  drafts.push(newest)
+  edition = newest.id.edition
+  if drafts.count(draft => draft.id.edition == edition) > drafts_per_edition
+      and drafts.find_where(draft => draft.id.edition == edition) is some(oldest) {
+    _ = drafts.remove(oldest)
+  }
+}

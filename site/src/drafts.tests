@@ -1,0 +1,46 @@
+import test_tabs { open_blank_tab, open_tab }
+import ./player { coach, set_count, solve_first_story, type_in }
+import ./rules/frame { PieceId }
+
+test "each edition keeps its 50 latest drafts, and leafing past stories pushes out no more" {
+  moves: List<Move> = [Move { id: PieceId { row: 0, index: 0 }, start: 0 }]
+  var drafts: List<Draft> = [Draft { id: StoryId { edition: :late, number: 7 }, moves }]
+  for number in 1..=200 {
+    id = StoryId { edition: :morning, number }
+    file(edit drafts, Draft { id, moves: if number <= 60 { moves } else { [] } })
+  }
+
+  expect drafts.map(draft => Int(draft.id.number))
+    == [7] + List.filled_by(49, at => 12 + at) + [200]
+}
+
+test "two tabs on different stories keep each other's work" with test_tabs {
+  first = open_tab("/")
+  second = open_tab("/?edition=morning&story=2")
+  type_in(first, "lo")
+  type_in(second, "3ne")
+  type_in(first, "bs")
+  first.reload()
+  second.reload()
+  expect set_count(first) == 4 and set_count(second) == 3
+  expect second.is_visible("E in line 1, columns 7–8")
+}
+
+test "saved moves that don't fit are left out" with test_tabs {
+  tab = open_tab("/")
+  moves = [(9, 0, 0), (0, 99, 0), (0, 0, 15), (0, 0, -1), (0, 2, 0)].map(
+    ((row, index, start)) => Move { id: PieceId { row, index }, start }
+  )
+  drafts: List<Draft> = [Draft { id: StoryId { edition: :morning, number: 1 }, moves }]
+  tab.store(:local, "drafts", json.encode(drafts))
+  tab.reload()
+  expect set_count(tab) == 1 and tab.is_visible("L in line 1, columns 1–2")
+}
+
+test "the game can be played when nothing can be saved" with test_tabs {
+  tab = open_blank_tab()
+  tab.set_storage_full(true)
+  tab.visit("/")
+  solve_first_story(tab)
+  expect coach(tab) == "Every probe agrees. Roll the press!"
+}

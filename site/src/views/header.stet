@@ -1,0 +1,55 @@
+import icons { Icon }
+import widgets/tabs
+import ../desk
+import ../drafts
+import ../game
+import ../news/story { Edition }
+import ../rules/pieces { spell }
+import ./glyphs { Inked }
+
+pub view Header() {
+  <header>
+    <h1><Inked line={spell("LINES1OF1HOT1TYPE")}/></h1>
+    <Editions/>
+    <div class="tools">
+      <button
+        class="ghost icon"
+        aria-label="Earlier story"
+        data-tip="Earlier story"
+        disabled={game.id.plus(-1) is none}
+        on.click={desk.leaf(-1)}
+      >
+        <Icon name={icons.chevron_left}/>
+      </button>
+      <span class="story-number">"No. {game.id.number}"</span>
+      <button
+        class="ghost icon"
+        aria-label="Later story"
+        data-tip="Later story"
+        disabled={game.id.plus(1) is none}
+        on.click={desk.leaf(1)}
+      >
+        <Icon name={icons.chevron_right}/>
+      </button>
+    </div>
+  </header>
+}
+
+view Editions() {
+  // Left and Right choose a tab here, so they mustn't also move the cursor.
+  <div
+    class="editions"
+    on.keydown.left={event.stop_propagation()}
+    on.keydown.right={event.stop_propagation()}
+  >
+    <tabs.Tabs
+      id="editions"
+      aria-label="Editions"
+      items={Edition.all}
+      selected={game.id.edition}
+      on.select={if value != game.id.edition { desk.open(drafts.latest_in(value)) }}
+    >
+      view label(edition) { <b>{edition.title}</b>" "<small>{edition.level}</small> }
+    </tabs.Tabs>
+  </div>
+}
