@@ -14,7 +14,7 @@ view Page() {
   <div class="shop dark" on.keydown={keys.press(event)}>
     <Header/>
     <main><tabs.Panel id="editions"><Bench key={game.id}/><Coach/><Toolbar/></tabs.Panel></main>
-    if press.printout is some(headline) { <FrontPage headline={headline}/> }
+    if press.printout is some(printout) { <FrontPage printout={printout}/> }
     <toasts.ToastList/>
     <tooltips.Tooltips/>
   </div>

@@ -1,5 +1,7 @@
 // A story's address, which gives anyone who follows it the same puzzle.
+import browser
 import router
+import widgets/toasts
 import ./news/story { Edition, StoryId, StoryNumber }
 
 pub fn story_in_address() -> StoryId? {
@@ -10,4 +12,18 @@ pub fn story_in_address() -> StoryId? {
 
 pub fn show_in_address(id: StoryId) {
   router.replace("?edition={id.edition.name}&story={id.number}")
+}
+
+pub fn copy_link(id: StoryId) {
+  here = window.location
+  link = "{here.origin}{here.pathname}?edition={id.edition.name}&story={id.number}"
+  if await Clipboard.write(link) {
+    toasts.show("Copied. The link gives the puzzle, and not its answer.", kind: :success)
+  } else {
+    toasts.show(
+      "This browser wouldn’t copy the link, which is {link}",
+      kind: :warning,
+      duration: 0s,
+    )
+  }
 }

@@ -1,13 +1,33 @@
 // The printing press. It prints whatever is in the frame, right or wrong.
+import ./archive { Clipping }
 import ./game
 import ./hand
-import ./rules/pieces { Line }
+import ./news/story { Story, StoryId, write_story }
+import ./rules/pieces { Line, wording }
 
-pub var printout: List<Line>? = none
+pub type Outcome = correct(Story) | misprint(lines: List<Line>, objections: Int)
+pub data Printout { id: StoryId, outcome: Outcome }
+
+pub var printout: Printout? = none
 
 pub fn print() {
+  lines = game.frame.lines() else return
   hand.let_go()
-  @printout = game.frame.lines()
+  if game.is_solved {
+    archive.add(Clipping {
+      id: game.id,
+      headline: game.story.headline.map(line => wording(line)).join(" "),
+    })
+
+    @printout = Printout { id: game.id, outcome: :correct(game.story) }
+  } else {
+    objections = game.reports.count(report => report.verdict() == :broken)
+    @printout = Printout { id: game.id, outcome: :misprint(lines, objections) }
+  }
+}
+
+pub fn reprint(id: StoryId) {
+  @printout = Printout { id, outcome: :correct(write_story(id)) }
 }
 
 pub fn put_down() { @printout = none }

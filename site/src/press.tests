@@ -27,6 +27,6 @@ test "a wrong headline comes out as a misprint, which doesn't give the story awa
 
   // Keys don't reach the frame while the paper covers it.
   tab.press("backspace")
-  tab.click("Back to the frame")
+  tab.click("Put it down")
   expect set_count(tab) == 21 and headline(tab).is_empty()
 }

@@ -1,38 +1,33 @@
 import icons { Icon }
 import widgets/tabs
+import ../archive
 import ../desk
 import ../drafts
 import ../game
 import ../news/story { Edition }
 import ../rules/pieces { spell }
+import ./back_issues { BackIssues }
 import ./glyphs { Inked }
 
 pub view Header() {
+  var shows_back_issues = false
+
   <header>
     <h1><Inked line={spell("LINES1OF1HOT1TYPE")}/></h1>
     <Editions/>
     <div class="tools">
+      <Pager/>
       <button
         class="ghost icon"
-        aria-label="Earlier story"
-        data-tip="Earlier story"
-        disabled={game.id.plus(-1) is none}
-        on.click={desk.leaf(-1)}
+        aria-label="Back issues"
+        data-tip="Back issues"
+        on.click={@shows_back_issues = true}
       >
-        <Icon name={icons.chevron_left}/>
-      </button>
-      <span class="story-number">"No. {game.id.number}"</span>
-      <button
-        class="ghost icon"
-        aria-label="Later story"
-        data-tip="Later story"
-        disabled={game.id.plus(1) is none}
-        on.click={desk.leaf(1)}
-      >
-        <Icon name={icons.chevron_right}/>
+        <Icon name={icons.newspaper}/>
       </button>
     </div>
   </header>
+  if @shows_back_issues { <BackIssues on.close={@shows_back_issues = false}/> }
 }
 
 view Editions() {
@@ -52,4 +47,26 @@ view Editions() {
       view label(edition) { <b>{edition.title}</b>" "<small>{edition.level}</small> }
     </tabs.Tabs>
   </div>
+}
+
+view Pager() {
+  <button
+    class="ghost icon"
+    aria-label="Earlier story"
+    data-tip="Earlier story"
+    disabled={game.id.plus(-1) is none}
+    on.click={desk.leaf(-1)}
+  >
+    <Icon name={icons.chevron_left}/>
+  </button>
+  <span class="story-number" class.printed={archive.has(game.id)}>"No. {game.id.number}"</span>
+  <button
+    class="ghost icon"
+    aria-label="Later story"
+    data-tip="Later story"
+    disabled={game.id.plus(1) is none}
+    on.click={desk.leaf(1)}
+  >
+    <Icon name={icons.chevron_right}/>
+  </button>
 }
