@@ -30,3 +30,17 @@ test "a wrong headline comes out as a misprint, which doesn't give the story awa
   tab.click("Put it down")
   expect set_count(tab) == 21 and headline(tab).is_empty()
 }
+
+test "the Cipher edition is set in code, and printed in plain words" {
+  tab = open_tab("/?edition=cipher&story=1")
+  while tab.is_enabled("Hint") {
+    tab.click("Hint")
+    tab.click("Set it")
+  }
+
+  tab.click("Print")
+  story = write_story(StoryId { edition: :cipher, number: 1 })
+  expect headline(tab).join(" ").replace("!", "")
+    == story.event.sentence(story.event.deed.present).upper_ascii()
+  expect headline(tab) != story.puzzle.lines.map(line => wording(line))
+}

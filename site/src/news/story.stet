@@ -4,6 +4,7 @@ import random { Rng }
 import ../rules/pieces { Line }
 import ../rules/probing { choose_probes }
 import ../rules/puzzle { Puzzle }
+import ./cipher { encipher }
 import ./typesetting { typeset }
 import ./words { Deed, Subject }
 
@@ -11,6 +12,7 @@ pub table Edition | title: Str   | level: Str | line_count: Int | width: Int | f
   morning         | "Morning"    | "Gentle"   | 3               | 16         | 7
   evening         | "Evening"    | "Tricky"   | 4               | 20         | 0
   late            | "Late Final" | "Tough"    | 5               | 24         | 0
+  cipher          | "Cipher"     | "No words" | 4               | 20         | 0
 }
 
 pub type StoryNumber = Int where it >= 1
@@ -18,6 +20,8 @@ pub data StoryId { edition: Edition, number: StoryNumber }
 StoryId is Json
 
 pub data Event { adjective: Text?, subject: Subject, deed: Deed, object: Text, sequel: Text? }
+
+// The puzzle's lines are the headline's, except that the Cipher edition has them in code.
 pub data Story { event: Event, headline: List<Line>, puzzle: Puzzle }
 
 pub fn StoryId.rng(self) -> Rng { random.stream(@number, Int(@edition)) }
@@ -38,8 +42,9 @@ fn attempt(edition: Edition, edit rng: Rng) -> Story? {
   event = invent_event(edit rng)
   sentence = event.sentence(event.deed.present) + (if rng.chance(0.3) { "!" } else { "" })
   headline = try typeset(sentence, edition.line_count, edition.width, edit rng)
-  probes = try choose_probes(headline, edition.width, edition.fewest_probes, edit rng)
-  Story { event, puzzle: try Puzzle.checked(headline, edition.width, probes), headline }
+  lines = if edition == :cipher { encipher(headline, edit rng) } else { headline }
+  probes = try choose_probes(lines, edition.width, edition.fewest_probes, edit rng)
+  Story { event, puzzle: try Puzzle.checked(lines, edition.width, probes), headline }
 }
 
 fn invent_event(edit rng: Rng) -> Event {

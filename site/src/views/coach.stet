@@ -21,6 +21,10 @@ fn advice() -> Text {
     return complaint(report)
   }
 
+  if game.frame.is_empty() and game.id.edition == :cipher {
+    return "This story came in code, so only the probes and the widths can help. The press will decode it."
+  }
+
   if game.frame.is_empty() {
     return "Move each tray’s pieces into its line. A ticket names what its probe must cross, in no particular order."
   }
