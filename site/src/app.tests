@@ -20,3 +20,12 @@ test "each ticket names what's in its column of the headline" {
   expect tab.count(css(".mark.blank")) == 1
     and tab.is_visible(role(:img, "Column 16 crosses A, R, space"))
 }
+
+test "the help opens and closes, and keys pressed in it set no type" {
+  tab = open_tab("/")
+  tab.click("How to play")
+  expect tab.is_visible(role(:img, "Column 4 crosses A, X"))
+  tab.press("l")
+  tab.press("escape")
+  expect tab.count(css("dialog")) == 0 and tab.count(css(".set")) == 0
+}

@@ -14,7 +14,7 @@ pub view Bench() {
     style.--columns={game.puzzle.width}
     style.--lines={game.puzzle.lines.size}
   >
-    <div class="stone"><Probes/><Chase/></div>
+    <div class="stone"><Probes reports={game.reports}/><Chase/></div>
     <Trays/>
     if carry.drag.is_lifted and hand.piece is some(piece) {
       <div

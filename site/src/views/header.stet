@@ -8,25 +8,26 @@ import ../news/story { Edition }
 import ../rules/pieces { spell }
 import ./back_issues { BackIssues }
 import ./glyphs { Inked }
+import ./help { Help }
 
 pub view Header() {
   var shows_back_issues = false
+  var shows_help = false
 
   <header>
     <h1><Inked line={spell("LINES1OF1HOT1TYPE")}/></h1>
     <Editions/>
     <div class="tools">
       <Pager/>
-      <button
-        class="ghost icon"
-        aria-label="Back issues"
-        data-tip="Back issues"
-        on.click={@shows_back_issues = true}
-      >
+      <Tool label="Back issues" on.click={@shows_back_issues = true}>
         <Icon name={icons.newspaper}/>
-      </button>
+      </Tool>
+      <Tool label="How to play" on.click={@shows_help = true}>
+        <Icon name={icons.circle_question_mark}/>
+      </Tool>
     </div>
   </header>
+  if @shows_help { <Help on.close={@shows_help = false}/> }
   if @shows_back_issues { <BackIssues on.close={@shows_back_issues = false}/> }
 }
 
@@ -50,23 +51,15 @@ view Editions() {
 }
 
 view Pager() {
-  <button
-    class="ghost icon"
-    aria-label="Earlier story"
-    data-tip="Earlier story"
-    disabled={game.id.plus(-1) is none}
-    on.click={desk.leaf(-1)}
-  >
+  <Tool label="Earlier story" disabled={game.id.plus(-1) is none} on.click={desk.leaf(-1)}>
     <Icon name={icons.chevron_left}/>
-  </button>
+  </Tool>
   <span class="story-number" class.printed={archive.has(game.id)}>"No. {game.id.number}"</span>
-  <button
-    class="ghost icon"
-    aria-label="Later story"
-    data-tip="Later story"
-    disabled={game.id.plus(1) is none}
-    on.click={desk.leaf(1)}
-  >
+  <Tool label="Later story" disabled={game.id.plus(1) is none} on.click={desk.leaf(1)}>
     <Icon name={icons.chevron_right}/>
-  </button>
+  </Tool>
+}
+
+view Tool(label: Str, children: view(), ...button) {
+  <button class="ghost icon" aria-label={label} data-tip={label} ...>children()</button>
 }

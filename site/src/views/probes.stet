@@ -1,12 +1,11 @@
 // The probes: a ticket above the frame, and a needle down through it.
-import ../game
 import ../hand
 import ../rules/pieces { blank, face_name }
 import ../rules/reports { Report }
 
-pub view Probes() {
+pub view Probes(reports: [Report]) {
   <ul class="probes" aria-label="Probes">
-    for report in game.reports { <Probe report={report}/> }
+    for report in reports { <Probe report={report}/> }
   </ul>
 }
 

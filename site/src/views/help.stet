@@ -1,0 +1,62 @@
+import widgets/dialog
+import widgets/shortcuts
+import ../keys
+import ../rules/frame { Frame }
+import ../rules/pieces { Line, spell, total_width }
+import ../rules/reports { report }
+import ./glyphs { Metal }
+import ./probes { Probes }
+
+const sample: List<Line> = [spell("CAT"), spell("OX2")]
+const sample_width = total_width(sample[0])
+
+const sample_reports =
+  [0, 3].map(column => report(sample, column, Frame.spilled(sample, sample_width)))
+
+pub view Help(on.close) {
+  <dialog.Dialog class="help" aria-label="How to play" on.close={on.close()}>
+    <div class="stack">
+      <h2 tabindex="-1" autofocus>"Someone dropped the headline"</h2>
+      <ul>
+        <li>"Each line’s pieces are in its tray. Use them all, and they fill the line exactly."</li>
+        <li>
+          "Pieces are one to four columns wide, with a nick for each. The dark ones are spaces."
+        </li>
+        <li>
+          "A probe runs down one column. Its ticket names what it crosses, but not in which line."
+        </li>
+        <li>
+          "There’s just one answer, and you never need to guess or to know the words. Identical pieces can go either way round."
+        </li>
+      </ul>
+      <Example/>
+      <p>
+        "Drag a piece into the frame, or choose it and then its place. When the frame is full, print it."
+      </p>
+      <details>
+        <summary>"With a keyboard"</summary>
+        <p>"Type a letter to set it at the cursor, or 1 to 4 for a space of that width."</p>
+        <shortcuts.Sheet commands={keys.commands}/>
+      </details>
+      <button class="primary" on.click={on.close()}>"To work"</button>
+    </div>
+  </dialog.Dialog>
+}
+
+view Example() {
+  <figure>
+    <div class="sample" style.--columns={sample_width} style.--lines={sample.size}>
+      <Probes reports={sample_reports}/>
+      for row, line in sample key row {
+        <div class="sample-line">
+          for at, piece in line key at { <Metal piece={piece}/> }
+        </div>
+      }
+    </div>
+    <figcaption>
+      "The first probe names a C, and only the top line has one, so that line begins with it. "
+      "A C is three wide, so the next piece meets the second probe, and must be the A. "
+      "That leaves one place for the T."
+    </figcaption>
+  </figure>
+}
