@@ -29,3 +29,15 @@ test "the help opens and closes, and keys pressed in it set no type" {
   tab.press("escape")
   expect tab.count(css("dialog")) == 0 and tab.count(css(".set")) == 0
 }
+
+test "every edition fits the width of a phone, a tablet and a laptop" {
+  set_time_limit(120s)
+  tab = open_tab("/")
+  for edition in ["morning", "evening", "late", "cipher"] {
+    tab.visit("/?edition={edition}&story=5")
+    for width in [340, 768, 900, 1280] {
+      tab.resize(width, 800)
+      expect not tab.overflows_horizontally(css("html"))
+    }
+  }
+}

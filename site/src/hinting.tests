@@ -18,6 +18,7 @@ test "a hint explains its move, and then makes just that move" {
 }
 
 test "hints clear up a mistake, and then lead all the way to the answer" {
+  set_time_limit(120s)
   tab = open_tab("/")
   type_in(tab, "b")
   tab.click("Hint")

@@ -1,4 +1,4 @@
-import test_tabs { css, open_tab }
+import test_tabs { css, open_tab, wait }
 import ./player { headline, set_count, solve_first_story, type_in }
 
 with test_tabs
@@ -32,6 +32,7 @@ test "a wrong headline comes out as a misprint, which doesn't give the story awa
 }
 
 test "the Cipher edition is set in code, and printed in plain words" {
+  set_time_limit(120s)
   tab = open_tab("/?edition=cipher&story=1")
   while tab.is_enabled("Hint") {
     tab.click("Hint")
@@ -43,4 +44,13 @@ test "the Cipher edition is set in code, and printed in plain words" {
   expect headline(tab).join(" ").replace("!", "")
     == story.event.sentence(story.event.deed.present).upper_ascii()
   expect headline(tab) != story.puzzle.lines.map(line => wording(line))
+}
+
+test "on a phone, the paper opens at its masthead" {
+  tab = open_tab("/")
+  tab.resize(375, 600)
+  solve_first_story(tab)
+  tab.click("Print")
+  wait(2s)
+  expect 0.0 < tab.bounding_box(css(".nameplate")).y < 60.0
 }

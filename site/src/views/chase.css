@@ -24,7 +24,7 @@
 .set.hinted { --alloy: var(--hint) }
 .set[aria-pressed="true"] { --alloy: var(--molten) }
 .set:focus-visible { z-index: 1 }
-.outline { --alloy: var(--hint); opacity: 0.45; pointer-events: none }
+.outline { --alloy: var(--hint); opacity: 0.65; pointer-events: none }
 .preview { --alloy: var(--molten); opacity: 0.55; pointer-events: none }
 
 /* A piece is hot when it's set, and then cools. */
@@ -46,7 +46,7 @@
   grid-template-columns: repeat(var(--columns), var(--unit));
   height: var(--foot);
   color: #a4a9b1;
-  font: clamp(0.5rem, var(--unit) * 0.45, 0.8rem) / calc(var(--foot) - var(--leading)) var(--font-sans);
+  font: clamp(0.5rem, var(--unit) * 0.52, 0.8rem) / calc(var(--foot) - var(--leading)) var(--font-sans);
   text-align: center;
 }
 

@@ -26,7 +26,7 @@ fn advice() -> Text {
   }
 
   if game.frame.is_empty() {
-    return "Move each tray’s pieces into its line. A ticket names what its probe must cross, in no particular order."
+    return "Drag each tray’s pieces into its line. A ticket names what its probe must cross, in no particular order."
   }
 
   met = game.reports.count(report => report.verdict() == :met)

@@ -15,7 +15,6 @@
   position: relative;
   margin: 0;
   padding: 1rem clamp(1rem, 4vw, 2.2rem) 1.2rem;
-  outline: none;
   background: radial-gradient(ellipse at 50% 40%, #0000 60%, #a8803a33) var(--paper);
   color: var(--ink);
   font: 0.95rem / 1.3 var(--font-heading);
@@ -23,12 +22,12 @@
 }
 
 @keyframes roll-off {
-  from { clip-path: inset(0 0 100%); translate: 0 40vh }
+  from { clip-path: inset(0 0 100%) }
   to { clip-path: inset(0) }
 }
 
 .paper p { max-width: none; margin: 0; color: inherit }
-.nameplate { margin: 0; color: inherit; font: small-caps 700 clamp(2rem, 8vw, 3.4rem) / 1.15 var(--font-heading); text-align: center }
+.nameplate { margin: 0; outline: none; color: inherit; font: small-caps 700 clamp(2rem, 8vw, 3.4rem) / 1.15 var(--font-heading); text-align: center }
 
 .folio {
   display: flex;
@@ -80,7 +79,7 @@ aside b { display: block; letter-spacing: 0.1em; text-transform: uppercase }
 @media (width < 640px) {
   .folio { justify-content: center }
   .body { grid-template-columns: 1fr 1fr }
-  .report { grid-area: 1 / 1 / 2 / 3; padding: 0; border: 0 }
+  .report { grid-area: 1 / 1 / 2 / 3; padding: 0; border: 0; text-align: left }
 }
 
 @media print {

@@ -12,7 +12,7 @@ import ./glyphs { Inked }
 
 pub view FrontPage(printout: Printout) {
   <dialog.Dialog class="printout" aria-label="The front page" on.close={press.put_down()}>
-    <article class="paper" tabindex="-1" autofocus>
+    <article class="paper">
       match printout.outcome {
         :correct(story) => <Issue id={printout.id} story={story}/>
         :misprint(lines, objections) => <Misprint
@@ -58,7 +58,7 @@ view Misprint(id: StoryId, lines: [Line], objections: Int) {
 }
 
 view Masthead(id: StoryId, weather: Str) {
-  <h2 class="nameplate">"The Daily Quoin"</h2>
+  <h2 class="nameplate" tabindex="-1" autofocus>"The Daily Quoin"</h2>
   <p class="folio">
     <span>"{id.edition.title} edition, No. {id.number}"</span>
     <span>"Weather: {weather}"</span>

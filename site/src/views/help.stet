@@ -23,7 +23,7 @@ pub view Help(on.close) {
           "Pieces are one to four columns wide, with a nick for each. The dark ones are spaces."
         </li>
         <li>
-          "A probe runs down one column. Its ticket names what it crosses, but not in which line."
+          "A probe runs down one column. Its ticket names what it crosses, but not in which line. A ␣ is a space of any width."
         </li>
         <li>
           "There’s just one answer, and you never need to guess or to know the words. Identical pieces can go either way round."

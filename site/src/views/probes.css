@@ -16,8 +16,9 @@
   position: absolute;
   z-index: 2;
   top: 100%;
-  left: calc(50% - 1px);
-  width: 2px;
+  left: 50%;
+  width: clamp(1px, var(--unit) / 14, 2px);
+  translate: -50%;
   height: calc(0.5rem + var(--rim) + var(--lines) * var(--line-pitch));
   background: var(--wire);
   box-shadow: 1px 0 2px #0009;
@@ -28,7 +29,7 @@
 .probe.met::after { opacity: 0.55 }
 
 .ticket {
-  --size: clamp(0.72rem, var(--unit) * 0.62, 1.25rem);
+  --size: clamp(0.78rem, var(--unit) * 0.68, 1.25rem);
   display: grid;
   margin: 0 1px;
   padding: 0.25em 0 0.6em;
@@ -48,6 +49,6 @@
 
 .mark { position: relative; height: 1.2em }
 .mark.found { color: #0007 }
-.mark.blank::before { content: ""; position: absolute; inset: 0.55em calc(50% - 0.33em) 0.27em; border: 2px solid; border-top: 0 }
+.mark.blank::before { content: ""; position: absolute; inset: 0.55em calc(50% - 0.33em) 0.27em; border: 0.12em solid; border-top: 0 }
 .mark.found::after { content: ""; position: absolute; inset: 48% 12% auto; border-top: 1.5px solid #000a; rotate: -24deg }
 .mark.sought { background: var(--molten) }

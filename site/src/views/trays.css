@@ -27,6 +27,7 @@
 
 @media (width < 900px) {
   .trays { padding-bottom: calc(var(--rim) - var(--leading)) }
-  .tray { flex-wrap: wrap; row-gap: 4px; height: auto; padding-block: 4px }
-  .loose, .gone { display: grid; justify-content: center; min-width: 24px }
+  .tray { flex-wrap: wrap; row-gap: 4px; height: auto; padding: 4px 0 4px 1.4rem }
+  .tray-number { margin-left: -1.4rem }
+  .loose, .gone { display: grid; justify-content: center; min-width: 20px }
 }
