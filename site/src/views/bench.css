@@ -1,7 +1,7 @@
 /* Everything is measured in the width of one column, which is as large as the window allows. */
 .bench {
   --across: calc((100vw - 12rem) / (var(--columns) * 1.7));
-  --down: calc((100svh - 16.5rem) / (var(--lines) * 4.25));
+  --down: calc((100svh - 18rem) / (var(--lines) * 4.25));
   --frame-unit: min(var(--across), max(var(--down), 20px), 46px);
   --unit: var(--frame-unit);
   --tray-unit: calc(var(--frame-unit) * 0.7);

@@ -16,9 +16,9 @@
   position: absolute;
   z-index: 2;
   top: 100%;
-  left: 50%;
-  width: clamp(1px, var(--unit) / 14, 2px);
-  translate: -50%;
+  left: calc(50% - 1px);
+  width: 2px;
+  opacity: 0.8;
   height: calc(0.5rem + var(--rim) + var(--lines) * var(--line-pitch));
   background: var(--wire);
   box-shadow: 1px 0 2px #0009;
@@ -26,7 +26,7 @@
   transition: background-color 0.25s, opacity 0.25s;
 }
 
-.probe.met::after { opacity: 0.55 }
+.probe.met::after { opacity: 0.4 }
 
 .ticket {
   --size: clamp(0.78rem, var(--unit) * 0.68, 1.25rem);
