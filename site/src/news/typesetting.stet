@@ -17,7 +17,7 @@ pub fn typeset(sentence: Str, line_count: Int, width: Int, edit rng: Rng) -> Lis
 fn wrap(words: [Line], width: Int) -> List<List<Line>> {
   var groups = List<List<Line>>(), group = List<Line>()
   for word in words {
-    if not group.is_empty() and tightest_width(group + [word]) > width {
+    if not group.is_empty() and tightest_width(group) + 1 + total_width(word) > width {
       groups.push(replace(edit group, []))
     }
 

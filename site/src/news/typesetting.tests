@@ -11,6 +11,5 @@ test "every line is full, and still reads as its words" (seed: u16) {
   var rng = random.new(seed)
   lines = typeset("smug owl eats a big pie", 2, 27, edit rng) else panic("it fits")
   expect lines.map(line => total_width(line)) == [27, 27]
-  expect lines.map(line => Text(line.map(piece => "{piece.face}").join("").trim()))
-    == ["SMUG OWL", "EATS A BIG PIE"]
+  expect lines.map(line => pieces.wording(line)) == ["SMUG OWL", "EATS A BIG PIE"]
 }

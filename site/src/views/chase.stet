@@ -38,8 +38,7 @@ view FrameLine(at: Int) {
     class="line"
     class.target={@is_target}
     id="line-{at}"
-    role="group"
-    aria-label="Line {at + 1}"
+    role="presentation"
     on.pointermove={aim(event)}
     on.pointerleave={if not carry.drag.is_lifted { hand.aim(none) }}
     on.click={choose_place(event)}

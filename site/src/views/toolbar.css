@@ -1,9 +1,9 @@
 .toolbar { display: flex; flex-wrap: wrap; justify-content: center; gap: 0.5rem }
 button { min-height: 2.6rem }
 .hint { min-width: 5.6rem }
-.ready { animation: beckon 0.9s ease-in-out infinite alternate }
+.ready { box-shadow: 0 0 22px 2px #ff8a2099; animation: beckon 0.9s ease-in-out infinite alternate }
 
-@keyframes beckon { to { box-shadow: 0 0 22px 4px #ff8a2099 } }
+@keyframes beckon { to { transform: scale(1.06) } }
 
 /* A phone only has room for these buttons' icons, but a screen reader still needs their words. */
 @media (width < 600px) {

@@ -18,8 +18,7 @@ view Tray(at: Int, row: Row) {
   <div
     class="tray"
     id="tray-{at}"
-    role="group"
-    aria-label="Tray {at + 1}"
+    role="presentation"
     on.click={if hand.held is some(id) { hand.put_back(id) }}
   >
     <span class="tray-number" aria-hidden="true">"{at + 1}"</span>
