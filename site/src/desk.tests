@@ -25,7 +25,7 @@ test "a held piece, a hint, the cursor and Undo don't follow the player to anoth
   for _ in 0..4 { tab.press("down") }
   type_in(tab, "f")
   tab.click("Hint")
-  tab.click("V in tray 5")
+  tab.click("U in tray 5")
   expect tab.count(css("#bench [aria-pressed=true], .hinted")) == 2
   choose_edition(tab, "Morning")
   expect tab.count(css("#bench [aria-pressed=true], .hinted")) == 0 and tab.is_disabled("Undo")

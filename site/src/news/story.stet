@@ -40,11 +40,18 @@ pub fn write_story(id: StoryId) -> Story {
 
 fn attempt(edition: Edition, edit rng: Rng) -> Story? {
   event = invent_event(edit rng)
-  sentence = event.sentence(event.deed.present) + (if rng.chance(0.3) { "!" } else { "" })
+  sentence = word_headline(event, edition, edit rng)
   headline = try typeset(sentence, edition.line_count, edition.width, edit rng)
   lines = if edition == :cipher { encipher(headline, edit rng) } else { headline }
   probes = try choose_probes(lines, edition.width, edition.fewest_probes, edit rng)
   Story { event, puzzle: try Puzzle.checked(lines, edition.width, probes), headline }
+}
+
+fn word_headline(event: Event, edition: Edition, edit rng: Rng) -> Text {
+  // Without an outcry in front, only the longest words could fill five lines.
+  opening = if edition == :late { "{pick(words.outcries, edit rng)} " } else { "" }
+  ending = if rng.chance(0.3) { "!" } else { "" }
+  "{opening}{event.sentence(event.deed.present)}{ending}"
 }
 
 fn invent_event(edit rng: Rng) -> Event {

@@ -1,5 +1,10 @@
 // The newsroom's vocabulary. Any subject goes with any deed, object and sequel.
 
+pub const outcries = phrases("""
+  shock as, fury as, panic as, joy as, uproar as, chaos as, relief as, gasps as, dismay as,
+  cheers as, alarm as, outcry as
+  """)
+
 pub const adjectives = phrases("""
   local, rogue, smug, damp, tiny, elderly, giant, bored, furious, nervous, retired, masked, polite,
   haunted, wealthy, unpaid, sleepy, jealous, brave, soggy, famous, humble, shy, wobbly, grumpy,
