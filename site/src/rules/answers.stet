@@ -56,7 +56,8 @@ fn leads_only_to(original: [Line], probes: [Int], done: [Line]) -> Bool {
   }
 
   if done.size == original.size { return done == original }
-  choices = orders(original[done.size], 0, Search { original, probes, done })
+  wants = probes.map(column => still_wanted(original, done, column))
+  choices = orders(original[done.size], 0, wants)
   for at, line in choices {
     invariant every rival: List<Line> {
       if is_answer(rival, original, probes)
@@ -72,55 +73,56 @@ fn leads_only_to(original: [Line], probes: [Int], done: [Line]) -> Bool {
   true
 }
 
-type Search { original: [Line], probes: [Int], done: [Line] }
+// The faces that a probe names more often than the finished lines supply them.
+data Want { column: Int, faces: List<Char> }
 
-// A probe still wants a face if it names it more often than the finished lines supply it.
-spec fn is_wanted(search: Search, column: Int, face: Char) -> Bool {
-  crossings(search.done, column, face) < crossings(search.original, column, face)
+fn still_wanted(original: [Line], done: [Line], column: Int) -> Want {
+  claim result.column == column
+  claim every face: Char {
+    if crossings(done, column, face) < crossings(original, column, face) { result.faces.has(face) }
+  }
+
+  faces = original
+    .filter_map(line => face_at(line, column))
+    .filter(face => count_crossings(done, column, face) < count_crossings(original, column, face))
+  Want { column, faces }
 }
 
-spec fn suits(search: Search, line: [Piece], start: Int) -> Bool {
-  every column in search.probes {
-    if face_under(line, column - start) is some(face) { is_wanted(search, column, face) }
+spec fn suits(wants: [Want], line: [Piece], start: Int) -> Bool {
+  every want in wants {
+    if face_under(line, want.column - start) is some(face) { want.faces.has(face) }
   }
 }
 
-fn Search.allows(self, piece: Piece, start: Int) -> Bool {
-  claim result == every column in @probes {
-    if start <= column < start + piece.width { is_wanted(self, column, piece.face) }
-  }
-
-  @probes.all(
-    column => not piece.covers(start, column)
-      or count_crossings(@done, column, piece.face) < count_crossings(@original, column, piece.face)
-  )
+fn allows(wants: [Want], piece: Piece, start: Int) -> Bool {
+  wants.all(want => not piece.covers(start, want.column) or want.faces.has(piece.face))
 }
 
 // Every order of the tray's pieces, laid from `start`, that only gives probes faces that they want.
-fn orders(tray: [Piece], start: Int, search: Search) -> List<Line> {
+fn orders(tray: [Piece], start: Int, wants: [Want]) -> List<Line> {
   claim every line: Line {
-    if is_permutation(line, tray) and suits(search, line, start) { result.has(line) }
+    if is_permutation(line, tray) and suits(wants, line, start) { result.has(line) }
   }
 
   if tray.is_empty() { return [[]] }
   var found = List<Line>()
   for at, piece in tray {
     invariant every line: Line {
-      if is_permutation(line, tray) and suits(search, line, start) and tray[..at].has(line[0]) {
+      if is_permutation(line, tray) and suits(wants, line, start) and tray[..at].has(line[0]) {
         found.has(line)
       }
     }
 
-    if tray[..at].has(piece) or not search.allows(piece, start) { continue }
+    if tray[..at].has(piece) or not allows(wants, piece, start) { continue }
     rest = tray[..at] + tray[at + 1..]
-    lines = orders(rest, start + piece.width, search).map(ending => [piece] + ending)
+    lines = orders(rest, start + piece.width, wants).map(ending => [piece] + ending)
     prove every line: Line {
-      if is_permutation(line, tray) and suits(search, line, start) and line[0] == piece {
+      if is_permutation(line, tray) and suits(wants, line, start) and line[0] == piece {
         lines.has(line)
       }
     } by {
       rest_is_a_permutation(line, tray, at)
-      rest_suits(search, line, start)
+      rest_suits(wants, line, start)
       prove line == [piece] + line[1..]
     }
 
@@ -135,7 +137,7 @@ proof fn rest_is_a_permutation(line: [Piece], tray: [Piece], at: Int) {
   claim is_permutation(line[1..], tray[..at] + tray[at + 1..])
 }
 
-proof fn rest_suits(search: Search, line: [Piece], start: Int) {
-  require line.size > 0 and suits(search, line, start)
-  claim suits(search, line[1..], start + line[0].width)
+proof fn rest_suits(wants: [Want], line: [Piece], start: Int) {
+  require line.size > 0 and suits(wants, line, start)
+  claim suits(wants, line[1..], start + line[0].width)
 }
