@@ -41,3 +41,8 @@ test "every edition fits the width of a phone, a tablet and a laptop" {
     }
   }
 }
+
+test "clicking, typing and reloading at random breaks nothing" {
+  set_time_limit(5m)
+  open_tab(each("/", "/?edition=evening&story=3")).run_random_steps(80)
+}

@@ -11,6 +11,9 @@ Move is Json
 pub type Frame { pub readonly rows: List<Row> }
 
 pub fn Frame.spilled(lines: [Line], width: Int) -> Frame {
+  claim result.rows.size == lines.size
+  claim every at in 0..lines.size { is_permutation(result.rows[at].pieces, lines[at]) }
+
   Frame { rows: lines.map(line => Row.spilled(line, width)) }
 }
 

@@ -1,4 +1,5 @@
 // What each probe names, and how that compares with the pieces that have been set.
+import ./answers { crossings }
 import ./frame { Frame }
 import ./pieces { Line, face_at, face_under }
 
@@ -12,6 +13,7 @@ pub type Verdict = open | met | broken
 // The faces that a probe crosses. They're sorted, with spaces last, to hide which line has which.
 pub fn faces_named(lines: [Line], column: Int) -> List<Char> {
   claim is_permutation(result, lines.filter_map(line => face_under(line, column)))
+  claim every face: Char { result.count_of(face) == crossings(lines, column, face) }
   claim every at in 1..result.size { ticket_order(result[at - 1]) <= ticket_order(result[at]) }
 
   lines.filter_map(line => face_at(line, column)).sorted_by(ticket_order)

@@ -40,3 +40,12 @@ test "a dropped piece stays inside the frame, and slides into a gap that it's ov
   row.set(1, 0)
   expect row.landing(2, 3.1) == 3 and row.landing(2, 2.9) == 1
 }
+
+test "a row can be read exactly when its tray is empty" (moves: List<(u8, u8)>) {
+  var row = Row.spilled(spell("IT1"), 4)
+  for (piece, column) in moves {
+    (index, start) = (Int(piece % 3), Int(column % 4))
+    if row.fits(index, start) { row.set(index, start) }
+    expect (row.line() is not none) == row.loose().is_empty()
+  }
+}
