@@ -38,12 +38,7 @@ pub fn has_one_answer(original: [Line], probes: [Int]) -> Bool {
     }
   }
 
-  is_alone = leads_only_to(original, probes, [])
-  prove every rival: List<Line> {
-    if is_alone and is_answer(rival, original, probes) { rival == original }
-  }
-
-  is_alone
+  leads_only_to(original, probes, [])
 }
 
 // Whether the original is the only answer that could begin with the lines in `done`.

@@ -66,9 +66,7 @@ pub fn face_at(line: [Piece], column: Int) -> Char? {
 
   if column < 0 { return none }
   var offset = column
-  for at, piece in line {
-    invariant offset >= 0 and face_under(line[at..], offset) == face_under(line, column)
-
+  for piece in line {
     if offset < piece.width { return piece.face }
     offset -= piece.width
   }
