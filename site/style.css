@@ -28,3 +28,9 @@
 @media (prefers-reduced-motion: reduce) {
   *, ::before, ::after { animation: none !important; transition: none !important }
 }
+
+/* Only the front page goes on real paper. */
+@media print {
+  .shop:has(.printout) { background: none }
+  .shop:has(.printout) > :not(.printout) { display: none }
+}

@@ -54,3 +54,11 @@ test "on a phone, the paper opens at its masthead" {
   wait(2s)
   expect 0.0 < tab.bounding_box(css(".nameplate")).y < 60.0
 }
+
+test "a printout has the front page, without its buttons" {
+  tab = open_tab("/")
+  solve_first_story(tab)
+  tab.click("Print")
+  tab.set_printing(true)
+  expect tab.is_visible("The Daily Quoin") and not tab.is_visible("Next story")
+}

@@ -84,6 +84,7 @@ aside b { display: block; letter-spacing: 0.1em; text-transform: uppercase }
 
 @media print {
   .printout { max-height: none }
-  .paper { animation: none }
+  .printout::backdrop { background: white }
+  .paper { background: white; animation: none }
   .actions { display: none }
 }
