@@ -58,3 +58,14 @@ test "a finger can drag a piece or tap it into place, and a canceled touch sets 
   tab.tap(css("#line-0"))
   expect tab.is_visible("S in line 1, columns 8–9")
 }
+
+test "a piece that's held by its edge moves just as far as the pointer" {
+  tab = open_tab("/")
+  carry_to(tab, "M in tray 3", 3, 2.5)
+  tab.pointer_up()
+  point_at_column(tab, 3, 1.0)
+  tab.pointer_down()
+  point_at_column(tab, 3, 8.0)
+  tab.pointer_up()
+  expect tab.is_visible("M in line 3, columns 8–11")
+}

@@ -57,3 +57,13 @@ test "a piece that's set on another sends that one back to the tray" {
   click_column(tab, 3, 3.0)
   expect tab.is_visible("C in line 3, columns 2–4") and tab.is_visible("O in tray 3")
 }
+
+test "a piece is drawn as wide as its columns, with a nick for each, and strikes out its marks" {
+  tab = open_tab("/")
+  tab.click("U in tray 2")
+  click_column(tab, 2, 7.0)
+  (line, metal) = (tab.bounding_box(css("#line-1")), tab.bounding_box(css(".set .metal")))
+  expect (metal.width - line.width * 3.0 / 16.0).abs() < 1.0 and metal.y == line.y
+  expect tab.count(css(".set .metal > rect")) == 3
+  expect tab.texts(css(".mark.found")) == ["U", "U"]
+}
