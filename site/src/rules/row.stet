@@ -37,6 +37,11 @@ pub fn Row.fits(self, index: Int, start: Int) -> Bool {
 
 // Whether the piece `other` is in the way of setting the piece `index` at `start`.
 pub fn Row.blocks(self, other: Int, index: Int, start: Int) -> Bool {
+  require 0 <= index < @pieces.size
+  claim result == any column in start..start + @pieces[index].width {
+    other != index and @starts[other] is some(at) and @pieces[other].covers(at, column)
+  }
+
   other_start = @starts[other] else return false
   other != index
     and other_start < start + @pieces[index].width
