@@ -1,5 +1,5 @@
 import test_tabs { BrowserTab, css, open_tab }
-import ./player { headline, set_count, solve_first_story, type_in }
+import ./player { coach, headline, set_count, solve_first_story, type_in }
 
 with test_tabs
 
@@ -51,4 +51,18 @@ test "a broken link opens the first story" {
 test "the last story that a link can name has no later one" {
   tab = open_tab("/?edition=morning&story=9223372036854775807")
   expect tab.is_disabled("Later story")
+}
+
+// The page runs as JavaScript, and the last story's number is too large for its floats.
+test "an old link opens the story that it always did" {
+  set_time_limit(120s)
+  (edition, answer) = each(
+    ("morning", "mayorpawns2a1trifle"),
+    ("evening", "1wealthy1lobster34tames32winter3"),
+    ("late", "1uproar1as4walrus34arrests33the4mint2on2stilts!2"),
+    ("cipher", "1tfdhck33mxeefs22pdyyfsb1x2hxgxf1"),
+  )
+  tab = open_tab("/?edition={edition}&story=9223372036854775807")
+  type_in(tab, answer)
+  expect coach(tab) == "Every probe agrees. Roll the press!"
 }
