@@ -24,3 +24,24 @@ test "a misprint isn't kept" {
   expect tab.count(css(".clipping")) == 0
     and tab.screen().contains("Nothing has gone to press yet.")
 }
+
+test "a Cipher back issue is listed and reprinted in plain words, ahead of an older one" {
+  set_time_limit(120s)
+  tab = open_tab("/?edition=cipher&story=1")
+  older = `[{"id":{"edition":"evening","number":1},"headline":"MOODY PUFFIN WEDS THE OPERA!"}]`
+  tab.store(:local, "clippings", older)
+  type_in(tab, "2tasbpd41jqdz!ypf1srp3fpx2to1lrqkp1")
+  expect tab.count(css(".story-number.printed")) == 0
+  for button in ["Print", "Put it down", "Back issues"] { tab.click(button) }
+  expect tab.count(css(".story-number.printed")) == 1
+  expect tab.texts(css(".clipping")) == [
+    "BUTLER FORGIVES THE SEA BY PHONE Cipher edition, No. 1",
+    "MOODY PUFFIN WEDS THE OPERA! Evening edition, No. 1",
+  ]
+
+  tab.click(css(".clipping b", text: "BUTLER FORGIVES THE SEA BY PHONE"))
+  expect headline(tab) == ["BUTLER", "FORGIVES", "THE SEA", "BY PHONE"]
+  tab.click("Put it down")
+  tab.click(css(".clipping b", text: "MOODY PUFFIN WEDS THE OPERA!"))
+  expect headline(tab) == ["MOODY", "PUFFIN", "WEDS THE", "OPERA!"]
+}
