@@ -1,5 +1,6 @@
 // What counts as an answer to a puzzle, and a search that's proved to miss no second answer.
-import ./pieces { Line, Piece, face_at, face_under }
+import ./counting { no_more_means_as_many }
+import ./pieces { Line, Piece, face_at, face_under, order_keeps_width }
 
 // Each line uses every one of the original line's pieces, once.
 pub spec fn uses_same_pieces(lines: [Line], original: [Line]) -> Bool {
@@ -25,6 +26,57 @@ pub spec fn crossings(lines: [Line], column: Int, face: Char) -> Int {
   lines.count(line => face_under(line, column) == face)
 }
 
+// The faces that a probe crosses, from top to bottom.
+spec fn faces_under(lines: [Line], column: Int) -> [Char] {
+  claim every face: Char { result.count_of(face) == crossings(lines, column, face) }
+
+  last = lines.last() else return []
+  above = faces_under(lines[..lines.size - 1], column)
+  if face_under(last, column) is some(face) { above + [face] } else { above }
+}
+
+pub spec fn is_only_answer(original: [Line], probes: [Int]) -> Bool {
+  every rival: List<Line> {
+    if is_answer(rival, original, probes) { rival == original }
+  }
+}
+
+// No probe crosses a face more often than it does in the original.
+pub spec fn has_no_strays(lines: [Line], original: [Line], probes: [Int]) -> Bool {
+  every column in probes {
+    every face: Char {
+      crossings(lines, column, face) <= crossings(original, column, face)
+    }
+  }
+}
+
+// Once all the pieces are used, a probe that has nothing extra has nothing missing either.
+pub proof fn no_strays_is_an_answer(lines: [Line], original: [Line], probes: [Int]) {
+  require uses_same_pieces(lines, original) and has_no_strays(lines, original, probes)
+  claim is_answer(lines, original, probes)
+
+  prove every column in probes {
+    every face: Char {
+      crossings(lines, column, face) == crossings(original, column, face)
+    }
+  } by {
+    crosses_as_many(lines, original, column)
+    no_more_means_as_many(faces_under(lines, column), faces_under(original, column))
+  }
+}
+
+proof fn crosses_as_many(lines: [Line], original: [Line], column: Int) {
+  require uses_same_pieces(lines, original)
+  claim faces_under(lines, column).size == faces_under(original, column).size
+
+  if lines.size > 0 {
+    last = lines.size - 1
+    prove is_permutation(lines[last], original[last])
+    order_keeps_width(lines[last], original[last])
+    crosses_as_many(lines[..last], original[..last], column)
+  }
+}
+
 fn count_crossings(lines: [Line], column: Int, face: Char) -> Int {
   claim result == crossings(lines, column, face)
 
@@ -32,11 +84,7 @@ fn count_crossings(lines: [Line], column: Int, face: Char) -> Int {
 }
 
 pub fn has_one_answer(original: [Line], probes: [Int]) -> Bool {
-  claim if result {
-    every rival: List<Line> {
-      if is_answer(rival, original, probes) { rival == original }
-    }
-  }
+  claim result == is_only_answer(original, probes)
 
   leads_only_to(original, probes, [])
 }
@@ -44,13 +92,20 @@ pub fn has_one_answer(original: [Line], probes: [Int]) -> Bool {
 // Whether the original is the only answer that could begin with the lines in `done`.
 fn leads_only_to(original: [Line], probes: [Int], done: [Line]) -> Bool {
   require done.size <= original.size
+  proved require uses_same_pieces(done, original[..done.size])
+  proved require has_no_strays(done, original, probes)
+  claim if not result { not is_only_answer(original, probes) }
   claim if result {
     every rival: List<Line> {
       if is_answer(rival, original, probes) and rival[..done.size] == done { rival == original }
     }
   }
 
-  if done.size == original.size { return done == original }
+  if done.size == original.size {
+    proof no_strays_is_an_answer(done, original, probes)
+    return done == original
+  }
+
   wants = probes.map(column => still_wanted(original, done, column))
   choices = orders(original[done.size], 0, wants)
   for at, line in choices {
@@ -74,7 +129,7 @@ data Want { column: Int, faces: List<Char> }
 fn still_wanted(original: [Line], done: [Line], column: Int) -> Want {
   claim result.column == column
   claim every face: Char {
-    if crossings(done, column, face) < crossings(original, column, face) { result.faces.has(face) }
+    result.faces.has(face) == (crossings(done, column, face) < crossings(original, column, face))
   }
 
   faces = original
@@ -99,6 +154,8 @@ fn orders(tray: [Piece], start: Int, wants: [Want]) -> List<Line> {
     if is_permutation(line, tray) and suits(wants, line, start) { result.has(line) }
   }
 
+  claim every line in result { is_permutation(line, tray) and suits(wants, line, start) }
+
   if tray.is_empty() { return [[]] }
   var found = List<Line>()
   for at, piece in tray {
@@ -107,6 +164,8 @@ fn orders(tray: [Piece], start: Int, wants: [Want]) -> List<Line> {
         found.has(line)
       }
     }
+
+    invariant every line in found { is_permutation(line, tray) and suits(wants, line, start) }
 
     if tray[..at].has(piece) or not allows(wants, piece, start) { continue }
     rest = tray[..at] + tray[at + 1..]

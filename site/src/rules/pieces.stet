@@ -60,6 +60,13 @@ pub fn Piece.covers(self, start: Int, column: Int) -> Bool { start <= column < s
 
 pub fn total_width(pieces: [Piece]) -> Int { pieces.sum(piece => Int(piece.width)) }
 
+pub proof fn order_keeps_width(line: [Piece], other: [Piece]) {
+  require is_permutation(line, other)
+  claim total_width(line) == total_width(other)
+
+  permutation_sum(line, other, piece => Int(piece.width))
+}
+
 // What a probe down this column meets in the line, or none if it misses the line.
 pub fn face_at(line: [Piece], column: Int) -> Char? {
   claim result == face_under(line, column)
@@ -76,6 +83,8 @@ pub fn face_at(line: [Piece], column: Int) -> Char? {
 
 // The definition of `face_at` that claims go by.
 pub spec fn face_under(line: [Piece], column: Int) -> Char? {
+  claim (result is not none) == (0 <= column < total_width(line))
+
   first = line.first() else return none
   if column < 0 { return none }
   if column < first.width { some(first.face) } else { face_under(line[1..], column - first.width) }

@@ -1,5 +1,5 @@
 // A puzzle that keeps the brief's rules. There's no way to make one that doesn't.
-import ./answers { has_one_answer, is_answer }
+import ./answers { has_one_answer, is_answer, is_only_answer }
 import ./pieces { Line, total_width }
 
 pub type Puzzle {
@@ -16,6 +16,11 @@ pub type Puzzle {
   }
 
 pub fn Puzzle.checked(take lines: List<Line>, width: Int, take probes: List<Int>) -> Puzzle? {
+  // No fair puzzle is thrown away.
+  claim (result is not none)
+    == ((every line in lines { total_width(line) == width })
+      and (every column in probes { 0 <= column < width })
+      and is_only_answer(lines, probes))
   claim if result is some(puzzle) {
     puzzle.lines == lines and puzzle.width == width and puzzle.probes == probes
   }
