@@ -16,3 +16,12 @@ pub proof fn no_more_means_as_many<T: Exact>(part: [T], whole: [T]) {
     }
   }
 }
+
+// Counting an item's copies is the same as counting the indexes that have one.
+pub proof fn count_by_index<T: Exact>(items: [T], item: T, has_it: fn(Int) -> Bool) {
+  require every i in 0..items.size { has_it(i) == identical(items[i], item) }
+  claim range_list(0, items.size).count(has_it) == items.count_of(item)
+  decreases items.size
+
+  if items.size > 0 { count_by_index(items[..items.size - 1], item, has_it) }
+}

@@ -90,5 +90,10 @@ pub spec fn face_under(line: [Piece], column: Int) -> Char? {
   if column < first.width { some(first.face) } else { face_under(line[1..], column - first.width) }
 }
 
+// The line has such a piece, with its left edge at `start`.
+pub spec fn stands_in(line: [Piece], piece: Piece, start: Int) -> Bool {
+  any at in 0..line.size { line[at] == piece and total_width(line[..at]) == start }
+}
+
 // What the line says, for someone who reads it.
 pub fn wording(line: [Piece]) -> Text { line.map(piece => "{piece.face}").join("").trim() }

@@ -1,5 +1,8 @@
 // One line of the frame while the player works on it. Pieces can be set anywhere, with gaps.
-import ./pieces { Line, Piece, total_width }
+import ./counting { count_by_index }
+import ./pieces { Line, Piece, stands_in, total_width }
+
+part proofs/row
 
 pub type Row {
   pub readonly width: Int,
@@ -118,15 +121,21 @@ pub fn Row.landing(self, index: Int, middle: F64) -> Int {
 pub fn Row.line(self) -> Line? {
   claim if result is some(line) { total_width(line) == @width and @shows(line) }
 
+  // If its pieces add up to its width, it can be read exactly when they're all set.
+  claim if total_width(@pieces) == @width { (result is not none) == @has_empty_tray() }
+  claim if total_width(@pieces) == @width and result is some(line) { @is_part_of(line) }
+
   var line = List<Piece>(), column = 0
   while column != @width {
     invariant column == total_width(line) and @shows(line)
 
+    proof next_piece_is_set(self, line)
     piece = @pieces[try @starts.find(column)]
     line.push(piece)
     column += piece.width
   }
 
+  proof whole_line_has_every_piece(self, line)
   line
 }
 
@@ -137,4 +146,31 @@ pub spec fn Row.shows(self, line: [Piece]) -> Bool {
       @pieces[i] == line[at] and @starts[i] == some(total_width(line[..at]))
     }
   }
+}
+
+pub spec fn Row.has_empty_tray(self) -> Bool {
+  every start in @starts { start is not none }
+}
+
+// The row has this line's pieces, wherever they are now, and is as wide as it.
+pub spec fn Row.is_for(self, line: [Piece]) -> Bool {
+  is_permutation(@pieces, line) and total_width(line) == @width
+}
+
+// The row has this line's pieces, and each one that's set is where the line has such a piece.
+pub spec fn Row.is_part_of(self, line: [Piece]) -> Bool {
+  @is_for(line) and every i in 0..@pieces.size {
+    if @starts[i] is some(start) { stands_in(line, @pieces[i], start) }
+  }
+}
+
+// The piece with this index is set, and is in this column.
+pub spec fn Row.covers(self, index: Int, column: Int) -> Bool {
+  0 <= index < @pieces.size
+    and @starts[index] is some(start)
+    and start <= column < start + @pieces[index].width
+}
+
+pub spec fn Row.is_filled_at(self, column: Int) -> Bool {
+  any i in 0..@pieces.size { @covers(i, column) }
 }

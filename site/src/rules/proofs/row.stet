@@ -1,0 +1,133 @@
+// Why a row can be read exactly when its tray is empty.
+part of row
+
+// How many of the columns before `end` this piece is in.
+spec fn Row.share(self, index: Int, end: Int) -> Int {
+  if not (0 <= index < @pieces.size) { return 0 }
+  start = @starts[index] else return 0
+  max(0, min(end - start, Int(@pieces[index].width)))
+}
+
+spec fn Row.shares(self, end: Int) -> Int { range_list(0, @pieces.size).sum(i => @share(i, end)) }
+
+// Pieces don't overlap, so their shares count each filled column once.
+proof fn shares_count_columns(row: Row, end: Int) {
+  require end >= 0
+  claim row.shares(end) <= end
+  claim (row.shares(end) == end) == every column in 0..end { row.is_filled_at(column) }
+  decreases end
+
+  indexes = range_list(0, row.pieces.size)
+  if end == 0 {
+    sum_bounds(indexes, i => row.share(i, end), 0, 0)
+  } else {
+    shares_count_columns(row, end - 1)
+    if indexes.first_where(i => row.covers(i, end - 1)) is some(index) {
+      sum_differs_at(indexes, index, i => row.share(i, end), i => row.share(i, end - 1))
+      prove row.shares(end) == row.shares(end - 1) + 1
+    } else {
+      prove every i in 0..row.pieces.size { indexes[i] == i and not row.covers(i, end - 1) }
+      sum_same(indexes, i => row.share(i, end), i => row.share(i, end - 1))
+      prove row.shares(end) == row.shares(end - 1)
+    }
+  }
+}
+
+// A piece's share of the whole row is its width if it's set, and nothing if it isn't.
+proof fn shares_count_widths(row: Row, count: Int) {
+  require 0 <= count <= row.pieces.size
+
+  spec filled = range_list(0, count).sum(i => row.share(i, row.width))
+  claim filled <= total_width(row.pieces[..count])
+  claim (filled == total_width(row.pieces[..count]))
+    == every i in 0..count { row.starts[i] is not none }
+
+  decreases count
+
+  if count > 0 { shares_count_widths(row, count - 1) }
+}
+
+proof fn full_when_tray_is_empty(row: Row) {
+  require total_width(row.pieces) == row.width
+  claim row.has_empty_tray() == every column in 0..row.width { row.is_filled_at(column) }
+
+  shares_count_columns(row, row.width)
+  shares_count_widths(row, row.pieces.size)
+}
+
+spec fn Row.starts_before(self, index: Int, piece: Piece, end: Int) -> Bool {
+  0 <= index < @pieces.size
+    and @pieces[index] == piece
+    and @starts[index] is some(start)
+    and start < end
+}
+
+// What has been read so far fills its columns, and is all that's set in them.
+proof fn read_part_is_whole(row: Row, line: [Piece]) {
+  require row.shows(line)
+
+  spec end = total_width(line)
+  claim every column in 0..end { row.is_filled_at(column) }
+  claim every i in 0..row.pieces.size {
+    if row.starts[i] is some(start) and start < end {
+      start + row.pieces[i].width <= end and stands_in(line, row.pieces[i], start)
+    }
+  }
+
+  claim every piece: Piece {
+    line.count_of(piece)
+      == range_list(0, row.pieces.size).count(i => row.starts_before(i, piece, end))
+  }
+
+  decreases line.size
+
+  if line.size == 0 { return }
+  earlier = line[..line.size - 1]
+  edge = total_width(earlier)
+  read_part_is_whole(row, earlier)
+  indexes = range_list(0, row.pieces.size)
+  if row.starts.find(edge) is some(index) {
+    prove row.pieces[index] == line[line.size - 1]
+    prove every column in edge..end { row.covers(index, column) }
+    prove every piece: Piece {
+      line.count_of(piece) == indexes.count(i => row.starts_before(i, piece, end))
+    } by {
+      count_differs_at(
+        indexes,
+        index,
+        i => row.starts_before(i, piece, end),
+        i => row.starts_before(i, piece, edge),
+      )
+    }
+  }
+}
+
+proof fn next_piece_is_set(row: Row, line: [Piece]) {
+  require row.shows(line) and total_width(line) != row.width
+  claim if total_width(row.pieces) == row.width and row.has_empty_tray() {
+    row.starts.has(total_width(line))
+  }
+
+  if total_width(row.pieces) == row.width and row.has_empty_tray() {
+    full_when_tray_is_empty(row)
+    read_part_is_whole(row, line)
+    if line.size > 0 {
+      prove total_width(line[..line.size - 1]) + line[line.size - 1].width <= row.width
+    }
+
+    prove row.is_filled_at(total_width(line))
+  }
+}
+
+proof fn whole_line_has_every_piece(row: Row, line: [Piece]) {
+  require row.shows(line) and total_width(line) == row.width
+  claim if total_width(row.pieces) == row.width { row.has_empty_tray() and row.is_part_of(line) }
+
+  if total_width(row.pieces) == row.width {
+    full_when_tray_is_empty(row)
+    read_part_is_whole(row, line)
+    prove every piece: Piece { line.count_of(piece) == row.pieces.count_of(piece) } by {
+      count_by_index(row.pieces, piece, i => row.starts_before(i, piece, row.width))
+    }
+  }
+}
