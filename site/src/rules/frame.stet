@@ -1,6 +1,6 @@
 // The whole frame, as the player has it.
 import json { Json }
-import ./pieces { Line, Piece }
+import ./pieces { Line, Piece, order_keeps_width, total_width }
 import ./row { Row }
 
 pub data PieceId { row: Int, index: Int }
@@ -13,6 +13,8 @@ pub type Frame { pub readonly rows: List<Row> }
 pub fn Frame.spilled(lines: [Line], width: Int) -> Frame {
   claim result.rows.size == lines.size
   claim every at in 0..lines.size { is_permutation(result.rows[at].pieces, lines[at]) }
+  claim if every line in lines { total_width(line) == width } { result.is_for(lines) }
+  claim result.has_nothing_set()
 
   Frame { rows: lines.map(line => Row.spilled(line, width)) }
 }
@@ -22,19 +24,56 @@ pub fn Frame.piece(self, id: PieceId) -> Piece { @rows[id.row].pieces[id.index] 
 pub fn Frame.start(self, id: PieceId) -> Int? { @rows[id.row].starts[id.index] }
 
 pub fn Frame.fits(self, move: Move) -> Bool {
+  // Any piece may go anywhere inside its own line.
+  claim result
+    == (@has(move.id)
+      and move.start >= 0
+      and move.start + @piece(move.id).width <= @rows[move.id.row].width)
+
   0 <= move.id.row < @rows.size and @rows[move.id.row].fits(move.id.index, move.start)
 }
 
-pub fn Frame.set(edit self, move: Move) { @rows[move.id.row].set(move.id.index, move.start) }
+pub fn Frame.set(edit self, move: Move) {
+  claim @has_same_pieces(old self) and @start(move.id) == move.start
 
-pub fn Frame.lift(edit self, id: PieceId) { @rows[id.row].lift(id.index) }
+  // The pieces that it lands on go back to their tray, and no others move.
+  claim every other: PieceId {
+    if @has(other) and other != move.id {
+      @start(other)
+        == (if (old self).lands_on(move, other) { none } else { (old self).start(other) })
+    }
+  }
+
+  @rows[move.id.row].set(move.id.index, move.start)
+}
+
+pub fn Frame.lift(edit self, id: PieceId) {
+  claim @has_same_pieces(old self) and @start(id) is none
+  claim every other: PieceId {
+    if @has(other) and other != id { @start(other) == (old self).start(other) }
+  }
+
+  @rows[id.row].lift(id.index)
+}
 
 pub fn Frame.clear(edit self) {
-  for move in @moves() { @lift(move.id) }
+  claim @has_same_pieces(old self) and @has_nothing_set()
+
+  moves = @moves()
+  for done, move in moves {
+    invariant @has_same_pieces(old self)
+    invariant every left: Move {
+      if @has_made(left) { moves[done..].has(left) }
+    }
+
+    @lift(move.id)
+  }
 }
 
 // A move for each piece that's set.
 pub fn Frame.moves(self) -> List<Move> {
+  claim every move: Move { result.has(move) == @has_made(move) }
+
   var moves = List<Move>()
   for at, row in @rows {
     for index, place in row.starts {
@@ -47,7 +86,11 @@ pub fn Frame.moves(self) -> List<Move> {
 
 pub fn Frame.is_empty(self) -> Bool { @moves().is_empty() }
 
-pub fn Frame.loose_count(self) -> Int { @rows.sum(row => row.starts.count(start => start is none)) }
+pub fn Frame.loose_count(self) -> Int {
+  claim result >= 0 and (result == 0) == @has_empty_trays()
+
+  @rows.sum(row => row.starts.count(start => start is none))
+}
 
 // The faces that are set in a column, from top to bottom.
 pub fn Frame.faces_in(self, column: Int) -> List<Char> {
@@ -56,8 +99,77 @@ pub fn Frame.faces_in(self, column: Int) -> List<Char> {
 
 // The lines as they would print, or none while any has a gap.
 pub fn Frame.lines(self) -> List<Line>? {
+  claim if @adds_up() { (result is not none) == @has_empty_trays() }
+
+  // Each line fills the frame, uses all of its pieces once, and has each where it was set.
+  claim if @adds_up() and result is some(lines) { @is_part_of(lines) }
+
   var lines = List<Line>()
   for row in @rows { lines.push(try row.line()) }
 
   lines
+}
+
+pub spec fn Frame.has(self, id: PieceId) -> Bool {
+  0 <= id.row < @rows.size and 0 <= id.index < @rows[id.row].pieces.size
+}
+
+pub spec fn Frame.has_made(self, move: Move) -> Bool {
+  @has(move.id) and @start(move.id) == move.start
+}
+
+pub spec fn Frame.has_nothing_set(self) -> Bool {
+  every move: Move { not @has_made(move) }
+}
+
+pub spec fn Frame.has_empty_trays(self) -> Bool {
+  every row in @rows { row.has_empty_tray() }
+}
+
+// The move would put its piece in a column of its line that the other piece is in.
+pub spec fn Frame.lands_on(self, move: Move, other: PieceId) -> Bool {
+  @has(move.id)
+    and other.row == move.id.row
+    and any column in move.start..move.start + @piece(move.id).width {
+      @rows[other.row].covers(other.index, column)
+    }
+}
+
+// The two differ only in where their pieces are.
+pub spec fn Frame.has_same_pieces(self, other: Frame) -> Bool {
+  @rows.size == other.rows.size and every at in 0..@rows.size {
+    @rows[at].pieces == other.rows[at].pieces and @rows[at].width == other.rows[at].width
+  }
+}
+
+// Each row has just enough pieces to fill it.
+pub spec fn Frame.adds_up(self) -> Bool {
+  every row in @rows { total_width(row.pieces) == row.width }
+}
+
+// It has these lines' pieces, wherever they are now, and is as wide as the lines.
+pub spec fn Frame.is_for(self, lines: [Line]) -> Bool {
+  @rows.size == lines.size and every at in 0..lines.size { @rows[at].is_for(lines[at]) }
+}
+
+// It has these lines' pieces, and each one that's set is where its line has such a piece.
+pub spec fn Frame.is_part_of(self, lines: [Line]) -> Bool {
+  @rows.size == lines.size and every at in 0..lines.size { @rows[at].is_part_of(lines[at]) }
+}
+
+// A frame that was spilled from some lines stays theirs, whatever is set, lifted or cleared.
+pub proof fn play_keeps_the_pieces(before: Frame, after: Frame, lines: [Line]) {
+  require before.is_for(lines) and after.has_same_pieces(before)
+  claim after.is_for(lines)
+}
+
+pub proof fn spilled_pieces_add_up(frame: Frame, lines: [Line]) {
+  require frame.is_for(lines)
+  claim frame.adds_up()
+
+  prove every at in 0..lines.size {
+    total_width(frame.rows[at].pieces) == frame.rows[at].width
+  } by {
+    order_keeps_width(frame.rows[at].pieces, lines[at])
+  }
 }
