@@ -94,6 +94,8 @@ pub fn Frame.loose_count(self) -> Int {
 
 // The faces that are set in a column, from top to bottom.
 pub fn Frame.faces_in(self, column: Int) -> List<Char> {
+  claim every face: Char { result.count_of(face) == @crossings(column, face) }
+
   @rows.filter_map(row => row.index_at(column).map(index => row.pieces[index].face))
 }
 
@@ -124,6 +126,11 @@ pub spec fn Frame.has_nothing_set(self) -> Bool {
 
 pub spec fn Frame.has_empty_trays(self) -> Bool {
   every row in @rows { row.has_empty_tray() }
+}
+
+// How many pieces with this face are set in the column.
+pub spec fn Frame.crossings(self, column: Int, face: Char) -> Int {
+  @rows.count(row => row.has_face(column, face))
 }
 
 // The move would put its piece in a column of its line that the other piece is in.

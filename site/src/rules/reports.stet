@@ -1,7 +1,7 @@
 // What each probe names, and how that compares with the pieces that have been set.
 import ./answers { crossings }
 import ./frame { Frame }
-import ./pieces { Line, face_at, face_under }
+import ./pieces { Line, blank, face_at, face_under }
 
 pub data Mark { face: Char, is_met: Bool }
 
@@ -14,24 +14,50 @@ pub type Verdict = open | met | broken
 pub fn faces_named(lines: [Line], column: Int) -> List<Char> {
   claim is_permutation(result, lines.filter_map(line => face_under(line, column)))
   claim every face: Char { result.count_of(face) == crossings(lines, column, face) }
-  claim every at in 1..result.size { ticket_order(result[at - 1]) <= ticket_order(result[at]) }
+  claim every at in 1..result.size { is_in_order(result[at - 1], result[at]) }
 
-  lines.filter_map(line => face_at(line, column)).sorted_by(ticket_order)
+  lines.filter_map(line => face_at(line, column)).sorted_by(face => (face == blank, face))
 }
 
-fn ticket_order(face: Char) -> Char {
-  if face == pieces.blank { '~' } else { face }
+spec fn is_in_order(face: Char, next: Char) -> Bool {
+  next == blank or (face != blank and face <= next)
 }
 
 pub fn report(lines: [Line], column: Int, frame: Frame) -> Report {
+  claim result.column == column and result.is_true_of(lines, frame) and result.is_sorted()
+
+  named = faces_named(lines, column)
   var marks = List<Mark>(), strays = frame.faces_in(column)
-  for face in faces_named(lines, column) {
+  for done, face in named {
+    invariant marks.size == done and every at in 0..done { marks[at].face == named[at] }
+    invariant every other: Char {
+      tallies(marks, strays, other, named[..done].count_of(other), frame.crossings(column, other))
+    }
+
     found = strays.find(face)
     if found is some(at) { _ = strays.remove(at) }
     marks.push(Mark { face, is_met: found is not none })
   }
 
   Report { column, marks, strays }
+}
+
+// It names what its probe crosses in these lines, and compares that with what's set in the frame.
+pub spec fn Report.is_true_of(self, lines: [Line], frame: Frame) -> Bool {
+  every face: Char {
+    tallies(@marks, @strays, face, crossings(lines, @column, face), frame.crossings(@column, face))
+  }
+}
+
+// A face has `named` marks. Each piece that's set crosses one off, and any more are strays.
+spec fn tallies(marks: [Mark], strays: [Char], face: Char, named: Int, set: Int) -> Bool {
+  marks.count(mark => mark.face == face and mark.is_met) == min(named, set)
+    and marks.count(mark => mark.face == face and not mark.is_met) == max(named - set, 0)
+    and strays.count_of(face) == max(set - named, 0)
+}
+
+pub spec fn Report.is_sorted(self) -> Bool {
+  every at in 1..@marks.size { is_in_order(@marks[at - 1].face, @marks[at].face) }
 }
 
 // How many more pieces with this face have to cross the probe.

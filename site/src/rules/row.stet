@@ -87,6 +87,9 @@ pub fn Row.indexes(self) -> List<Int> { List.filled_by(@pieces.size, index => in
 pub fn Row.loose(self) -> List<Int> { @indexes().filter(index => @starts[index] is none) }
 
 pub fn Row.index_at(self, column: Int) -> Int? {
+  claim (result is not none) == @is_filled_at(column)
+  claim if result is some(index) { @covers(index, column) }
+
   for index, piece in @pieces {
     if @starts[index] is some(start) and piece.covers(start, column) { return index }
   }
@@ -173,4 +176,8 @@ pub spec fn Row.covers(self, index: Int, column: Int) -> Bool {
 
 pub spec fn Row.is_filled_at(self, column: Int) -> Bool {
   any i in 0..@pieces.size { @covers(i, column) }
+}
+
+pub spec fn Row.has_face(self, column: Int, face: Char) -> Bool {
+  any i in 0..@pieces.size { @covers(i, column) and @pieces[i].face == face }
 }
