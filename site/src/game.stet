@@ -4,7 +4,7 @@ import ./drafts
 import ./links
 import ./news/story { StoryId, write_story }
 import ./rules/frame { Frame, Move, PieceId }
-import ./rules/reports { report }
+import ./rules/play
 
 pub var id = links.story_in_address() else drafts.latest()
 pub live story = write_story(@id)
@@ -15,8 +15,11 @@ pub var history = undo.History<Frame>.new()
 // This counts the changes to the frame.
 pub var revision = 0
 
-pub live reports = @puzzle.probes.map(column => report(@puzzle.lines, column, @frame))
-pub live is_solved = @frame.lines() is some(lines) and @puzzle.accepts(lines)
+pub live reports = play.tickets(@puzzle, @frame)
+pub live is_solved = play.is_solved(@puzzle, @frame)
+
+// The proofs about tickets, hints and the press take this as given.
+tested claim play.belong_together(@puzzle, @frame)
 
 pub fn open(next: StoryId) {
   @id = next

@@ -95,5 +95,28 @@ pub spec fn stands_in(line: [Piece], piece: Piece, start: Int) -> Bool {
   any at in 0..line.size { line[at] == piece and total_width(line[..at]) == start }
 }
 
+pub proof fn probe_meets_piece(line: [Piece], piece: Piece, start: Int, column: Int) {
+  require stands_in(line, piece, start) and start <= column < start + piece.width
+  claim face_under(line, column) == piece.face
+
+  prove every at in 0..line.size {
+    if line[at] == piece and total_width(line[..at]) == start {
+      face_under(line, column) == piece.face
+    }
+  } by {
+    probe_meets_index(line, at, column)
+  }
+}
+
+proof fn probe_meets_index(line: [Piece], at: Int, column: Int) {
+  require 0 <= at < line.size and 0 <= column - total_width(line[..at]) < line[at].width
+  claim face_under(line, column) == line[at].face
+
+  if at > 0 {
+    prove line[..at] == [line[0]] + line[1..][..at - 1]
+    probe_meets_index(line[1..], at - 1, column - line[0].width)
+  }
+}
+
 // What the line says, for someone who reads it.
 pub fn wording(line: [Piece]) -> Text { line.map(piece => "{piece.face}").join("").trim() }

@@ -69,3 +69,22 @@ pub fn Report.verdict(self) -> Verdict {
   if not @strays.is_empty() { return :broken }
   if @marks.all(mark => mark.is_met) { :met } else { :open }
 }
+
+// A ticket is red if some face is set too often, and green if each is set just often enough.
+pub proof fn verdict_follows_counts(ticket: Report, lines: [Line], frame: Frame) {
+  require ticket.is_true_of(lines, frame)
+  claim (ticket.verdict() == :broken) == any face: Char {
+    frame.crossings(ticket.column, face) > crossings(lines, ticket.column, face)
+  }
+
+  claim (ticket.verdict() == :met) == every face: Char {
+    frame.crossings(ticket.column, face) == crossings(lines, ticket.column, face)
+  }
+
+  if ticket.strays.first() is some(face) {
+    prove frame.crossings(ticket.column, face) > crossings(lines, ticket.column, face)
+  } else if ticket.marks.first_where(mark => not mark.is_met) is some(unmet) {
+    prove ticket.lacks(unmet.face) > 0
+    prove frame.crossings(ticket.column, unmet.face) < crossings(lines, ticket.column, unmet.face)
+  }
+}

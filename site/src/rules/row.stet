@@ -1,6 +1,8 @@
 // One line of the frame while the player works on it. Pieces can be set anywhere, with gaps.
 import ./counting { count_by_index }
-import ./pieces { Line, Piece, stands_in, total_width }
+import ./pieces {
+  Line, Piece, face_under, order_keeps_width, probe_meets_piece, stands_in, total_width,
+}
 
 part proofs/row
 

@@ -131,3 +131,23 @@ proof fn whole_line_has_every_piece(row: Row, line: [Piece]) {
     }
   }
 }
+
+// Where a row that's part of a line has a piece, it has that line's face.
+pub proof fn set_faces_are_the_lines(row: Row, line: [Piece], column: Int) {
+  require row.is_part_of(line)
+  claim every face: Char {
+    row.has_face(column, face) == (row.is_filled_at(column) and face_under(line, column) == face)
+  }
+
+  claim if row.has_empty_tray() and face_under(line, column) is not none {
+    row.is_filled_at(column)
+  }
+
+  order_keeps_width(row.pieces, line)
+  full_when_tray_is_empty(row)
+  prove every i in 0..row.pieces.size {
+    if row.covers(i, column) { face_under(line, column) == row.pieces[i].face }
+  } by {
+    probe_meets_piece(line, row.pieces[i], row.starts[i] else 0, column)
+  }
+}

@@ -1,0 +1,73 @@
+// A puzzle and the player's frame together: what the tickets say, and whether it's solved.
+import ./answers { crossings, has_no_strays, is_answer, no_strays_is_an_answer, uses_same_pieces }
+import ./frame { Frame, spilled_pieces_add_up }
+import ./pieces { Line }
+import ./puzzle { Puzzle }
+import ./reports { Report, report, verdict_follows_counts }
+import ./row { set_faces_are_the_lines }
+
+part proofs/play
+
+// Whether the frame has this puzzle's trays, wherever their pieces are now.
+pub fn belong_together(puzzle: Puzzle, frame: Frame) -> Bool {
+  claim if result { frame.is_for(puzzle.lines) }
+
+  var cleared = copy frame
+  cleared.clear()
+  cleared == Frame.spilled(puzzle.lines, puzzle.width)
+}
+
+pub fn is_solved(puzzle: Puzzle, frame: Frame) -> Bool {
+  claim if frame.is_for(puzzle.lines) { result == is_finished(puzzle, frame) }
+
+  proof if frame.is_for(puzzle.lines) { spilled_pieces_add_up(frame, puzzle.lines) }
+  lines = frame.lines() else return false
+  proof if is_finished(puzzle, frame) {
+    crossings_of_part(frame, puzzle.lines)
+    no_strays_is_the_answer(puzzle, frame, lines)
+  }
+
+  puzzle.accepts(lines)
+}
+
+// Every piece is set, where the answer has such a piece.
+pub spec fn is_finished(puzzle: Puzzle, frame: Frame) -> Bool {
+  frame.has_empty_trays() and frame.is_part_of(puzzle.lines)
+}
+
+pub fn tickets(puzzle: Puzzle, frame: Frame) -> List<Report> {
+  claim are_tickets(result, puzzle, frame)
+  claim every ticket in result { ticket.is_sorted() }
+
+  // Right pieces never turn a ticket red.
+  claim if frame.is_part_of(puzzle.lines) {
+    every ticket in result { ticket.verdict() != :broken }
+  } by {
+    right_pieces_break_no_ticket(puzzle, frame, result)
+  }
+
+  puzzle.probes.map(column => report(puzzle.lines, column, frame))
+}
+
+// There's a true report for each of the puzzle's probes.
+pub spec fn are_tickets(shown: [Report], puzzle: Puzzle, frame: Frame) -> Bool {
+  shown.size == puzzle.probes.size and every at in 0..shown.size {
+    shown[at].column == puzzle.probes[at] and shown[at].is_true_of(puzzle.lines, frame)
+  }
+}
+
+// With the trays empty, all the tickets are green if it's solved, and otherwise one is red.
+pub proof fn tickets_agree_with_the_press(puzzle: Puzzle, frame: Frame) {
+  require frame.is_for(puzzle.lines) and frame.has_empty_trays()
+  claim is_solved(puzzle, frame)
+    == every ticket in tickets(puzzle, frame) { ticket.verdict() == :met }
+  claim is_solved(puzzle, frame)
+    or any ticket in tickets(puzzle, frame) { ticket.verdict() == :broken }
+
+  spilled_pieces_add_up(frame, puzzle.lines)
+  if is_solved(puzzle, frame) {
+    right_pieces_break_no_ticket(puzzle, frame, tickets(puzzle, frame))
+  } else if frame.lines() is some(lines) {
+    a_misprint_breaks_a_ticket(puzzle, frame, lines, tickets(puzzle, frame))
+  }
+}

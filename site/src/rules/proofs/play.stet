@@ -1,0 +1,82 @@
+// Why the tickets and the press always agree.
+part of play
+
+proof fn crossings_of_part(frame: Frame, lines: [Line]) {
+  require frame.is_part_of(lines)
+  claim every column: Int {
+    every face: Char {
+      frame.crossings(column, face) <= crossings(lines, column, face)
+        and (not frame.has_empty_trays()
+          or frame.crossings(column, face) == crossings(lines, column, face))
+    }
+  } by {
+    crossings_of_top(frame, lines, lines.size, column, face)
+  }
+}
+
+proof fn crossings_of_top(frame: Frame, lines: [Line], count: Int, column: Int, face: Char) {
+  require frame.is_part_of(lines) and 0 <= count <= lines.size
+
+  spec set = frame.rows[..count].count(row => row.has_face(column, face))
+  claim set <= crossings(lines[..count], column, face)
+  claim if frame.has_empty_trays() { set == crossings(lines[..count], column, face) }
+
+  decreases count
+
+  if count > 0 {
+    crossings_of_top(frame, lines, count - 1, column, face)
+    set_faces_are_the_lines(frame.rows[count - 1], lines[count - 1], column)
+  }
+}
+
+proof fn no_strays_is_the_answer(puzzle: Puzzle, frame: Frame, lines: List<Line>) {
+  require frame.is_for(puzzle.lines) and frame.has_empty_trays() and frame.is_part_of(lines)
+  require every column in puzzle.probes {
+    every face: Char {
+      frame.crossings(column, face) <= crossings(puzzle.lines, column, face)
+    }
+  }
+
+  claim lines == puzzle.lines
+
+  crossings_of_part(frame, lines)
+  prove every at in 0..lines.size { is_permutation(lines[at], puzzle.lines[at]) } by {
+    prove frame.rows[at].is_for(lines[at]) and frame.rows[at].is_for(puzzle.lines[at])
+    permutation_transitive(lines[at], frame.rows[at].pieces, puzzle.lines[at])
+  }
+
+  no_strays_is_an_answer(lines, puzzle.lines, puzzle.probes)
+}
+
+proof fn right_pieces_break_no_ticket(puzzle: Puzzle, frame: Frame, shown: [Report]) {
+  require frame.is_part_of(puzzle.lines) and are_tickets(shown, puzzle, frame)
+  claim every ticket in shown {
+    ticket.verdict() != :broken and (not frame.has_empty_trays() or ticket.verdict() == :met)
+  } by {
+    crossings_of_part(frame, puzzle.lines)
+    verdict_follows_counts(ticket, puzzle.lines, frame)
+  }
+}
+
+proof fn a_misprint_breaks_a_ticket(
+  puzzle: Puzzle,
+  frame: Frame,
+  lines: List<Line>,
+  shown: [Report],
+) {
+  require frame.is_for(puzzle.lines) and frame.has_empty_trays() and frame.is_part_of(lines)
+  require are_tickets(shown, puzzle, frame)
+  claim lines == puzzle.lines or any ticket in shown { ticket.verdict() == :broken }
+
+  if every ticket in shown { ticket.verdict() != :broken } {
+    prove every at, column in puzzle.probes {
+      every face: Char {
+        frame.crossings(column, face) <= crossings(puzzle.lines, column, face)
+      }
+    } by {
+      verdict_follows_counts(shown[at], puzzle.lines, frame)
+    }
+
+    no_strays_is_the_answer(puzzle, frame, lines)
+  }
+}
