@@ -25,3 +25,63 @@ pub proof fn count_by_index<T: Exact>(items: [T], item: T, has_it: fn(Int) -> Bo
 
   if items.size > 0 { count_by_index(items[..items.size - 1], item, has_it) }
 }
+
+// If each number that passes is the key of an item that's kept, then at least as many are kept.
+proof fn keys_need_items<T: Exact>(
+  end: Int,
+  passes: fn(Int) -> Bool,
+  items: [T],
+  keeps: fn(T) -> Bool,
+  key: fn(T) -> Int,
+) {
+  require every number in 0..end {
+    if passes(number) {
+      any item in items { keeps(item) and key(item) == number }
+    }
+  }
+
+  claim range_list(0, end).count(passes) <= items.count(keeps)
+  decreases max(end, 0)
+
+  if end <= 0 { return }
+  if items.find_where(item => keeps(item) and key(item) == end - 1) is some(at) {
+    rest = items.without(at)
+    prove every i in 0..items.size {
+      i == at or identical(items[i], rest[if i < at { i } else { i - 1 }])
+    }
+
+    keys_need_items(end - 1, passes, rest, keeps, key)
+  } else {
+    keys_need_items(end - 1, passes, items, keeps, key)
+  }
+}
+
+// The same, when a kept item is to spare.
+pub proof fn one_item_to_spare<T: Exact>(
+  end: Int,
+  passes: fn(Int) -> Bool,
+  items: [T],
+  keeps: fn(T) -> Bool,
+  key: fn(T) -> Int,
+  spare: T,
+) {
+  require keeps(spare) and any item in items { identical(item, spare) }
+  require every number in 0..end {
+    if passes(number) {
+      any item in items {
+        keeps(item) and key(item) == number and not identical(item, spare)
+      }
+    }
+  }
+
+  claim range_list(0, end).count(passes) < items.count(keeps)
+
+  if items.find_where(item => identical(item, spare)) is some(at) {
+    rest = items.without(at)
+    prove every i in 0..items.size {
+      i == at or identical(items[i], rest[if i < at { i } else { i - 1 }])
+    }
+
+    keys_need_items(end, passes, rest, keeps, key)
+  }
+}

@@ -1,11 +1,17 @@
 // Reasons as a person would, one forced piece at a time. It's given the frame and the probes'
 // reports, and never the answer, so whatever it solves can be solved without guessing or words.
+import ./counting { one_item_to_spare }
 import ./frame { Frame, Move, PieceId }
 import ./pieces { Piece }
+import ./reasons {
+  Reason, can_fill, could_go, could_supply, is_allowed, is_first_copy, is_open, is_over,
+  leaves_fillable_gaps, other_places, other_suppliers,
+}
 import ./reports { Report }
 import ./row { Row }
 
-pub type Reason = only_place(copies: Int) | only_filler(column: Int) | probe_needs_it(column: Int)
+part proofs/deduction
+
 pub data Deduction { move: Move, reason: Reason }
 
 // A place that hasn't been ruled out for a piece. Identical pieces in a row share their options.
@@ -13,30 +19,43 @@ data Option { move: Move, piece: Piece }
 
 // All the moves that are forced right now, supposing that the pieces which are set are right.
 pub fn deductions(frame: Frame, reports: [Report]) -> List<Deduction> {
-  var options = List<Option>()
-  for at, row in frame.rows { options.append(options_in(row, at, reports)) }
+  claim every step in result { step.reason.holds(step.move, frame, reports) }
 
+  options = all_options(frame, reports)
   options.filter_map(option => {
     Deduction { move: option.move, reason: try reason_for(option, options, frame, reports) }
   })
 }
 
 fn reason_for(option: Option, options: [Option], frame: Frame, reports: [Report]) -> Reason? {
+  proved require options.has(option)
+    and option.is_in(frame)
+    and misses_none(options, frame, reports)
+  claim if result is some(reason) { reason.holds(option.move, frame, reports) }
+
   (piece, start, at) = (option.piece, option.move.start, option.move.id.row)
-  row = frame.rows[at]
-  copies = row.loose().count(index => row.pieces[index] == piece)
+  copies = frame.rows[at].count_loose(piece)
   places = options.count(other => other.move.id.row == at and other.piece == piece)
-  if places == copies { return :only_place(copies) }
+  if places == copies {
+    proof only_place_holds(option, options, frame, reports, copies)
+    return :only_place(copies)
+  }
 
   for column in start..start + piece.width {
     fillers = options.count(other => other.move.id.row == at and other.covers(column))
-    if fillers == 1 { return :only_filler(column) }
+    if fillers == 1 {
+      proof only_filler_holds(option, options, frame, reports, column)
+      return :only_filler(column)
+    }
   }
 
   for report in reports {
     if not option.covers(report.column) { continue }
     ways = options.count(other => other.piece.face == piece.face and other.covers(report.column))
-    if ways == report.lacks(piece.face) { return :probe_needs_it(report.column) }
+    if ways == report.lacks(piece.face) {
+      proof probe_needs_it_holds(option, options, frame, reports, report)
+      return :probe_needs_it(report.column)
+    }
   }
 
   none
@@ -44,22 +63,73 @@ fn reason_for(option: Option, options: [Option], frame: Frame, reports: [Report]
 
 fn Option.covers(self, column: Int) -> Bool { @piece.covers(@move.start, column) }
 
-fn options_in(row: Row, at: Int, reports: [Report]) -> List<Option> {
-  var options = List<Option>(), seen = List<Piece>()
-  for index in row.loose() {
-    piece = row.pieces[index]
-    if seen.has(piece) { continue }
-    seen.push(piece)
-    fillable = fillable_gaps(row, index)
-    for start in 0..row.width {
-      if not row.has_room(index, start) or not probes_allow(reports, piece, start) { continue }
-      if fillable[gap(row, start - 1, -1)] and fillable[gap(row, start + piece.width, 1)] {
-        options.push(Option { move: Move { id: PieceId { row: at, index }, start }, piece })
-      }
-    }
+fn all_options(frame: Frame, reports: [Report]) -> List<Option> {
+  claim misses_none(result, frame, reports) and every option in result { option.is_in(frame) }
+
+  var options = List<Option>()
+  for at in 0..frame.rows.size {
+    invariant every done in 0..at { covers_row(options, frame.rows[done], done, reports) }
+    invariant every option in options { option.is_in(frame) }
+
+    options.append(options_in(frame, at, reports))
   }
 
   options
+}
+
+fn options_in(frame: Frame, at: Int, reports: [Report]) -> List<Option> {
+  require 0 <= at < frame.rows.size
+  claim covers_row(result, frame.rows[at], at, reports)
+    and every option in result { option.is_in(frame) }
+
+  row = frame.rows[at]
+  var options = List<Option>(), seen = List<Piece>()
+  for index, piece in row.pieces {
+    invariant every other in seen {
+      any earlier in 0..index { row.has_in_tray(earlier, other) }
+    }
+
+    invariant every option in options { option.is_in(frame) }
+    invariant every done in 0..index {
+      every start in 0..row.width {
+        if is_allowed(row, reports, done, start) { offers(options, at, row.pieces[done], start) }
+      }
+    }
+
+    if row.starts[index] is not none or seen.has(piece) { continue }
+    seen.push(piece)
+    id = PieceId { row: at, index }
+    options.append(places_for(row, index, reports)
+      .map(start => Option { move: Move { id, start }, piece }))
+  }
+
+  options
+}
+
+fn places_for(row: Row, index: Int, reports: [Report]) -> List<Int> {
+  require 0 <= index < row.pieces.size and row.starts[index] is none
+  claim every start in 0..row.width {
+    if is_allowed(row, reports, index, start) { result.has(start) }
+  }
+
+  claim every start in result { row.is_clear(start, start + row.pieces[index].width) }
+
+  (piece, fillable) = (row.pieces[index], fillable_gaps(row, index))
+  var places = List<Int>()
+  for start in 0..row.width {
+    invariant every done in 0..start {
+      if is_allowed(row, reports, index, done) { places.has(done) }
+    }
+
+    invariant every place in places { row.is_clear(place, place + piece.width) }
+
+    if not row.has_room(index, start) or not probes_allow(reports, piece, start) { continue }
+    (before, after) = (gap(row, start - 1, -1), gap(row, start + piece.width, 1))
+    prove row.is_gap(start - before, start + piece.width + after)
+    if fillable[before] and fillable[after] { places.push(start) }
+  }
+
+  places
 }
 
 fn probes_allow(reports: [Report], piece: Piece, start: Int) -> Bool {
@@ -68,11 +138,27 @@ fn probes_allow(reports: [Report], piece: Piece, start: Int) -> Bool {
 
 // For each size of gap, whether some of the tray's other pieces add up to it.
 fn fillable_gaps(row: Row, except: Int) -> List<Bool> {
+  claim result.size == row.width + 1
+  claim every size in 0..result.size {
+    result[size] == can_fill(row, except, row.pieces.size, size)
+  }
+
   var fillable = List.filled_by(row.width + 1, size => size == 0)
-  for index in row.loose() {
-    if index == except { continue }
-    width = Int(row.pieces[index].width)
-    for size in reverse width..=row.width {
+  for index, piece in row.pieces {
+    invariant fillable.size == row.width + 1
+    invariant every size in 0..fillable.size {
+      fillable[size] == can_fill(row, except, index, size)
+    }
+
+    if index == except or row.starts[index] is not none { continue }
+    width = Int(piece.width)
+    for size in reverse width..row.width + 1 {
+      invariant fillable.size == row.width + 1
+      invariant every other in 0..fillable.size {
+        fillable[other]
+          == can_fill(row, except, if other < size { index } else { index + 1 }, other)
+      }
+
       if fillable[size - width] { fillable[size] = true }
     }
   }
@@ -82,8 +168,23 @@ fn fillable_gaps(row: Row, except: Int) -> List<Bool> {
 
 // How many empty columns there are, going from this one in the direction of `step`.
 fn gap(row: Row, from: Int, step: Int) -> Int {
+  proved require step == 1 or step == -1
+  claim result >= 0
+  claim if step == 1 {
+    row.is_clear(from, from + result) and not row.is_empty_at(from + result)
+  }
+
+  claim if step == -1 {
+    row.is_clear(from - result + 1, from + 1) and not row.is_empty_at(from - result)
+  }
+
   var column = from
-  while 0 <= column < row.width and row.index_at(column) is none { column += step }
+  while 0 <= column < row.width and row.index_at(column) is none {
+    invariant if step == 1 { column >= from and row.is_clear(from, column) }
+    invariant if step == -1 { column <= from and row.is_clear(column + 1, from + 1) }
+
+    column += step
+  }
 
   (column - from).abs()
 }

@@ -27,5 +27,6 @@ test "a column that only one piece can cover gets that piece" {
 }
 
 test "a probe gets its letter from the only line that has one" {
-  expect first_steps(["XO", "ON"], [0]).has((0, "X", 0, :probe_needs_it(0)))
+  column = each(0..3)
+  expect first_steps(["XO", "ON"], [column]).has((0, "X", 0, :probe_needs_it(column)))
 }

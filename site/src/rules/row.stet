@@ -88,6 +88,19 @@ pub fn Row.indexes(self) -> List<Int> { List.filled_by(@pieces.size, index => in
 // The indexes of the pieces that are still in the tray.
 pub fn Row.loose(self) -> List<Int> { @indexes().filter(index => @starts[index] is none) }
 
+pub fn Row.count_loose(self, piece: Piece) -> Int {
+  claim result == @copies_in_tray(piece)
+
+  var copies = 0
+  for index, other in @pieces {
+    invariant copies == range_list(0, index).count(i => @has_in_tray(i, piece))
+
+    if other == piece and @starts[index] is none { copies += 1 }
+  }
+
+  copies
+}
+
 pub fn Row.index_at(self, column: Int) -> Int? {
   claim (result is not none) == @is_filled_at(column)
   claim if result is some(index) { @covers(index, column) }
@@ -101,6 +114,10 @@ pub fn Row.index_at(self, column: Int) -> Int? {
 
 // Whether the piece can be set here without disturbing another.
 pub fn Row.has_room(self, index: Int, start: Int) -> Bool {
+  claim if 0 <= index < @pieces.size and @starts[index] is none {
+    result == @is_clear(start, start + @pieces[index].width)
+  }
+
   @fits(index, start) and every other in 0..@pieces.size { not @blocks(other, index, start) }
 }
 
@@ -182,4 +199,25 @@ pub spec fn Row.is_filled_at(self, column: Int) -> Bool {
 
 pub spec fn Row.has_face(self, column: Int, face: Char) -> Bool {
   any i in 0..@pieces.size { @covers(i, column) and @pieces[i].face == face }
+}
+
+pub spec fn Row.is_empty_at(self, column: Int) -> Bool {
+  0 <= column < @width and not @is_filled_at(column)
+}
+
+pub spec fn Row.is_clear(self, from: Int, to: Int) -> Bool {
+  every column in from..to { @is_empty_at(column) }
+}
+
+// These columns are empty, and have a piece or the frame's edge on each side.
+pub spec fn Row.is_gap(self, from: Int, to: Int) -> Bool {
+  @is_clear(from, to) and not @is_empty_at(from - 1) and not @is_empty_at(to)
+}
+
+pub spec fn Row.has_in_tray(self, index: Int, piece: Piece) -> Bool {
+  0 <= index < @pieces.size and @starts[index] is none and @pieces[index] == piece
+}
+
+pub spec fn Row.copies_in_tray(self, piece: Piece) -> Int {
+  range_list(0, @pieces.size).count(index => @has_in_tray(index, piece))
 }

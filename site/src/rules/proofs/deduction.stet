@@ -1,0 +1,108 @@
+// Why counting the options gives true reasons.
+part of deduction
+
+spec fn Option.is_in(self, frame: Frame) -> Bool {
+  is_open(@move, frame) and @piece == frame.piece(@move.id)
+}
+
+spec fn offers(options: [Option], at: Int, piece: Piece, start: Int) -> Bool {
+  any option in options {
+    option.move.id.row == at and option.piece == piece and option.move.start == start
+  }
+}
+
+spec fn covers_row(options: [Option], row: Row, at: Int, reports: [Report]) -> Bool {
+  every piece: Piece {
+    every start in 0..row.width {
+      if could_go(row, reports, piece, start) { offers(options, at, piece, start) }
+    }
+  }
+}
+
+// Wherever a piece could go, there's an option for it.
+spec fn misses_none(options: [Option], frame: Frame, reports: [Report]) -> Bool {
+  every at in 0..frame.rows.size { covers_row(options, frame.rows[at], at, reports) }
+}
+
+proof fn only_place_holds(
+  option: Option,
+  options: [Option],
+  frame: Frame,
+  reports: [Report],
+  copies: Int,
+) {
+  require options.has(option) and option.is_in(frame) and misses_none(options, frame, reports)
+  require copies == options.count(
+    other => other.move.id.row == option.move.id.row and other.piece == option.piece
+  )
+  claim other_places(frame.rows[option.move.id.row], reports, option.piece, option.move.start)
+    < copies
+
+  row = frame.rows[option.move.id.row]
+  one_item_to_spare(
+    row.width,
+    place => place != option.move.start and could_go(row, reports, option.piece, place),
+    options,
+    other => other.move.id.row == option.move.id.row and other.piece == option.piece,
+    other => other.move.start,
+    option,
+  )
+}
+
+proof fn only_filler_holds(
+  option: Option,
+  options: [Option],
+  frame: Frame,
+  reports: [Report],
+  column: Int,
+) {
+  require options.has(option) and option.is_in(frame) and misses_none(options, frame, reports)
+  require is_over(option.piece, option.move.start, column)
+  require 1 == options.count(
+    other => other.move.id.row == option.move.id.row
+      and is_over(other.piece, other.move.start, column)
+  )
+  claim not reasons.has_other_filler(
+    frame.rows[option.move.id.row],
+    reports,
+    option.piece,
+    option.move.start,
+    column,
+  )
+
+  fillers = options.filter(
+    other => other.move.id.row == option.move.id.row
+      and is_over(other.piece, other.move.start, column)
+  )
+  prove fillers.size == 1 and fillers.has(option)
+  prove every other in options {
+    if other.move.id.row == option.move.id.row and is_over(other.piece, other.move.start, column) {
+      fillers.has(other) and other == option
+    }
+  }
+}
+
+proof fn probe_needs_it_holds(
+  option: Option,
+  options: [Option],
+  frame: Frame,
+  reports: [Report],
+  report: Report,
+) {
+  require options.has(option) and option.is_in(frame) and misses_none(options, frame, reports)
+  require is_over(option.piece, option.move.start, report.column)
+  claim other_suppliers(frame, reports, option.move, option.piece, report.column) < options.count(
+    other => other.piece.face == option.piece.face
+      and is_over(other.piece, other.move.start, report.column)
+  )
+
+  one_item_to_spare(
+    frame.rows.size,
+    at => could_supply(frame, reports, option.move, option.piece, report.column, at),
+    options,
+    other => other.piece.face == option.piece.face
+      and is_over(other.piece, other.move.start, report.column),
+    other => other.move.id.row,
+    option,
+  )
+}
