@@ -85,3 +85,34 @@ pub proof fn one_item_to_spare<T: Exact>(
     keys_need_items(end, passes, rest, keeps, key)
   }
 }
+
+pub proof fn split_count(from: Int, middle: Int, to: Int, passes: fn(Int) -> Bool) {
+  require from <= middle <= to
+  claim range_list(from, to).count(passes)
+    == range_list(from, middle).count(passes) + range_list(middle, to).count(passes)
+
+  range_list_join(from, middle, to)
+}
+
+pub proof fn count_at_most(end: Int, strict: fn(Int) -> Bool, lax: fn(Int) -> Bool) {
+  require every number in 0..end { not strict(number) or lax(number) }
+  claim range_list(0, end).count(strict) <= range_list(0, end).count(lax)
+  decreases max(end, 0)
+
+  if end > 0 { count_at_most(end - 1, strict, lax) }
+}
+
+// A whole range's count includes that of a part, and of one number outside the part.
+pub proof fn count_apart(end: Int, from: Int, to: Int, outside: Int, passes: fn(Int) -> Bool) {
+  require 0 <= from <= to <= end and (0 <= outside < from or to <= outside < end)
+  claim range_list(from, to).count(passes) + Int(passes(outside))
+    <= range_list(0, end).count(passes)
+
+  split_count(0, from, end, passes)
+  split_count(from, to, end, passes)
+  if outside < from {
+    prove range_list(0, from)[outside] == outside
+  } else {
+    prove range_list(to, end)[outside - to] == outside
+  }
+}

@@ -1,8 +1,13 @@
 // What each reason for a move means. This says nothing of how deduction finds one.
+import ./answers { crossings }
+import ./counting { count_by_index }
 import ./frame { Frame, Move }
-import ./pieces { Piece }
+import ./pieces { Line, Piece, face_under, probe_meets_piece, stands_in, total_width }
 import ./reports { Report }
-import ./row { Row }
+import ./row { Row, set_faces_are_the_lines }
+
+part proofs/vacancies
+part proofs/reasons
 
 pub type Reason = only_place(copies: Int) | only_filler(column: Int) | probe_needs_it(column: Int)
 
@@ -23,6 +28,29 @@ pub spec fn Reason.holds(self, move: Move, frame: Frame, reports: [Report]) -> B
         and other_suppliers(frame, reports, move, piece, column) < report.lacks(piece.face)
     }
   }
+}
+
+// If the pieces that are set are right, then any move that has a true reason is the answer's move.
+pub proof fn forced_moves_are_right(
+  reason: Reason,
+  move: Move,
+  lines: [Line],
+  frame: Frame,
+  reports: [Report],
+) {
+  require is_on_track(lines, frame, reports) and reason.holds(move, frame, reports)
+  claim stands_in(lines[move.id.row], frame.piece(move.id), move.start)
+
+  match reason {
+    :only_place(copies) => only_place_is_right(move, copies, lines, frame, reports)
+    :only_filler(column) => empty_column_has_a_filler(lines, frame, reports, move.id.row, column)
+    :probe_needs_it(column) => probe_needs_it_is_right(move, column, lines, frame, reports)
+  }
+}
+
+// The frame holds only right pieces, and the reports are true.
+pub spec fn is_on_track(lines: [Line], frame: Frame, reports: [Report]) -> Bool {
+  frame.is_part_of(lines) and every report in reports { report.is_true_of(lines, frame) }
 }
 
 pub spec fn is_open(move: Move, frame: Frame) -> Bool {
