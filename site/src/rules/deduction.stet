@@ -2,10 +2,10 @@
 // reports, and never the answer, so whatever it solves can be solved without guessing or words.
 import ./counting { one_item_to_spare }
 import ./frame { Frame, Move, PieceId }
-import ./pieces { Piece }
+import ./pieces { Line, Piece, stands_in }
 import ./reasons {
-  Reason, can_fill, could_go, could_supply, is_allowed, is_first_copy, is_open, is_over,
-  leaves_fillable_gaps, other_places, other_suppliers,
+  Reason, can_fill, could_go, could_supply, forced_moves_are_right, has_other_filler, is_on_track,
+  is_allowed, is_first_copy, is_open, is_over, leaves_fillable_gaps, other_places, other_suppliers,
 }
 import ./reports { Report }
 import ./row { Row }
@@ -20,6 +20,15 @@ data Option { move: Move, piece: Piece }
 // All the moves that are forced right now, supposing that the pieces which are set are right.
 pub fn deductions(frame: Frame, reports: [Report]) -> List<Deduction> {
   claim every step in result { step.reason.holds(step.move, frame, reports) }
+  claim every lines: List<Line> {
+    every step in result {
+      if is_on_track(lines, frame, reports) {
+        stands_in(lines[step.move.id.row], frame.piece(step.move.id), step.move.start)
+      }
+    }
+  } by {
+    forced_moves_are_right(step.reason, step.move, lines, frame, reports)
+  }
 
   options = all_options(frame, reports)
   options.filter_map(option => {

@@ -1,6 +1,6 @@
 // The whole frame, as the player has it.
 import json { Json }
-import ./pieces { Line, Piece, order_keeps_width, total_width }
+import ./pieces { Line, Piece, order_keeps_width, stands_in, total_width }
 import ./row { Row }
 
 pub data PieceId { row: Int, index: Int }
@@ -178,5 +178,29 @@ pub proof fn spilled_pieces_add_up(frame: Frame, lines: [Line]) {
     total_width(frame.rows[at].pieces) == frame.rows[at].width
   } by {
     order_keeps_width(frame.rows[at].pieces, lines[at])
+  }
+}
+
+pub proof fn right_moves_make_a_part(frame: Frame, lines: [Line]) {
+  require frame.is_for(lines)
+  require every move: Move {
+    if frame.has_made(move) {
+      stands_in(lines[move.id.row], frame.piece(move.id), move.start)
+    }
+  }
+
+  claim frame.is_part_of(lines)
+
+  prove every row in 0..frame.rows.size {
+    every index in 0..frame.rows[row].pieces.size {
+      if frame.rows[row].starts[index] is some(start) {
+        stands_in(lines[row], frame.rows[row].pieces[index], start)
+      }
+    }
+  } by {
+    prove frame.has_made(Move {
+      id: PieceId { row, index },
+      start: frame.rows[row].starts[index] else 0,
+    })
   }
 }

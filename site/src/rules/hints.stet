@@ -1,16 +1,32 @@
 // Picks a hint, and puts its reasoning into words.
 import ./deduction { Deduction, deductions }
-import ./frame { Frame, Move }
-import ./pieces { Line, face_name, total_width }
+import ./frame { Frame, Move, right_moves_make_a_part }
+import ./pieces { Line, face_name, stands_in, total_width }
+import ./reasons { is_on_track }
 import ./reports { Report }
 
 pub type Hint = misplaced(Move) | forced(Deduction)
 
 // Deductions from a wrong piece would be wrong too, so such a piece is pointed out first.
 pub fn next_hint(lines: [Line], frame: Frame, reports: [Report]) -> Hint? {
+  claim if frame.is_for(lines) {
+    (result is some(:misplaced(_))) == not frame.is_part_of(lines)
+  }
+
+  claim if result is some(:misplaced(move)) {
+    frame.has_made(move) and not stands_in(lines[move.id.row], frame.piece(move.id), move.start)
+  }
+
+  claim if result is some(:forced(step)) { step.reason.holds(step.move, frame, reports) }
+  claim if result is some(:forced(step)) and is_on_track(lines, frame, reports) {
+    stands_in(lines[step.move.id.row], frame.piece(step.move.id), step.move.start)
+  }
+
   if frame.moves().first_where(move => not is_right(move, lines, frame)) is some(move) {
     return :misplaced(move)
   }
+
+  proof if frame.is_for(lines) { right_moves_make_a_part(frame, lines) }
 
   // The more probes a piece crosses, the easier it is to see why it goes there.
   :forced(try deductions(frame, reports).max_by(step => probes_crossed(step.move, frame, reports)))

@@ -62,7 +62,7 @@ proof fn only_filler_holds(
     other => other.move.id.row == option.move.id.row
       and is_over(other.piece, other.move.start, column)
   )
-  claim not reasons.has_other_filler(
+  claim not has_other_filler(
     frame.rows[option.move.id.row],
     reports,
     option.piece,
