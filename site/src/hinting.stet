@@ -1,16 +1,12 @@
 // The hint that's showing.
 import ./game
 import ./hand
-import ./rules/hints { next_hint }
+import ./rules/play
 
 // A hint is about the frame as it stood when it was asked for, so any change dismisses it.
 var asked_at: Int? = none
 
-pub live hint = if @asked_at == game.revision {
-  next_hint(game.puzzle.lines, game.frame, game.reports)
-} else {
-  none
-}
+pub live hint = if @asked_at == game.revision { play.hint(game.puzzle, game.frame) } else { none }
 
 pub live piece = @hint.map(shown => shown.move().id)
 

@@ -31,3 +31,16 @@ test "hints clear up a mistake, and then lead all the way to the answer" {
 
   expect coach(tab) == "Every probe agrees. Roll the press!" and tab.is_disabled("Hint")
 }
+
+test "hints don't run out after a right piece is set ahead of its turn" {
+  set_time_limit(120s)
+  tab = open_tab("/?edition=late&story=619")
+  for _ in 0..6 { tab.press("right") }
+  type_in(tab, "n")
+  for _ in 0..48 {
+    tab.click("Hint")
+    tab.click("Set it")
+  }
+
+  expect coach(tab) == "Every probe agrees. Roll the press!"
+}

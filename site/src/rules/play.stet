@@ -1,10 +1,13 @@
 // A puzzle and the player's frame together: what the tickets say, and whether it's solved.
 import ./answers { crossings, has_no_strays, is_answer, no_strays_is_an_answer, uses_same_pieces }
-import ./frame { Frame, spilled_pieces_add_up }
+import ./deduction { Deduction }
+import ./frame { Frame, Move, PieceId, spilled_pieces_add_up }
+import ./hints { Hint, next_hint }
 import ./pieces { Line }
 import ./puzzle { Puzzle }
 import ./reports { Report, report, verdict_follows_counts }
 import ./row { set_faces_are_the_lines }
+import ./solution { Step, solve }
 
 part proofs/play
 
@@ -70,4 +73,21 @@ pub proof fn tickets_agree_with_the_press(puzzle: Puzzle, frame: Frame) {
   } else if frame.lines() is some(lines) {
     a_misprint_breaks_a_ticket(puzzle, frame, lines, tickets(puzzle, frame))
   }
+}
+
+pub fn hint(puzzle: Puzzle, frame: Frame) -> Hint? {
+  if next_hint(puzzle.lines, frame, tickets(puzzle, frame)) is some(found) { return found }
+
+  // A right piece that's set early can split a gap, and so hide that the tray can't fill all of it.
+  // The first step of the solution that's still to take is forced by pieces that are set even so.
+  steps = try solve(puzzle.lines, puzzle.width, puzzle.probes)
+  :forced(try steps.filter_map(step => still_to_take(step, frame)).first())
+}
+
+fn still_to_take(step: Step, frame: Frame) -> Deduction? {
+  row = frame.rows[step.row]
+  index = try row.loose().first_where(loose => row.pieces[loose] == step.piece)
+  if not row.has_room(index, step.start) { return none }
+  move = Move { id: PieceId { row: step.row, index }, start: step.start }
+  Deduction { move, reason: step.reason }
 }

@@ -16,3 +16,25 @@ test standing {
   "CAT" => ([:met, :met], true)
   "CTA" => ([:met, :broken], false)
 }
+
+// This is Late Final No. 619, where the hints once ran out with 25 pieces to set.
+test "hints still lead to the answer after a right piece is set early" {
+  lines = ["1PANIC3AS3", "4LOBSTER4", "4INFLATES3", "3THE2NAVY", "IN2A3HUFF!1"].map(spell)
+  probes: List<Int> = [0, 1, 4, 5, 6, 10, 12, 14, 16, 18, 19, 20, 22, 23]
+  puzzle = Puzzle.checked(lines, 24, probes) else panic("it's fair")
+  var frame = Frame.spilled(lines, 24), rescues = List<Text>()
+  set_text(edit frame, 0, 6, "N")
+  for _ in 0..frame.loose_count() {
+    given = hint(puzzle, frame) else panic("the hints ran out")
+    if next_hint(lines, frame, tickets(puzzle, frame)) is none {
+      rescues.push(given.explain(frame))
+    }
+
+    frame.set(given.move())
+  }
+
+  expect is_solved(puzzle, frame)
+
+  // Line 1 has an I too, but there it would leave more narrow gaps than the tray can fill.
+  expect rescues == ["The probe in column 5 can’t get its I unless line 3’s I goes in column 5."]
+}

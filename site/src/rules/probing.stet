@@ -1,9 +1,7 @@
 // Chooses where the probes go.
 import random { Rng }
-import ./deduction { deductions }
-import ./frame { Frame }
 import ./pieces { Line }
-import ./reports { report }
+import ./solution { can_be_deduced }
 
 // Begins with a probe in every column, and takes away each one that deduction can do without,
 // while there are more than `fewest`. Gives none if even all of them aren't enough.
@@ -17,15 +15,4 @@ pub fn choose_probes(lines: [Line], width: Int, fewest: Int, edit rng: Rng) -> L
   }
 
   probes
-}
-
-pub fn can_be_deduced(lines: [Line], width: Int, probes: [Int]) -> Bool {
-  var frame = Frame.spilled(lines, width)
-  while frame.loose_count() > 0 {
-    forced = deductions(frame, probes.map(column => report(lines, column, frame)))
-    if forced.is_empty() { return false }
-    for step in forced { frame.set(step.move) }
-  }
-
-  true
 }
