@@ -4,6 +4,7 @@ import random { Rng }
 import ../rules/pieces { Line }
 import ../rules/probing { choose_probes }
 import ../rules/puzzle { Puzzle }
+import ../rules/solution { can_be_deduced }
 import ./cipher { encipher }
 import ./typesetting { typeset }
 import ./words { Deed, Subject }
@@ -32,6 +33,10 @@ pub fn StoryId.plus(self, stories: Int) -> StoryId? {
 
 // Many sentences don't fit the frame, so this tries one after another.
 pub fn write_story(id: StoryId) -> Story {
+  // Nobody is given a puzzle that needs a guess.
+  claim can_be_deduced(result.puzzle.lines, result.puzzle.width, result.puzzle.probes)
+  claim id.edition == :cipher or result.headline == result.puzzle.lines
+
   var rng = id.rng()
   loop {
     if attempt(id.edition, edit rng) is some(story) { return story }

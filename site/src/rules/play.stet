@@ -3,11 +3,12 @@ import ./answers { crossings, has_no_strays, is_answer, no_strays_is_an_answer, 
 import ./deduction { Deduction }
 import ./frame { Frame, Move, PieceId, spilled_pieces_add_up }
 import ./hints { Hint, next_hint }
-import ./pieces { Line }
+import ./pieces { Line, stands_in }
+import ./reasons { is_open, missing_piece_is_in_tray }
 import ./puzzle { Puzzle }
 import ./reports { Report, report, verdict_follows_counts }
-import ./row { set_faces_are_the_lines }
-import ./solution { Step, solve }
+import ./row { full_when_tray_is_empty, set_faces_are_the_lines }
+import ./solution { Step, can_be_deduced, leads_to, solve }
 
 part proofs/play
 
@@ -76,17 +77,62 @@ pub proof fn tickets_agree_with_the_press(puzzle: Puzzle, frame: Frame) {
 }
 
 pub fn hint(puzzle: Puzzle, frame: Frame) -> Hint? {
+  spec lines = puzzle.lines
+
+  // A wrong piece is pointed out whenever there is one, and a right piece never is.
+  claim if frame.is_for(lines) {
+    (result is some(:misplaced(_))) == not frame.is_part_of(lines)
+  }
+
+  claim if frame.is_for(lines) and result is some(:misplaced(move)) {
+    frame.has_made(move) and not stands_in(lines[move.id.row], frame.piece(move.id), move.start)
+  }
+
+  // Any other hint takes a piece from its tray to where the answer has it, and disturbs nothing.
+  claim if frame.is_for(lines) and result is some(:forced(step)) {
+    is_open(step.move, frame)
+      and stands_in(lines[step.move.id.row], frame.piece(step.move.id), step.move.start)
+  }
+
+  // Whatever the player has set, there's a hint until it's solved.
+  claim if frame.is_for(lines) and can_be_deduced(lines, puzzle.width, puzzle.probes) {
+    result is not none or is_finished(puzzle, frame)
+  }
+
   if next_hint(puzzle.lines, frame, tickets(puzzle, frame)) is some(found) { return found }
 
   // A right piece that's set early can split a gap, and so hide that the tray can't fill all of it.
   // The first step of the solution that's still to take is forced by pieces that are set even so.
   steps = try solve(puzzle.lines, puzzle.width, puzzle.probes)
-  :forced(try steps.filter_map(step => still_to_take(step, frame)).first())
+  for step in steps {
+    if still_to_take(step, frame) is some(next) { return :forced(next) }
+  }
+
+  prove every end: Frame {
+    if frame.is_part_of(lines) and end.has_empty_trays() and leads_to(steps, end, lines) {
+      frame.has_empty_trays()
+    }
+  } by {
+    no_step_left_means_full(steps, end, frame, lines)
+  }
+
+  none
 }
 
 fn still_to_take(step: Step, frame: Frame) -> Deduction? {
+  claim (result is not none) == can_take(step, frame)
+  claim if result is some(next) {
+    is_open(next.move, frame)
+      and step == Step {
+        row: next.move.id.row,
+        piece: frame.piece(next.move.id),
+        start: next.move.start,
+        reason: next.reason,
+      }
+  }
+
   row = frame.rows[step.row]
-  index = try row.loose().first_where(loose => row.pieces[loose] == step.piece)
+  index = try row.find_loose(step.piece)
   if not row.has_room(index, step.start) { return none }
   move = Move { id: PieceId { row: step.row, index }, start: step.start }
   Deduction { move, reason: step.reason }

@@ -88,6 +88,20 @@ pub fn Row.indexes(self) -> List<Int> { List.filled_by(@pieces.size, index => in
 // The indexes of the pieces that are still in the tray.
 pub fn Row.loose(self) -> List<Int> { @indexes().filter(index => @starts[index] is none) }
 
+// The first such piece that's still in the tray.
+pub fn Row.find_loose(self, piece: Piece) -> Int? {
+  claim if result is some(index) { @has_in_tray(index, piece) }
+  claim if result is none {
+    every index in 0..@pieces.size { not @has_in_tray(index, piece) }
+  }
+
+  for index, other in @pieces {
+    if other == piece and @starts[index] is none { return index }
+  }
+
+  none
+}
+
 pub fn Row.count_loose(self, piece: Piece) -> Int {
   claim result == @copies_in_tray(piece)
 

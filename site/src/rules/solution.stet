@@ -1,8 +1,8 @@
 // Solves a puzzle from an empty frame, by forced moves alone.
-import ./deduction { deductions }
-import ./frame { Frame }
-import ./pieces { Line, Piece }
-import ./reasons { Reason }
+import ./deduction { Deduction, deductions }
+import ./frame { Frame, Move, right_moves_make_a_part }
+import ./pieces { Line, Piece, stands_in, total_width }
+import ./reasons { Reason, is_on_track }
 import ./reports { report }
 
 // A step names a piece, and not which copy of it, so it can be taken in another frame too.
@@ -14,16 +14,61 @@ pub fn can_be_deduced(lines: [Line], width: Int, probes: [Int]) -> Bool {
 
 // Each step is forced by the ones before it. Gives none if they run out with pieces still to set.
 pub fn solve(lines: [Line], width: Int, probes: [Int]) -> List<Step>? {
+  spec is_full = every line in lines { total_width(line) == width }
+  claim if is_full and result is some(steps) {
+    any end: Frame { end.has_empty_trays() and leads_to(steps, end, lines) }
+  }
+
   var frame = Frame.spilled(lines, width), steps = List<Step>()
   while frame.loose_count() > 0 {
-    forced = deductions(frame, probes.map(column => report(lines, column, frame)))
+    invariant if is_full { leads_to(steps, frame, lines) }
+
+    reports = probes.map(column => report(lines, column, frame))
+    prove if is_full { is_on_track(lines, frame, reports) } by {
+      right_moves_make_a_part(frame, lines)
+    }
+
+    forced = deductions(frame, reports)
     if forced.is_empty() { return none }
+    spec before = frame
     for found in forced {
-      (id, start) = (found.move.id, found.move.start)
-      steps.push(Step { row: id.row, piece: frame.piece(id), start, reason: found.reason })
-      frame.set(found.move)
+      invariant frame.has_same_pieces(before)
+      invariant if is_full { leads_to(steps, frame, lines) }
+
+      take_step(found, edit frame, edit steps)
     }
   }
 
   steps
+}
+
+fn take_step(found: Deduction, edit frame: Frame, edit steps: List<Step>) {
+  claim frame.has_same_pieces(old frame)
+  claim every lines: List<Line> {
+    if leads_to(old steps, old frame, lines)
+        and stands_in(lines[found.move.id.row], frame.piece(found.move.id), found.move.start) {
+      leads_to(steps, frame, lines)
+    }
+  }
+
+  (id, start) = (found.move.id, found.move.start)
+  steps.push(Step { row: id.row, piece: frame.piece(id), start, reason: found.reason })
+  frame.set(found.move)
+}
+
+// Each step is one of the answer's moves, and they account for every piece that's set in the frame.
+pub spec fn leads_to(steps: [Step], frame: Frame, lines: [Line]) -> Bool {
+  frame.is_for(lines)
+    and (every step in steps {
+      0 <= step.row < lines.size and stands_in(lines[step.row], step.piece, step.start)
+    })
+    and every move: Move {
+      if frame.has_made(move) {
+        any step in steps {
+          step.row == move.id.row
+            and step.piece == frame.piece(move.id)
+            and step.start == move.start
+        }
+      }
+    }
 }

@@ -1,4 +1,4 @@
-// Why the tickets and the press always agree.
+// Why the tickets and the press always agree, and why hints never run out.
 part of play
 
 proof fn crossings_of_part(frame: Frame, lines: [Line]) {
@@ -78,5 +78,48 @@ proof fn a_misprint_breaks_a_ticket(
     }
 
     no_strays_is_the_answer(puzzle, frame, lines)
+  }
+}
+
+spec fn can_take(step: Step, frame: Frame) -> Bool {
+  row = frame.rows.get(step.row) else return false
+  row.is_clear(step.start, step.start + step.piece.width)
+    and any index in 0..row.pieces.size { row.has_in_tray(index, step.piece) }
+}
+
+proof fn no_step_left_means_full(steps: [Step], end: Frame, frame: Frame, lines: [Line]) {
+  require frame.is_part_of(lines) and end.has_empty_trays() and leads_to(steps, end, lines)
+  require every step in steps { not can_take(step, frame) }
+  claim frame.has_empty_trays()
+
+  spilled_pieces_add_up(frame, lines)
+  prove every at, row in frame.rows { row.has_empty_tray() } by {
+    full_when_tray_is_empty(row)
+    prove every column in 0..row.width { row.is_filled_at(column) } by {
+      if row.is_empty_at(column) { a_step_fills(steps, end, frame, lines, at, column) }
+    }
+  }
+}
+
+// The solution ends with this column filled, and the step that filled it can still be taken.
+proof fn a_step_fills(
+  steps: [Step],
+  end: Frame,
+  frame: Frame,
+  lines: [Line],
+  at: Int,
+  column: Int,
+) {
+  require frame.is_part_of(lines) and end.has_empty_trays() and leads_to(steps, end, lines)
+  require 0 <= at < frame.rows.size and frame.rows[at].is_empty_at(column)
+  claim any step in steps { can_take(step, frame) }
+
+  full = end.rows[at]
+  spilled_pieces_add_up(end, lines)
+  full_when_tray_is_empty(full)
+  prove full.is_filled_at(column)
+  if full.index_at(column) is some(index) and full.starts[index] is some(start) {
+    prove end.has_made(Move { id: PieceId { row: at, index }, start })
+    missing_piece_is_in_tray(lines, frame, at, full.pieces[index], start, column)
   }
 }

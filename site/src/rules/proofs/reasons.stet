@@ -267,3 +267,21 @@ proof fn probe_needs_it_is_right(
     at => could_supply(frame, reports, move, piece, column, at),
   )
 }
+
+// If a place in the answer has an empty column, then it's all empty, and its piece is in the tray.
+pub proof fn missing_piece_is_in_tray(
+  lines: [Line],
+  frame: Frame,
+  at: Int,
+  piece: Piece,
+  start: Int,
+  column: Int,
+) {
+  require frame.is_part_of(lines) and 0 <= at < lines.size and frame.rows[at].is_empty_at(column)
+  require stands_in(lines[at], piece, start) and is_over(piece, start, column)
+  claim frame.rows[at].is_clear(start, start + piece.width)
+  claim any index in 0..frame.rows[at].pieces.size { frame.rows[at].has_in_tray(index, piece) }
+
+  filled_wholly_or_not(frame.rows[at], lines[at], piece, start)
+  vacancy_is_not_ruled_out(lines, frame, [], at, piece, start)
+}

@@ -47,7 +47,7 @@ proof fn shares_count_widths(row: Row, count: Int) {
   if count > 0 { shares_count_widths(row, count - 1) }
 }
 
-proof fn full_when_tray_is_empty(row: Row) {
+pub proof fn full_when_tray_is_empty(row: Row) {
   require total_width(row.pieces) == row.width
   claim row.has_empty_tray() == every column in 0..row.width { row.is_filled_at(column) }
 
