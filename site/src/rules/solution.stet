@@ -3,7 +3,7 @@ import ./deduction { Deduction, deductions }
 import ./frame { Frame, Move, right_moves_make_a_part }
 import ./pieces { Line, Piece, stands_in, total_width }
 import ./reasons { Reason, is_on_track }
-import ./reports { report }
+import ./reports { Report, report }
 
 // A step names a piece, and not which copy of it, so it can be taken in another frame too.
 pub data Step { row: Int, piece: Piece, start: Int, reason: Reason }
@@ -19,9 +19,13 @@ pub fn solve(lines: [Line], width: Int, probes: [Int]) -> List<Step>? {
     any end: Frame { end.has_empty_trays() and leads_to(steps, end, lines) }
   }
 
+  claim if is_full and result is some(steps) { has_no_guess(steps, lines, probes) }
+
   var frame = Frame.spilled(lines, width), steps = List<Step>()
   while frame.loose_count() > 0 {
-    invariant if is_full { leads_to(steps, frame, lines) }
+    invariant if is_full {
+      leads_to(steps, frame, lines) and has_no_guess(steps, lines, probes)
+    }
 
     reports = probes.map(column => report(lines, column, frame))
     prove if is_full { is_on_track(lines, frame, reports) } by {
@@ -34,8 +38,23 @@ pub fn solve(lines: [Line], width: Int, probes: [Int]) -> List<Step>? {
     for found in forced {
       invariant frame.has_same_pieces(before)
       invariant if is_full { leads_to(steps, frame, lines) }
+      invariant if is_full {
+        leads_to(steps, before, lines) and has_no_guess(steps, lines, probes)
+      }
 
+      spec earlier = steps
       take_step(found, edit frame, edit steps)
+      prove if is_full { has_no_guess(steps, lines, probes) } by {
+        forced_step_is_no_guess(
+          earlier,
+          steps[earlier.size],
+          found.move,
+          before,
+          reports,
+          lines,
+          probes,
+        )
+      }
     }
   }
 
@@ -44,6 +63,15 @@ pub fn solve(lines: [Line], width: Int, probes: [Int]) -> List<Step>? {
 
 fn take_step(found: Deduction, edit frame: Frame, edit steps: List<Step>) {
   claim frame.has_same_pieces(old frame)
+  claim steps
+    == old steps + [
+      Step {
+        row: found.move.id.row,
+        piece: frame.piece(found.move.id),
+        start: found.move.start,
+        reason: found.reason,
+      },
+    ]
   claim every lines: List<Line> {
     if leads_to(old steps, old frame, lines)
         and stands_in(lines[found.move.id.row], frame.piece(found.move.id), found.move.start) {
@@ -71,4 +99,55 @@ pub spec fn leads_to(steps: [Step], frame: Frame, lines: [Line]) -> Bool {
         }
       }
     }
+}
+
+pub spec fn has_no_guess(steps: [Step], lines: [Line], probes: [Int]) -> Bool {
+  opaque
+
+  every at in 0..steps.size { is_forced(steps[at], steps[..at], lines, probes) }
+}
+
+// The step's reason is true of a frame that has only the earlier steps' pieces, and of its tickets.
+spec fn is_forced(step: Step, earlier: [Step], lines: [Line], probes: [Int]) -> Bool {
+  opaque
+
+  any frame: Frame {
+    any shown: List<Report> {
+      any move: Move {
+        leads_to(earlier, frame, lines)
+          and are_probed(shown, frame, lines, probes)
+          and step.explains(move, frame, shown)
+      }
+    }
+  }
+}
+
+spec fn are_probed(shown: [Report], frame: Frame, lines: [Line], probes: [Int]) -> Bool {
+  every ticket in shown {
+    probes.has(ticket.column) and ticket.is_true_of(lines, frame)
+  }
+}
+
+spec fn Step.explains(self, move: Move, frame: Frame, shown: [Report]) -> Bool {
+  @reason.holds(move, frame, shown)
+    and @row == move.id.row
+    and @piece == frame.piece(move.id)
+    and @start == move.start
+}
+
+proof fn forced_step_is_no_guess(
+  earlier: [Step],
+  step: Step,
+  move: Move,
+  frame: Frame,
+  shown: List<Report>,
+  lines: [Line],
+  probes: [Int],
+) {
+  require has_no_guess(earlier, lines, probes) and leads_to(earlier, frame, lines)
+  require are_probed(shown, frame, lines, probes) and step.explains(move, frame, shown)
+  claim has_no_guess(earlier + [step], lines, probes)
+
+  prove is_forced(step, earlier, lines, probes)
+  prove every at in 0..=earlier.size { (earlier + [step])[..at] == earlier[..at] }
 }
