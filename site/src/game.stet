@@ -28,14 +28,8 @@ pub fn open(next: StoryId) {
   note_change()
 }
 
-// Saved moves are played again, so even damaged ones can't break the frame's rules.
 fn saved_frame() -> Frame {
-  var restored = Frame.spilled(@puzzle.lines, @puzzle.width)
-  for move in drafts.moves_in(@id) {
-    if restored.fits(move) { restored.set(move) }
-  }
-
-  restored
+  Frame.restored(@puzzle.lines, @puzzle.width, drafts.moves_in(@id))
 }
 
 pub fn set(move: Move) { change(it => it.set(move)) }

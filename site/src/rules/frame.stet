@@ -19,6 +19,35 @@ pub fn Frame.spilled(lines: [Line], width: Int) -> Frame {
   Frame { rows: lines.map(line => Row.spilled(line, width)) }
 }
 
+// Saved moves are played again, so even damaged ones can't break the frame's rules.
+pub fn Frame.restored(lines: [Line], width: Int, moves: [Move]) -> Frame {
+  claim if every line in lines { total_width(line) == width } { result.is_for(lines) }
+
+  // A frame's own moves bring back just that frame.
+  claim every saved: Frame {
+    if saved.has_same_pieces(Frame.spilled(lines, width)) and saved.has_made_just(moves) {
+      result == saved
+    }
+  } by {
+    same_moves_make_the_same_frame(result, saved)
+  }
+
+  var frame = Frame.spilled(lines, width)
+  spec spilled = frame
+  for done, move in moves {
+    invariant frame.has_same_pieces(spilled)
+    invariant every saved: Frame {
+      if saved.has_same_pieces(spilled) and saved.has_made_just(moves) {
+        frame.has_made_just(moves[..done])
+      }
+    }
+
+    if frame.fits(move) { frame.set(move) }
+  }
+
+  frame
+}
+
 pub fn Frame.piece(self, id: PieceId) -> Piece { @rows[id.row].pieces[id.index] }
 
 pub fn Frame.start(self, id: PieceId) -> Int? { @rows[id.row].starts[id.index] }
@@ -72,7 +101,7 @@ pub fn Frame.clear(edit self) {
 
 // A move for each piece that's set.
 pub fn Frame.moves(self) -> List<Move> {
-  claim every move: Move { result.has(move) == @has_made(move) }
+  claim @has_made_just(result)
 
   var moves = List<Move>()
   for at, row in @rows {
@@ -118,6 +147,10 @@ pub spec fn Frame.has(self, id: PieceId) -> Bool {
 
 pub spec fn Frame.has_made(self, move: Move) -> Bool {
   @has(move.id) and @start(move.id) == move.start
+}
+
+pub spec fn Frame.has_made_just(self, moves: [Move]) -> Bool {
+  every move: Move { moves.has(move) == @has_made(move) }
 }
 
 pub spec fn Frame.has_nothing_set(self) -> Bool {
@@ -203,4 +236,22 @@ pub proof fn right_moves_make_a_part(frame: Frame, lines: [Line]) {
       start: frame.rows[row].starts[index] else 0,
     })
   }
+}
+
+proof fn same_moves_make_the_same_frame(frame: Frame, other: Frame) {
+  require frame.has_same_pieces(other)
+  require every move: Move { frame.has_made(move) == other.has_made(move) }
+  claim frame == other
+
+  prove every row in 0..frame.rows.size {
+    every index in 0..frame.rows[row].pieces.size {
+      frame.rows[row].starts[index] == other.rows[row].starts[index]
+    }
+  } by {
+    id = PieceId { row, index }
+    move = Move { id, start: frame.start(id) else (other.start(id) else 0) }
+    prove frame.has_made(move) == other.has_made(move)
+  }
+
+  prove every row in 0..frame.rows.size { frame.rows[row] == other.rows[row] }
 }
