@@ -45,3 +45,15 @@ test "a Cipher back issue is listed and reprinted in plain words, ahead of an ol
   tab.click(css(".clipping b", text: "MOODY PUFFIN WEDS THE OPERA!"))
   expect headline(tab) == ["MOODY", "PUFFIN", "WEDS THE", "OPERA!"]
 }
+
+test "each story of an edition is a back issue of its own, with its own link" {
+  tab = open_tab("/?edition=evening&story=1")
+  tab.store(:local, "clippings", `[{"id":{"edition":"evening","number":2},"headline":"OLD NEWS"}]`)
+  type_in(tab, "2moody24puffin3weds2the3opera!3")
+  expect tab.count(css(".story-number.printed")) == 0
+  for button in ["Print", "Put it down", "Back issues"] { tab.click(button) }
+  expect tab.texts(css(".clipping b")) == ["MOODY PUFFIN WEDS THE OPERA!", "OLD NEWS"]
+  tab.click(css(".clipping b", text: "OLD NEWS"))
+  tab.click("Copy puzzle link")
+  expect tab.copied()?.ends_with("/?edition=evening&story=2") == true
+}

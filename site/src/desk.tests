@@ -66,3 +66,10 @@ test "an old link opens the story that it always did" {
   type_in(tab, answer)
   expect coach(tab) == "Every probe agrees. Roll the press!"
 }
+
+test "the address follows the edition as well as the number" {
+  tab = open_tab("/")
+  choose_edition(tab, "Evening")
+  tab.click("Later story")
+  expect tab.address() == "/?edition=evening&story=2"
+}

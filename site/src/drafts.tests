@@ -53,3 +53,12 @@ test "a draft that the first release saved still has its pieces in place" with t
   expect set_count(tab) == 2 and tab.is_visible("E in line 3, columns 5–6")
   expect tab.is_visible("4-unit space in line 2, columns 1–4")
 }
+
+test "Undo, Redo and Clear are saved too" with test_tabs {
+  (presses, left) = each((1, 2), (2, 3), (3, 0))
+  tab = open_tab("/")
+  type_in(tab, "lob")
+  for button in ["Undo", "Redo", "Clear"][..presses] { tab.click(button) }
+  tab.reload()
+  expect set_count(tab) == left
+}

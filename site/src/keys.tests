@@ -65,3 +65,10 @@ test "Clear can be undone, and redone" {
   tab.click("Redo")
   expect set_count(tab) == 3
 }
+
+test "a move that changes nothing isn't a step to undo" {
+  tab = open_tab("/")
+  tab.click("L in tray 1")
+  tab.press("backspace")
+  expect tab.is_disabled("Undo")
+}
