@@ -1,5 +1,5 @@
 import test_tabs { css, open_tab, role }
-import ./player { click_column, coach, point_at_column, set_count }
+import ./player { click_column, coach, point_at_column, set_count, type_in }
 
 with test_tabs
 
@@ -66,4 +66,20 @@ test "a piece is drawn as wide as its columns, with a nick for each, and strikes
   expect (metal.width - line.width * 3.0 / 16.0).abs() < 1.0 and metal.y == line.y
   expect tab.count(css(".set .metal > rect")) == 3
   expect tab.texts(css(".mark.found")) == ["U", "U"]
+}
+
+test "only the stray is marked, and not its twin or the probe's other pieces" {
+  tab = open_tab("/")
+  type_in(tab, "lobsterss")
+  expect tab.count(css(".set.stray")) == 1
+  expect tab.name_of(css(".set.stray")) == "S in line 2, columns 3–4"
+  expect tab.name_of(css(".probe.broken .ticket"))
+    == "Column 4 crosses C, N, O (set). It has a stray S"
+}
+
+test "when a probe has a letter once too often, both are marked, since either could be wrong" {
+  tab = open_tab("/")
+  type_in(tab, "lobstersnubs1a1o")
+  expect coach(tab) == "The probe in column 4 crosses no other O."
+  expect tab.count(css(".set.stray")) == 2
 }

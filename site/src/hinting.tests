@@ -44,3 +44,14 @@ test "hints don't run out after a right piece is set ahead of its turn" {
 
   expect coach(tab) == "Every probe agrees. Roll the press!"
 }
+
+test "a hint lifts just the wrong piece, and Undo doesn't bring the hint back" {
+  tab = open_tab("/")
+  type_in(tab, "lot")
+  tab.click("Hint")
+  expect tab.name_of(css(".hinted")) == "T in line 1, columns 6–7"
+  tab.click("Lift it")
+  expect set_count(tab) == 2 and tab.is_visible("T in tray 1")
+  tab.click("Undo")
+  expect set_count(tab) == 3 and tab.count(css(".hinted")) == 0
+}

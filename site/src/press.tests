@@ -62,3 +62,17 @@ test "a printout has the front page, without its buttons" {
   tab.set_printing(true)
   expect tab.is_visible("The Daily Quoin") and not tab.is_visible("Next story")
 }
+
+test "a misprint counts the probes that disagree, and inks each piece where it was set" {
+  tab = open_tab("/")
+  type_in(tab, "lobstersnubs1a11comet")
+  tab.click("Print")
+
+  // They're the probes in columns 8, 12 and 16.
+  expect tab.is_visible("The editor has fainted. 3 probes disagree with this.")
+  edges = List.filled_by(7, at => {
+    tab.attribute(css(".headline > svg:nth-child(3) > svg:nth-child({at + 1})"), "x")
+  })
+
+  expect edges == ["0", "20", "40", "100", "160", "240", "280"]
+}
