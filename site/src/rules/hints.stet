@@ -17,6 +17,7 @@ pub fn next_hint(lines: [Line], frame: Frame, reports: [Report]) -> Hint? {
     frame.has_made(move) and not stands_in(lines[move.id.row], frame.piece(move.id), move.start)
   }
 
+  claim if result is none { deductions(frame, reports).is_empty() }
   claim if result is some(:forced(step)) { step.reason.holds(step.move, frame, reports) }
   claim if result is some(:forced(step)) and is_on_track(lines, frame, reports) {
     stands_in(lines[step.move.id.row], frame.piece(step.move.id), step.move.start)

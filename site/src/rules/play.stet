@@ -1,6 +1,6 @@
 // A puzzle and the player's frame together: what the tickets say, and whether it's solved.
 import ./answers { crossings, has_no_strays, is_answer, no_strays_is_an_answer, uses_same_pieces }
-import ./deduction { Deduction }
+import ./deduction { Deduction, deductions }
 import ./frame { Frame, Move, PieceId, spilled_pieces_add_up }
 import ./hints { Hint, next_hint }
 import ./pieces { Line, stands_in }
@@ -60,6 +60,15 @@ pub spec fn are_tickets(shown: [Report], puzzle: Puzzle, frame: Frame) -> Bool {
   }
 }
 
+// The Print button goes by the count of loose pieces, and the press by whether it can read the
+// lines.
+pub proof fn empty_trays_can_be_printed(puzzle: Puzzle, frame: Frame) {
+  require frame.is_for(puzzle.lines)
+  claim (frame.loose_count() == 0) == (frame.lines() is not none)
+
+  spilled_pieces_add_up(frame, puzzle.lines)
+}
+
 // With the trays empty, all the tickets are green if it's solved, and otherwise one is red.
 pub proof fn tickets_agree_with_the_press(puzzle: Puzzle, frame: Frame) {
   require frame.is_for(puzzle.lines) and frame.has_empty_trays()
@@ -92,6 +101,12 @@ pub fn hint(puzzle: Puzzle, frame: Frame) -> Hint? {
   claim if frame.is_for(lines) and result is some(:forced(step)) {
     is_open(step.move, frame)
       and stands_in(lines[step.move.id.row], frame.piece(step.move.id), step.move.start)
+  }
+
+  // Its reason is true of the frame as it stands, unless nothing is forced there.
+  claim if result is some(:forced(step)) {
+    step.reason.holds(step.move, frame, tickets(puzzle, frame))
+      or deductions(frame, tickets(puzzle, frame)).is_empty()
   }
 
   // Whatever the player has set, there's a hint until it's solved.

@@ -146,6 +146,8 @@ pub fn Row.next_room(self, index: Int, direction: Int) -> Int? {
 // Where a piece starts if it's dropped with its middle this many columns from the left. Over a gap
 // that's wide enough, it slides into the gap rather than knock out a neighbor.
 pub fn Row.landing(self, index: Int, middle: F64) -> Int {
+  claim if @pieces[index].width <= @width { @fits(index, result) }
+
   width = @pieces[index].width
   nearest = (middle - F64(width) / 2.0).round().to_int_clamped(0, @width - width)
   column = middle.floor().to_int_clamped(0, @width - 1)
