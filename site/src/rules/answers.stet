@@ -72,7 +72,6 @@ proof fn crosses_as_many(lines: [Line], original: [Line], column: Int) {
   if lines.size > 0 {
     last = lines.size - 1
     prove is_permutation(lines[last], original[last])
-    order_keeps_width(lines[last], original[last])
     crosses_as_many(lines[..last], original[..last], column)
   }
 }

@@ -9,8 +9,6 @@ pub proof fn no_more_means_as_many<T: Exact>(part: [T], whole: [T]) {
 
   if part.size > 0 {
     last = part[part.size - 1]
-    count_of_identical(part, last)
-    count_of_identical(whole, last)
     if whole.find_where(item => identical(item, last)) is some(at) {
       no_more_means_as_many(part[..part.size - 1], whole.without(at))
     }
@@ -46,10 +44,6 @@ proof fn keys_need_items<T: Exact>(
   if end <= 0 { return }
   if items.find_where(item => keeps(item) and key(item) == end - 1) is some(at) {
     rest = items.without(at)
-    prove every i in 0..items.size {
-      i == at or identical(items[i], rest[if i < at { i } else { i - 1 }])
-    }
-
     keys_need_items(end - 1, passes, rest, keeps, key)
   } else {
     keys_need_items(end - 1, passes, items, keeps, key)
@@ -78,10 +72,6 @@ pub proof fn one_item_to_spare<T: Exact>(
 
   if items.find_where(item => identical(item, spare)) is some(at) {
     rest = items.without(at)
-    prove every i in 0..items.size {
-      i == at or identical(items[i], rest[if i < at { i } else { i - 1 }])
-    }
-
     keys_need_items(end, passes, rest, keeps, key)
   }
 }
@@ -90,8 +80,6 @@ pub proof fn split_count(from: Int, middle: Int, to: Int, passes: fn(Int) -> Boo
   require from <= middle <= to
   claim range_list(from, to).count(passes)
     == range_list(from, middle).count(passes) + range_list(middle, to).count(passes)
-
-  range_list_join(from, middle, to)
 }
 
 pub proof fn count_at_most(end: Int, strict: fn(Int) -> Bool, lax: fn(Int) -> Bool) {

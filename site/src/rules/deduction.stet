@@ -76,12 +76,7 @@ fn all_options(frame: Frame, reports: [Report]) -> List<Option> {
   claim misses_none(result, frame, reports) and every option in result { option.is_in(frame) }
 
   var options = List<Option>()
-  for at in 0..frame.rows.size {
-    invariant every done in 0..at { covers_row(options, frame.rows[done], done, reports) }
-    invariant every option in options { option.is_in(frame) }
-
-    options.append(options_in(frame, at, reports))
-  }
+  for at in 0..frame.rows.size { options.append(options_in(frame, at, reports)) }
 
   options
 }
@@ -98,7 +93,6 @@ fn options_in(frame: Frame, at: Int, reports: [Report]) -> List<Option> {
       any earlier in 0..index { row.has_in_tray(earlier, other) }
     }
 
-    invariant every option in options { option.is_in(frame) }
     invariant every done in 0..index {
       every start in 0..row.width {
         if is_allowed(row, reports, done, start) { offers(options, at, row.pieces[done], start) }
@@ -130,11 +124,8 @@ fn places_for(row: Row, index: Int, reports: [Report]) -> List<Int> {
       if is_allowed(row, reports, index, done) { places.has(done) }
     }
 
-    invariant every place in places { row.is_clear(place, place + piece.width) }
-
     if not row.has_room(index, start) or not probes_allow(reports, piece, start) { continue }
     (before, after) = (gap(row, start - 1, -1), gap(row, start + piece.width, 1))
-    prove row.is_gap(start - before, start + piece.width + after)
     if fillable[before] and fillable[after] { places.push(start) }
   }
 
@@ -154,7 +145,7 @@ fn fillable_gaps(row: Row, except: Int) -> List<Bool> {
 
   var fillable = List.filled_by(row.width + 1, size => size == 0)
   for index, piece in row.pieces {
-    invariant fillable.size == row.width + 1
+    // So far it has the sizes that the earlier pieces can make.
     invariant every size in 0..fillable.size {
       fillable[size] == can_fill(row, except, index, size)
     }
@@ -162,12 +153,6 @@ fn fillable_gaps(row: Row, except: Int) -> List<Bool> {
     if index == except or row.starts[index] is not none { continue }
     width = Int(piece.width)
     for size in reverse width..row.width + 1 {
-      invariant fillable.size == row.width + 1
-      invariant every other in 0..fillable.size {
-        fillable[other]
-          == can_fill(row, except, if other < size { index } else { index + 1 }, other)
-      }
-
       if fillable[size - width] { fillable[size] = true }
     }
   }
@@ -188,12 +173,7 @@ fn gap(row: Row, from: Int, step: Int) -> Int {
   }
 
   var column = from
-  while 0 <= column < row.width and row.index_at(column) is none {
-    invariant if step == 1 { column >= from and row.is_clear(from, column) }
-    invariant if step == -1 { column <= from and row.is_clear(column + 1, from + 1) }
-
-    column += step
-  }
+  while 0 <= column < row.width and row.index_at(column) is none { column += step }
 
   (column - from).abs()
 }

@@ -35,7 +35,6 @@ pub fn Frame.restored(lines: [Line], width: Int, moves: [Move]) -> Frame {
   var frame = Frame.spilled(lines, width)
   spec spilled = frame
   for done, move in moves {
-    invariant frame.has_same_pieces(spilled)
     invariant every saved: Frame {
       if saved.has_same_pieces(spilled) and saved.has_made_just(moves) {
         frame.has_made_just(moves[..done])
@@ -90,7 +89,6 @@ pub fn Frame.clear(edit self) {
 
   moves = @moves()
   for done, move in moves {
-    invariant @has_same_pieces(old self)
     invariant every left: Move {
       if @has_made(left) { moves[done..].has(left) }
     }

@@ -63,8 +63,6 @@ pub fn total_width(pieces: [Piece]) -> Int { pieces.sum(piece => Int(piece.width
 pub proof fn order_keeps_width(line: [Piece], other: [Piece]) {
   require is_permutation(line, other)
   claim total_width(line) == total_width(other)
-
-  permutation_sum(line, other, piece => Int(piece.width))
 }
 
 // What a probe down this column meets in the line, or none if it misses the line.
@@ -112,10 +110,7 @@ proof fn probe_meets_index(line: [Piece], at: Int, column: Int) {
   require 0 <= at < line.size and 0 <= column - total_width(line[..at]) < line[at].width
   claim face_under(line, column) == line[at].face
 
-  if at > 0 {
-    prove line[..at] == [line[0]] + line[1..][..at - 1]
-    probe_meets_index(line[1..], at - 1, column - line[0].width)
-  }
+  if at > 0 { probe_meets_index(line[1..], at - 1, column - line[0].width) }
 }
 
 // What the line says, for someone who reads it.

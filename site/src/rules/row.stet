@@ -107,8 +107,6 @@ pub fn Row.count_loose(self, piece: Piece) -> Int {
 
   var copies = 0
   for index, other in @pieces {
-    invariant copies == range_list(0, index).count(i => @has_in_tray(i, piece))
-
     if other == piece and @starts[index] is none { copies += 1 }
   }
 

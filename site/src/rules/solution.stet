@@ -36,11 +36,7 @@ pub fn solve(lines: [Line], width: Int, probes: [Int]) -> List<Step>? {
     if forced.is_empty() { return none }
     spec before = frame
     for found in forced {
-      invariant frame.has_same_pieces(before)
       invariant if is_full { leads_to(steps, frame, lines) }
-      invariant if is_full {
-        leads_to(steps, before, lines) and has_no_guess(steps, lines, probes)
-      }
 
       spec earlier = steps
       take_step(found, edit frame, edit steps)
@@ -147,7 +143,4 @@ proof fn forced_step_is_no_guess(
   require has_no_guess(earlier, lines, probes) and leads_to(earlier, frame, lines)
   require are_probed(shown, frame, lines, probes) and step.explains(move, frame, shown)
   claim has_no_guess(earlier + [step], lines, probes)
-
-  prove is_forced(step, earlier, lines, probes)
-  prove every at in 0..=earlier.size { (earlier + [step])[..at] == earlier[..at] }
 }

@@ -69,17 +69,6 @@ proof fn only_filler_holds(
     option.move.start,
     column,
   )
-
-  fillers = options.filter(
-    other => other.move.id.row == option.move.id.row
-      and is_over(other.piece, other.move.start, column)
-  )
-  prove fillers.size == 1 and fillers.has(option)
-  prove every other in options {
-    if other.move.id.row == option.move.id.row and is_over(other.piece, other.move.start, column) {
-      fillers.has(other) and other == option
-    }
-  }
 }
 
 proof fn probe_needs_it_holds(

@@ -40,11 +40,6 @@ proof fn no_strays_is_the_answer(puzzle: Puzzle, frame: Frame, lines: List<Line>
   claim lines == puzzle.lines
 
   crossings_of_part(frame, lines)
-  prove every at in 0..lines.size { is_permutation(lines[at], puzzle.lines[at]) } by {
-    prove frame.rows[at].is_for(lines[at]) and frame.rows[at].is_for(puzzle.lines[at])
-    permutation_transitive(lines[at], frame.rows[at].pieces, puzzle.lines[at])
-  }
-
   no_strays_is_an_answer(lines, puzzle.lines, puzzle.probes)
 }
 
@@ -69,6 +64,7 @@ proof fn a_misprint_breaks_a_ticket(
   claim lines == puzzle.lines or any ticket in shown { ticket.verdict() == :broken }
 
   if every ticket in shown { ticket.verdict() != :broken } {
+    // A ticket that isn't red has no face too often.
     prove every at, column in puzzle.probes {
       every face: Char {
         frame.crossings(column, face) <= crossings(puzzle.lines, column, face)
@@ -92,7 +88,6 @@ proof fn no_step_left_means_full(steps: [Step], end: Frame, frame: Frame, lines:
   require every step in steps { not can_take(step, frame) }
   claim frame.has_empty_trays()
 
-  spilled_pieces_add_up(frame, lines)
   prove every at, row in frame.rows { row.has_empty_tray() } by {
     full_when_tray_is_empty(row)
     prove every column in 0..row.width { row.is_filled_at(column) } by {
@@ -115,9 +110,7 @@ proof fn a_step_fills(
   claim any step in steps { can_take(step, frame) }
 
   full = end.rows[at]
-  spilled_pieces_add_up(end, lines)
   full_when_tray_is_empty(full)
-  prove full.is_filled_at(column)
   if full.index_at(column) is some(index) and full.starts[index] is some(start) {
     prove end.has_made(Move { id: PieceId { row: at, index }, start })
     missing_piece_is_in_tray(lines, frame, at, full.pieces[index], start, column)

@@ -14,24 +14,11 @@ proof fn spare_pieces_fill(row: Row, except: Int, count: Int, run: [Piece]) {
   claim can_fill(row, except, count, total_width(run))
   decreases count
 
-  if count == 0 {
-    if run.first() is some(piece) {
-      prove run.count_of(piece) > spare_copies(row, except, 0, piece)
-    }
-
-    return
-  }
+  if count == 0 { return }
 
   last = count - 1
-  prove every piece: Piece {
-    spare_copies(row, except, count, piece)
-      == spare_copies(row, except, last, piece)
-        + Int(last != except and row.has_in_tray(last, piece))
-  }
-
   if last != except and row.starts[last] is none and run.find(row.pieces[last]) is some(at) {
     spare_pieces_fill(row, except, last, run.without(at))
-    sum_without(run, at, piece => Int(piece.width))
   } else {
     spare_pieces_fill(row, except, last, run)
   }
@@ -55,10 +42,8 @@ proof fn vacant_run_can_be_filled(
 
   (run, from, to) = (line[first..end], edge(line, first), edge(line, end))
   stands_alone(line, row.pieces[index], start, start)
-  prove line[..end] == line[..first] + run
   prove total_width(run) == to - from
   if end < line.size { edges_rise(line, end, line.size) }
-  prove 0 <= from <= to <= row.width
   prove every piece: Piece {
     run.count_of(piece) <= spare_copies(row, index, row.pieces.size, piece)
   } by {
@@ -102,12 +87,8 @@ proof fn gap_can_be_filled(row: Row, line: [Piece], index: Int, start: Int, left
 
   prove edge(line, last + 1) == right by {
     filled_wholly_or_not(row, line, line[last], edge(line, last))
-    prove row.is_empty_at(right - 1)
   }
 
-  if at < first { edges_rise(line, at, first) }
-  if last < at { edges_rise(line, last, at) }
-  prove edge(line, at + 1) == start + row.pieces[index].width
   vacant_run_can_be_filled(row, line, index, start, first, at)
   vacant_run_can_be_filled(row, line, index, start, at + 1, last + 1)
 }
@@ -157,15 +138,9 @@ proof fn vacancy_is_not_ruled_out(
 
   tray_matches_vacancies(row, line, piece)
   counting.count_apart(row.width, 0, 0, start, place => is_vacancy(row, line, piece, place))
-  prove row.copies_in_tray(piece) > 0
   indexes = range_list(0, row.pieces.size)
   if indexes.find_where(i => row.has_in_tray(i, piece)) is some(index) {
-    prove every earlier in 0..index {
-      indexes[earlier] == earlier and not row.has_in_tray(earlier, piece)
-    }
-
     vacancy_leaves_fillable_gaps(row, line, index, start)
-    prove is_allowed(row, reports, index, start)
   }
 }
 
@@ -207,7 +182,6 @@ proof fn empty_column_has_a_filler(
     and is_over(piece, start, column)
     and face_under(lines[at], column) == piece.face
 
-  filled_wholly_or_not(frame.rows[at], lines[at], piece, start)
   vacancy_is_not_ruled_out(lines, frame, reports, at, piece, start)
   probe_meets_piece(lines[at], piece, start, column)
 }
@@ -232,6 +206,7 @@ proof fn only_place_is_right(
     vacancy_is_not_ruled_out(lines, frame, reports, move.id.row, piece, place)
   }
 
+  // Were the move wrong, the vacancies alone would be enough other places for all the copies.
   counting.count_at_most(
     row.width,
     place => is_vacancy(row, line, piece, place),
@@ -282,6 +257,5 @@ pub proof fn missing_piece_is_in_tray(
   claim frame.rows[at].is_clear(start, start + piece.width)
   claim any index in 0..frame.rows[at].pieces.size { frame.rows[at].has_in_tray(index, piece) }
 
-  filled_wholly_or_not(frame.rows[at], lines[at], piece, start)
   vacancy_is_not_ruled_out(lines, frame, [], at, piece, start)
 }

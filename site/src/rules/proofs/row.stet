@@ -18,17 +18,12 @@ proof fn shares_count_columns(row: Row, end: Int) {
   decreases end
 
   indexes = range_list(0, row.pieces.size)
-  if end == 0 {
-    sum_bounds(indexes, i => row.share(i, end), 0, 0)
-  } else {
+  if end > 0 {
     shares_count_columns(row, end - 1)
     if indexes.first_where(i => row.covers(i, end - 1)) is some(index) {
       sum_differs_at(indexes, index, i => row.share(i, end), i => row.share(i, end - 1))
-      prove row.shares(end) == row.shares(end - 1) + 1
     } else {
-      prove every i in 0..row.pieces.size { indexes[i] == i and not row.covers(i, end - 1) }
       sum_same(indexes, i => row.share(i, end), i => row.share(i, end - 1))
-      prove row.shares(end) == row.shares(end - 1)
     }
   }
 }
@@ -88,7 +83,6 @@ proof fn read_part_is_whole(row: Row, line: [Piece]) {
   indexes = range_list(0, row.pieces.size)
   if row.starts.find(edge) is some(index) {
     prove row.pieces[index] == line[line.size - 1]
-    prove every column in edge..end { row.covers(index, column) }
     prove every piece: Piece {
       line.count_of(piece) == indexes.count(i => row.starts_before(i, piece, end))
     } by {
@@ -109,13 +103,9 @@ proof fn next_piece_is_set(row: Row, line: [Piece]) {
   }
 
   if total_width(row.pieces) == row.width and row.has_empty_tray() {
+    // Some piece is in the next column, and none reaches into it from the part that's been read.
     full_when_tray_is_empty(row)
     read_part_is_whole(row, line)
-    if line.size > 0 {
-      prove total_width(line[..line.size - 1]) + line[line.size - 1].width <= row.width
-    }
-
-    prove row.is_filled_at(total_width(line))
   }
 }
 
@@ -126,9 +116,7 @@ proof fn whole_line_has_every_piece(row: Row, line: [Piece]) {
   if total_width(row.pieces) == row.width {
     full_when_tray_is_empty(row)
     read_part_is_whole(row, line)
-    prove every piece: Piece { line.count_of(piece) == row.pieces.count_of(piece) } by {
-      count_by_index(row.pieces, piece, i => row.starts_before(i, piece, row.width))
-    }
+    prove every piece: Piece { line.count_of(piece) == row.pieces.count_of(piece) }
   }
 }
 

@@ -37,16 +37,6 @@ proof fn stands_alone(line: [Piece], piece: Piece, start: Int, column: Int) {
     and start + piece.width <= total_width(line)
     and line[index_under(line, column)] == piece
     and edge(line, index_under(line, column)) == start
-
-  prove every at in 0..line.size {
-    if line[at] == piece and edge(line, at) == start {
-      0 <= start and start + piece.width <= total_width(line) and at == index_under(line, column)
-    }
-  } by {
-    edges_rise(line, at, line.size)
-    other = index_under(line, column)
-    if at != other { edges_rise(line, min(at, other), max(at, other)) }
-  }
 }
 
 // Whatever is set over a place in the answer is just the piece that belongs there.
@@ -54,9 +44,6 @@ proof fn only_its_piece_covers(row: Row, line: [Piece], piece: Piece, start: Int
   require row.is_part_of(line) and stands_in(line, piece, start) and is_over(piece, start, column)
   claim every i in 0..row.pieces.size {
     if row.covers(i, column) { row.pieces[i] == piece and row.starts[i] == start }
-  } by {
-    stands_alone(line, piece, start, column)
-    stands_alone(line, row.pieces[i], row.starts[i] else 0, column)
   }
 }
 
@@ -64,10 +51,6 @@ proof fn filled_wholly_or_not(row: Row, line: [Piece], piece: Piece, start: Int)
   require row.is_part_of(line) and stands_in(line, piece, start)
   claim every column in start..start + piece.width {
     row.is_empty_at(column) == not row.is_filled_at(start)
-  } by {
-    stands_alone(line, piece, start, start)
-    only_its_piece_covers(row, line, piece, start, start)
-    only_its_piece_covers(row, line, piece, start, column)
   }
 }
 
@@ -86,11 +69,8 @@ proof fn copies_by_column(line: [Piece], piece: Piece, first: Int, end: Int) {
     stands_in(line, piece, start) == (start == from and line[end - 1] == piece)
   } by {
     stands_alone(line, line[end - 1], from, start)
-    if stands_in(line, piece, start) { stands_alone(line, piece, start, start) }
   }
 
-  counting.split_count(edge(line, first), from, to, start => stands_in(line, piece, start))
-  counting.split_count(from, from + 1, to, start => stands_in(line, piece, start))
   prove range_list(from + 1, to).count(start => stands_in(line, piece, start)) == 0
 }
 
@@ -109,16 +89,12 @@ proof fn places_use_copies(row: Row, line: [Piece], piece: Piece, end: Int) {
       + range_list(0, end).count(start => is_vacancy(row, line, piece, start))
   decreases end
 
-  if end == 0 {
-    count_by_index(row.pieces, piece, i => is_left_over(row, i, piece, end))
-    return
-  }
+  if end == 0 { return }
 
   (indexes, last) = (range_list(0, row.pieces.size), end - 1)
   places_use_copies(row, line, piece, last)
   if stands_in(line, piece, last) { only_its_piece_covers(row, line, piece, last, last) }
   if row.starts.find(last) is some(index) {
-    prove row.covers(index, last)
     count_differs_at(
       indexes,
       index,
@@ -141,7 +117,6 @@ proof fn tray_matches_vacancies(row: Row, line: [Piece], piece: Piece) {
 
   copies_by_column(line, piece, 0, line.size)
   places_use_copies(row, line, piece, row.width)
-  permutation_count_of(row.pieces, line, piece)
   count_same(
     range_list(0, row.pieces.size),
     i => is_left_over(row, i, piece, row.width),
