@@ -6,7 +6,7 @@ Someone has dropped the headline. Put its metal letters back in the frame, going
 - **Watch the tickets.** Each names what its probe crosses, in alphabetical order. It crosses letters off as you set them, and turns red at one that doesn't belong.
 - **Hint** points out a wrong piece, or else explains one that's forced. **Print** prints whatever fills the frame, even a misprint.
 - **There are four editions.** Morning, Evening and Late Final grow from three lines to five. Cipher swaps each letter for another of the same width, so that words are no help.
-- Your work and your back issues are kept in the browser, including the 50 latest drafts of each edition. A story's link gives a friend the same puzzle.
+- Your work and your back issues are kept in the browser, including the 50 latest drafts of each edition, counting the story that's open. A story's link gives a friend the same puzzle.
 
 It's written in Stet, whose pages are experimental. It has only been tried in Chromium.
 
@@ -22,29 +22,52 @@ It's written in Stet, whose pages are experimental. It has only been tried in Ch
 3. A probe names what it crosses, and not in which line. It names a space, but not its width.
 4. The pieces and the probes allow just one answer, so no knowledge of words is needed.
 5. Swapping two identical pieces is the same answer.
+6. Every puzzle can be solved one forced piece at a time, and there's a right hint until it is.
+7. A story never changes, since links, drafts and back issues find it by its edition and number.
 
 ## What's proved
 
-- Every line of every puzzle fills the frame, and no other order of the lines' pieces satisfies the probes. This is checked each time that a puzzle is made, by a search that's proved to miss no second answer. A puzzle that fails is thrown away.
+**Puzzles**
+
+- Every line of every puzzle fills the frame, and no other order of the lines' pieces satisfies the probes. This is checked each time that a puzzle is made, and one that fails is thrown away. The check is proved to pass exactly the puzzles that keep these rules and have their probes inside the frame.
+- Every story can be solved from an empty frame by moves that are each forced by the ones before. This too is checked as it's made, by a solver that's proved never to guess.
 - Lines are accepted exactly when each uses its own pieces once and every probe agrees.
-- A ticket's list has just what its probe crosses, as many times, in sorted order.
-- A tray starts with just its line's pieces. Setting or lifting one never loses or adds a piece, and disturbs only those that it lands on. Pieces never overlap or stick out.
-- A line that's read from the frame is as wide as the frame, and has each piece where it was set.
+
+**The frame**
+
+- A tray starts with just its line's pieces. Setting, lifting and clearing never lose or add one, and setting one disturbs only those that it lands on. Pieces never overlap or stick out.
+- The frame can be read for printing exactly when its trays are empty. Each line then fills the frame, uses all its pieces once, and has each where it was set.
+- It counts as solved exactly when every piece is where the answer has such a piece.
+- Playing a draft's moves again brings back just the frame that they came from. Damaged moves still give a frame that keeps these rules.
+
+**Tickets**
+
+- Each probe has a ticket, which lists just what it crosses, as many times, in sorted order. Each piece that's set there crosses off one mark for its face, or is a stray if none is left.
+- A frame that has only right pieces never turns a ticket red.
+- With the trays empty, every ticket is green if the frame is solved, and otherwise at least one is red.
+
+**Hints**
+
+- A hint points out a wrong piece whenever there is one, and never calls a right piece wrong. Any other hint takes a piece from its tray to empty columns where the answer has it.
+- Whatever you've set, there's a hint until the story is solved.
+- While the pieces that are set are right, a forced move is the answer's move.
+- A forced move's reason is true. The piece has too few other places, or nothing else can cover the column that's named, or there's a probe in that column which can't do without it. Rarely, right pieces that were set early leave deduction with no move, and the hint is the solver's next step instead. Its reason is then proved of the solver's frame, and not of yours.
 
 Rules 1 and 5 are kept by the type of a piece, which is only a face and a width from 1 to 4.
 
+**Where the proofs stop.** They're about calls that return, so they don't rule out a panic or an endless search. They reach the functions that the page calls, and not its vars, handlers or views. Those about tickets, hints and printing suppose that the frame has the open puzzle's pieces. Restoring, setting, lifting and clearing are proved to keep that true. That the page never pairs a frame with another story's puzzle is only tested, after each event of the page tests.
+
 ## What's only tested
 
-- That a puzzle is found for every story. The tests try about a hundred.
-- That each can be solved one forced piece at a time, with no guessing, and that hints are right.
-- That a frame can be printed once its trays are empty.
-- Crossing letters off the tickets, the cipher, and the wording of headlines and articles.
-- All that's drawn, and the mouse, touch, keys, undo, saving and links. Printing on real paper isn't tested.
+- That a puzzle is found for every story, and has its edition's size. The tests try about a hundred.
+- That stories don't change. The tests record all of the first 25 of each edition, the answer to the last of each, the word lists, and a draft and a back issue as they're saved.
+- The order of a tray, the cipher, and the wording of hints, headlines and articles.
+- All that's drawn, and the mouse, touch, keys, undo, saving, back issues and links. Printing on real paper isn't tested.
 
 ## The code
 
-In site/src, rules/ has the puzzle, the frame and the deduction, and news/ makes stories. Neither has vars or views. The page's state is at the top, and views/ draws it.
+In site/src, rules/ has the puzzle, the frame and the deduction, and news/ makes stories. Neither has vars or views. The main claims about tickets and hints are in rules/play.stet, and the longer proofs are in rules/proofs/. The page's state is at the top, and views/ draws it.
 
-A story comes from its edition and number alone. So a change to the words or the generator changes what old links, drafts and back issues open. If two tabs are on the same story, the last move wins.
+A story comes from its edition and number alone. So a change to the words or the generator would change what old links, drafts and back issues open, which news/published.tests is there to catch. If two tabs are on the same story, the last move wins.
 
 The page uses Stet's look, icons, dialog, tabs, toasts, tooltips, shortcuts, extra/undo, and the dragging from extra/sortable. It leaves out `Sortable` itself, since a sortable list closes up its gaps, and here a piece has to stand at a column before its neighbors are known.
