@@ -62,3 +62,12 @@ test "Undo, Redo and Clear are saved too" with test_tabs {
   tab.reload()
   expect set_count(tab) == left
 }
+
+test "a move in an older tab keeps the work that another did on the same story" with test_tabs {
+  older = open_tab("/")
+  newer = open_tab("/")
+  type_in(newer, "lobstersnubs1a")
+  for key in ["down", "down", "1"] { older.press(key) }
+  newer.reload()
+  expect set_count(newer) == 15
+}
