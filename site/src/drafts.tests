@@ -1,5 +1,5 @@
 import test_tabs { open_blank_tab, open_tab }
-import ./player { coach, set_count, solve_first_story, type_in }
+import ./player { coach, pieces_set, set_count, solve_first_story, type_in }
 import ./rules/frame { PieceId }
 
 test "each edition keeps its 50 latest drafts, and leafing past stories pushes out no more" {
@@ -70,4 +70,28 @@ test "a move in an older tab keeps the work that another did on the same story" 
   for key in ["down", "down", "1"] { older.press(key) }
   newer.reload()
   expect set_count(newer) == 15
+}
+
+type Turn = hint | undo | redo | clear | leaf | reload
+
+test "two tabs on one story show the same pieces, whatever is done in each" (
+  turns: List<(Bool, Turn)>,
+) with test_tabs {
+  set_time_limit(120s)
+  tabs = [open_tab("/"), open_tab("/")]
+  for (is_second, turn) in turns {
+    tab = tabs[Int(is_second)]
+    match turn {
+      :hint => if tab.is_enabled("Hint") {
+        for button in ["Hint", "Set it"] { tab.click(button) }
+      }
+      :undo => tab.press("ctrl+z")
+      :redo => tab.press("ctrl+shift+z")
+      :clear => if tab.is_enabled("Clear") { tab.click("Clear") }
+      :leaf => for button in ["Later story", "Earlier story"] { tab.click(button) }
+      :reload => tab.reload()
+    }
+
+    expect pieces_set(tabs[0]) == pieces_set(tabs[1])
+  }
 }

@@ -21,6 +21,9 @@ pub live is_solved = play.is_solved(@puzzle, @frame)
 // The proofs about tickets, hints and the press take this as given.
 tested claim play.belong_together(@puzzle, @frame)
 
+// A move saves the whole frame, so one that lagged behind its draft would erase some work.
+tested claim @frame == saved_frame()
+
 pub fn open(next: StoryId) {
   @id = next
   @frame = saved_frame()

@@ -5,6 +5,18 @@ pub fn coach(tab: BrowserTab) -> Text { tab.texts(css(".coach")).join("") }
 
 pub fn set_count(tab: BrowserTab) -> Int { tab.count(css(".set")) }
 
+// The name of each piece in the frame, which says where it is, in reading order.
+pub fn pieces_set(tab: BrowserTab) -> List<Text> {
+  var names = List<Text>()
+  for line in 0..tab.count(css(".line")) {
+    for at in 1..=tab.count(css("#line-{line} .set")) {
+      names.push(tab.name_of(css("#line-{line} .set:nth-child({at})")))
+    }
+  }
+
+  names
+}
+
 // Lines and columns count from 1, as they do on the page. This points at a column's middle.
 pub fn point_at_column(tab: BrowserTab, line: Int, column: F64) {
   target = css("#line-{line - 1}")
