@@ -7,6 +7,7 @@ Someone has dropped the headline. Put its metal letters back in the frame, going
 - **Hint** points out a wrong piece, or else explains one that's forced. **Print** prints whatever fills the frame, even a misprint.
 - **There are four editions.** Morning, Evening and Late Final grow from three lines to five. Cipher swaps each letter for another of the same width, so that words are no help.
 - Your work and your back issues are kept in the browser, including the 50 latest drafts of each edition, counting the story that's open. A story's link gives a friend the same puzzle.
+- Two tabs on one story show the same frame. A move in one empties the other's Undo.
 
 It's written in Stet, whose pages are experimental. It has only been tried in Chromium.
 
@@ -68,6 +69,6 @@ Rules 1 and 5 are kept by the type of a piece, which is only a face and a width 
 
 In site/src, rules/ has the puzzle, the frame and the deduction, and news/ makes stories. Neither has vars or views. The main claims about tickets and hints are in rules/play.stet, and the longer proofs are in rules/proofs/. The page's state is at the top, and views/ draws it.
 
-A story comes from its edition and number alone. So a change to the words or the generator would change what old links, drafts and back issues open, which news/published.tests is there to catch. If two tabs are on the same story, the last move wins.
+A story comes from its edition and number alone. So a change to the words or the generator would change what old links, drafts and back issues open, which news/published.tests is there to catch.
 
 The page uses Stet's look, icons, dialog, tabs, toasts, tooltips, shortcuts, extra/undo, and the dragging from extra/sortable. It leaves out `Sortable` itself, since a sortable list closes up its gaps, and here a piece has to stand at a column before its neighbors are known.

@@ -1,6 +1,7 @@
 // The work on recent stories, which is kept in the browser.
 import json { Json }
 import storage
+import ./game
 import ./news/story { Edition, StoryId }
 import ./rules/frame { Move }
 
@@ -10,7 +11,15 @@ data Draft { id: StoryId, moves: List<Move> }
 Draft is Json
 
 // The story that was touched last is at the end.
-live saved = storage.slot("drafts", List<Draft>())
+live saved = storage.slot("drafts", List<Draft>(), on.outside_change: game.catch_up())
+
+// A tab that the browser has put to sleep doesn't hear what others save.
+task read_on_waking {
+  loop {
+    await Window.wait_for(["visibilitychange"])
+    @saved.read_again()
+  }
+}
 
 pub fn latest() -> StoryId { @saved.value.last()?.id else latest_in(:morning) }
 

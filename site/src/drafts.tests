@@ -1,4 +1,4 @@
-import test_tabs { open_blank_tab, open_tab }
+import test_tabs { BrowserTab, open_blank_tab, open_tab }
 import ./player { coach, pieces_set, set_count, solve_first_story, type_in }
 import ./rules/frame { PieceId }
 
@@ -74,24 +74,57 @@ test "a move in an older tab keeps the work that another did on the same story" 
 
 type Turn = hint | undo | redo | clear | leaf | reload
 
-test "two tabs on one story show the same pieces, whatever is done in each" (
-  turns: List<(Bool, Turn)>,
-) with test_tabs {
+fn take_turn(tab: BrowserTab, turn: Turn) {
+  match turn {
+    :hint => for button in ["Hint", "Set it"] { tab.click(button) }
+    :undo => tab.press("ctrl+z")
+    :redo => tab.press("ctrl+shift+z")
+    :clear => if tab.is_enabled("Clear") { tab.click("Clear") }
+    :leaf => for button in ["Later story", "Earlier story"] { tab.click(button) }
+    :reload => tab.reload()
+  }
+}
+
+test "two tabs on one story show the same pieces, whatever is done in each" with test_tabs {
   set_time_limit(120s)
   tabs = [open_tab("/"), open_tab("/")]
-  for (is_second, turn) in turns {
-    tab = tabs[Int(is_second)]
-    match turn {
-      :hint => if tab.is_enabled("Hint") {
-        for button in ["Hint", "Set it"] { tab.click(button) }
-      }
-      :undo => tab.press("ctrl+z")
-      :redo => tab.press("ctrl+shift+z")
-      :clear => if tab.is_enabled("Clear") { tab.click("Clear") }
-      :leaf => for button in ["Later story", "Earlier story"] { tab.click(button) }
-      :reload => tab.reload()
-    }
+  for turn in [Turn.hint, :hint, :hint, :undo] { take_turn(tabs[0], turn) }
 
+  for tab in tabs {
+    take_turn(tab, Turn.all[each(0..Turn.all.size)])
     expect pieces_set(tabs[0]) == pieces_set(tabs[1])
   }
+}
+
+test "another tab's move ends this one's Undo and hint, if it's on the same story" with test_tabs {
+  (number, is_same) = each((1, true), (2, false))
+  first = open_tab("/")
+  type_in(first, "lo")
+  first.click("Hint")
+  second = open_tab("/?edition=morning&story={number}")
+  take_turn(second, :hint)
+  expect first.is_disabled("Undo") == is_same and first.is_visible("Set it") != is_same
+}
+
+test "a tab that slept through another's moves catches up when it's shown" with test_tabs {
+  tab = open_tab("/")
+  tab.hide()
+  moves = `[{"id":{"row":0,"index":2},"start":0}]`
+  drafts = `[{"id":{"edition":"morning","number":1},"moves":` + moves + `}]`
+  tab.store(:local, "drafts", drafts, is_heard: false)
+  tab.show()
+  expect pieces_set(tab) == ["L in line 1, columns 1–2"]
+}
+
+test "work that couldn't be saved stays on the bench, whatever storage says" with test_tabs {
+  tab = open_tab("/")
+  type_in(tab, "l")
+  tab.set_storage_full(true)
+  type_in(tab, "ob")
+  tab.hide()
+  tab.show()
+  expect set_count(tab) == 3
+  tab.set_storage_full(false)
+  type_in(open_tab("/?edition=morning&story=2"), "3")
+  expect set_count(tab) == 3
 }

@@ -31,6 +31,15 @@ pub fn open(next: StoryId) {
   note_change()
 }
 
+// Takes up what another tab has done to this story. Undo starts afresh, or it would erase that.
+pub fn catch_up() {
+  saved = saved_frame()
+  if saved == @frame { return }
+  @frame = saved
+  @history.clear()
+  @revision += 1
+}
+
 fn saved_frame() -> Frame {
   Frame.restored(@puzzle.lines, @puzzle.width, drafts.moves_in(@id))
 }
