@@ -128,3 +128,14 @@ test "work that couldn't be saved stays on the bench, whatever storage says" wit
   type_in(open_tab("/?edition=morning&story=2"), "3")
   expect set_count(tab) == 3
 }
+
+test "looking at a new story doesn't cost a player the oldest of 50 drafts" with test_tabs {
+  tab = open_tab("/?edition=morning&story=50")
+  moves: List<Move> = [Move { id: PieceId { row: 0, index: 0 }, start: 0 }]
+  drafts =
+    List.filled_by(50, at => Draft { id: StoryId { edition: :morning, number: at + 1 }, moves })
+  tab.store(:local, "drafts", json.encode(drafts))
+  tab.click("Later story")
+  tab.visit("/?edition=morning&story=1")
+  expect set_count(tab) == 1
+}
