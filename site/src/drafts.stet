@@ -36,7 +36,20 @@ pub fn save(id: StoryId, moves: List<Move>) {
   @saved.change(drafts => file(edit drafts, Draft { id, moves }))
 }
 
-fn file(edit drafts: List<Draft>, take newest: Draft) {
+fn file(edit drafts: List<Draft>, newest: Draft) {
+  claim drafts.last() == newest
+
+  // Other work is only given up for new work in its edition, and only if there's no room for both.
+  spec others =
+    (old drafts).count(draft => draft.is_work_in(newest.id.edition) and draft.id != newest.id)
+  spec needs_room = not newest.moves.is_empty() and others >= drafts_per_edition
+  claim every draft in old drafts {
+    drafts.has(draft)
+      or draft.moves.is_empty()
+      or draft.id == newest.id
+      or (needs_room and draft.id.edition == newest.id.edition)
+  }
+
   // An empty draft only marks the player's place in an edition, so leafing past stories uses no
   // room.
   drafts.retain(
@@ -49,4 +62,8 @@ fn file(edit drafts: List<Draft>, take newest: Draft) {
       and drafts.find_where(draft => draft.id.edition == edition) is some(oldest) {
     _ = drafts.remove(oldest)
   }
+}
+
+fn Draft.is_work_in(self, edition: Edition) -> Bool {
+  @id.edition == edition and not @moves.is_empty()
 }
