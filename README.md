@@ -6,7 +6,7 @@ Someone has dropped the headline. Put its metal letters back in the frame, going
 - **Watch the tickets.** Each names what its probe crosses, in alphabetical order. It crosses letters off as you set them, and turns red at one that doesn't belong.
 - **Hint** points out a wrong piece, or else explains one that's forced. **Print** prints whatever fills the frame, even a misprint.
 - **There are four editions.** Morning, Evening and Late Final grow from three lines to five. Cipher swaps each letter for another of the same width, so that words are no help.
-- Your work and your back issues are kept in the browser, including the 50 latest drafts of each edition, counting the story that's open. A story's link gives a friend the same puzzle.
+- Your work and your back issues are kept in the browser, including the 50 latest drafts of each edition. A story's link gives a friend the same puzzle.
 - Two tabs on one story show the same frame. A move in one empties the other's Undo.
 
 It's written in Stet, whose pages are experimental. It has only been tried in Chromium.
@@ -40,6 +40,7 @@ It's written in Stet, whose pages are experimental. It has only been tried in Ch
 - The frame can be read for printing exactly when its trays are empty. Each line then fills the frame, uses all its pieces once, and has each where it was set.
 - It counts as solved exactly when every piece is where the answer has such a piece.
 - Playing a draft's moves again brings back just the frame that they came from. Damaged moves still give a frame that keeps these rules.
+- Saving a draft drops no other story's work, unless the draft has pieces set and its edition already has 50 others that do. That just the oldest then goes is only tested.
 
 **Tickets**
 

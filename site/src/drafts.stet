@@ -57,9 +57,10 @@ fn file(edit drafts: List<Draft>, newest: Draft) {
       and not (draft.id.edition == newest.id.edition and draft.moves.is_empty())
   )
   drafts.push(newest)
+  if newest.moves.is_empty() { return }
   edition = newest.id.edition
-  if drafts.count(draft => draft.id.edition == edition) > drafts_per_edition
-      and drafts.find_where(draft => draft.id.edition == edition) is some(oldest) {
+  if drafts.count(draft => draft.is_work_in(edition)) > drafts_per_edition
+      and drafts.find_where(draft => draft.is_work_in(edition)) is some(oldest) {
     _ = drafts.remove(oldest)
   }
 }

@@ -2,7 +2,7 @@ import test_tabs { BrowserTab, open_blank_tab, open_tab }
 import ./player { coach, pieces_set, set_count, solve_first_story, type_in }
 import ./rules/frame { PieceId }
 
-test "each edition keeps its 50 latest drafts, and leafing past stories pushes out no more" {
+test "each edition keeps its 50 latest drafts, and leafing past stories pushes out none" {
   moves: List<Move> = [Move { id: PieceId { row: 0, index: 0 }, start: 0 }]
   var drafts: List<Draft> = [Draft { id: StoryId { edition: :late, number: 7 }, moves }]
   for number in 1..=200 {
@@ -11,7 +11,7 @@ test "each edition keeps its 50 latest drafts, and leafing past stories pushes o
   }
 
   expect drafts.map(draft => Int(draft.id.number))
-    == [7] + List.filled_by(49, at => 12 + at) + [200]
+    == [7] + List.filled_by(50, at => 11 + at) + [200]
 }
 
 test "two tabs on different stories keep each other's work" with test_tabs {
