@@ -72,3 +72,12 @@ test "a move that changes nothing isn't a step to undo" {
   tab.press("backspace")
   expect tab.is_disabled("Undo")
 }
+
+test "typing over a line leaves what was just typed, though a letter comes twice" {
+  tab = open_tab("/")
+  tab.press("down")
+  type_in(tab, each("snubs1a", "snub1as"))
+  tab.press("up")
+  type_in(tab, "snubs1a")
+  expect set_count(tab) == 7 and tab.is_visible("S in line 2, columns 1–2")
+}
