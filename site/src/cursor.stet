@@ -24,8 +24,7 @@ pub fn step(down: Int, across: Int) { move_to(@row + down, @column + across) }
 // Takes the piece from the tray if it's there, or else from elsewhere in the line.
 pub fn enter(piece: Piece) {
   line = game.frame.rows[@row]
-  choices = line.loose() + line.indexes()
-  index = choices.first_where(choice => line.pieces[choice] == piece) else {
+  index = line.find_to_type(piece, @column) else {
     toasts.show("Line {@row + 1} has no {piece.name()}.", duration: 2s)
     return
   }

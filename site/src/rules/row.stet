@@ -102,6 +102,24 @@ pub fn Row.find_loose(self, piece: Piece) -> Int? {
   none
 }
 
+// Which copy of a piece to set when it's typed at this column.
+pub fn Row.find_to_type(self, piece: Piece, column: Int) -> Int? {
+  claim (result is not none) == @pieces.has(piece)
+  claim if result is some(index) { 0 <= index < @pieces.size and @pieces[index] == piece }
+
+  // It's only taken from elsewhere in the line if no copy is to spare, and it's only taken from
+  // what's been typed so far if there's no copy further on.
+  claim if result is some(index) and @stands_apart(index, column) {
+    every other in 0..@pieces.size {
+      if @pieces[other] == piece {
+        @stands_apart(other, column) and (@starts[other] else 0) <= (@starts[index] else 0)
+      }
+    }
+  }
+
+  (@loose() + @indexes()).first_where(index => @pieces[index] == piece)
+}
+
 pub fn Row.count_loose(self, piece: Piece) -> Int {
   claim result == @copies_in_tray(piece)
 
@@ -205,6 +223,13 @@ pub spec fn Row.covers(self, index: Int, column: Int) -> Bool {
   0 <= index < @pieces.size
     and @starts[index] is some(start)
     and start <= column < start + @pieces[index].width
+}
+
+// The piece with this index is set, and a copy of it at `start` wouldn't knock it out.
+spec fn Row.stands_apart(self, index: Int, start: Int) -> Bool {
+  0 <= index < @pieces.size
+    and @starts[index] is some(at)
+    and (at + @pieces[index].width <= start or start + @pieces[index].width <= at)
 }
 
 pub spec fn Row.is_filled_at(self, column: Int) -> Bool {

@@ -1,3 +1,4 @@
+import random
 import ./pieces { spell }
 
 // Its tray is L, O, W and a space.
@@ -48,4 +49,24 @@ test "a row can be read exactly when its tray is empty" (moves: List<(u8, u8)>) 
     if row.fits(index, start) { row.set(index, start) }
     expect (row.line() is not none) == row.loose().is_empty()
   }
+}
+
+test "a line reads as it's typed, whatever was set there before" (
+  moves: List<(u8, u8)>,
+  seed: u16,
+) {
+  var line = spell("1TITTLE1"), rng = random.new(seed)
+  rng.shuffle(edit line)
+  var row = Row.spilled(line, 13)
+  for (piece, column) in moves {
+    (index, start) = (Int(piece % 8), Int(column % 13))
+    if row.fits(index, start) { row.set(index, start) }
+  }
+
+  for at, piece in line {
+    column = total_width(line[..at])
+    row.set(row.find_to_type(piece, column) else panic("it's one of the line's"), column)
+  }
+
+  expect row.line() == line
 }
