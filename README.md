@@ -37,6 +37,7 @@ It's written in Stet, whose pages are experimental. It has only been tried in Ch
 **The frame**
 
 - A tray starts with just its line's pieces. Setting, lifting and clearing never lose or add one, and setting one disturbs only those that it lands on. Pieces never overlap or stick out.
+- A typed piece is one that it would land on, or one from the tray. Only if there's neither is it taken from elsewhere in the line, and then it's the rightmost.
 - The frame can be read for printing exactly when its trays are empty. Each line then fills the frame, uses all its pieces once, and has each where it was set.
 - It counts as solved exactly when every piece is where the answer has such a piece.
 - Playing a draft's moves again brings back just the frame that they came from. Damaged moves still give a frame that keeps these rules.

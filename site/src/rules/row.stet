@@ -117,7 +117,13 @@ pub fn Row.find_to_type(self, piece: Piece, column: Int) -> Int? {
     }
   }
 
-  (@loose() + @indexes()).first_where(index => @pieces[index] == piece)
+  copies = @indexes().filter(index => @pieces[index] == piece)
+  for index in copies {
+    if @starts[index] is some(start) and (start - column).abs() < piece.width { return index }
+  }
+
+  if @find_loose(piece) is some(index) { return index }
+  copies.max_by(index => @starts[index] else panic("no copy is in the tray"))
 }
 
 pub fn Row.count_loose(self, piece: Piece) -> Int {
