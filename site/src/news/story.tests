@@ -1,3 +1,4 @@
+import tasks
 import ../rules/deduction { deductions }
 import ../rules/frame { Frame }
 import ../rules/reports { report }
@@ -24,4 +25,13 @@ test "forced moves lead to the headline, in whatever order they're made" {
   }
 
   expect frame.lines() == puzzle.lines
+}
+
+// A test's CPU time is counted in calls and loop passes, so it's the same on every machine. A
+// browser takes about a third as long.
+fn within(time: Duration) -> tasks.Limits { tasks.Limits { cpu: :total(time) } }
+
+test "a story whose first lines have very many orders is still quick to write" {
+  id = StoryId { edition: :late, number: each(310, 1786, 2261) }
+  expect tasks.isolated(limits: within(3s), () => write_story(id)) succeeds
 }
