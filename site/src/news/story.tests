@@ -35,3 +35,14 @@ test "a story whose first lines have very many orders is still quick to write" {
   id = StoryId { edition: :late, number: each(310, 1786, 2261) }
   expect tasks.isolated(limits: within(3s), () => write_story(id)) succeeds
 }
+
+// A story may take many attempts, so a slow check would hide under the first limit.
+test "any story is quick to write, and its puzzle is far quicker to check" (id: StoryId) {
+  set_time_limit(120s)
+  puzzle = tasks.isolated(limits: within(15s), () => write_story(id)).puzzle
+  checked = tasks.isolated(
+    limits: within(100ms),
+    () => Puzzle.checked(puzzle.lines, puzzle.width, puzzle.probes),
+  )
+  expect checked == puzzle
+}
