@@ -31,7 +31,7 @@ It's written in Stet, whose pages are experimental. It has only been tried in Ch
 **Puzzles**
 
 - Every line of every puzzle fills the frame, and no other order of the lines' pieces satisfies the probes. This is checked each time that a puzzle is made, and one that fails is thrown away. The check is proved to pass exactly the puzzles that keep these rules and have their probes inside the frame.
-- Every story can be solved from an empty frame by moves that are each forced by the ones before. This too is checked as it's made, by a solver that's proved never to guess.
+- Every story can be solved from an empty frame by moves that are each forced by the ones before. This too is checked as it's made, by a solver that's proved never to guess. What it solves has no second answer, so a story needs no search for one.
 - Lines are accepted exactly when each uses its own pieces once and every probe agrees.
 
 **The frame**
@@ -62,7 +62,7 @@ Rules 1 and 5 are kept by the type of a piece, which is only a face and a width 
 
 ## What's only tested
 
-- That a puzzle is found for every story, and has its edition's size. The tests try about a hundred.
+- That a puzzle is found for every story, within a limit on the work, and has its edition's size. The tests write a few hundred.
 - That stories don't change. The tests record all of the first 25 of each edition, the answer to the last of each, the word lists, and a draft and a back issue as they're saved.
 - The order of a tray, the cipher, and the wording of hints, headlines and articles.
 - All that's drawn, and the mouse, touch, keys, undo, saving, back issues and links. Printing on real paper isn't tested.

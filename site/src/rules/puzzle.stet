@@ -1,6 +1,7 @@
 // A puzzle that keeps the brief's rules. There's no way to make one that doesn't.
 import ./answers { has_one_answer, is_answer, is_only_answer }
 import ./pieces { Line, total_width }
+import ./solution { can_be_deduced, deduced_answer_is_the_only_one }
 
 pub type Puzzle {
   pub readonly lines: List<Line>,
@@ -27,7 +28,14 @@ pub fn Puzzle.checked(take lines: List<Line>, width: Int, take probes: List<Int>
 
   if not lines.all(line => total_width(line) == width) { return none }
   if not probes.all(column => 0 <= column < width) { return none }
-  if not has_one_answer(lines, probes) { return none }
+
+  // The search can take half a minute at a story's size, and no story needs it.
+  if can_be_deduced(lines, width, probes) {
+    proof deduced_answer_is_the_only_one(lines, width, probes)
+  } else if not has_one_answer(lines, probes) {
+    return none
+  }
+
   Puzzle { lines, width, probes }
 }
 

@@ -1,9 +1,13 @@
 // Solves a puzzle from an empty frame, by forced moves alone.
+import ./answers { is_answer, is_only_answer, uses_same_pieces }
 import ./deduction { Deduction, deductions }
 import ./frame { Frame, Move, right_moves_make_a_part }
-import ./pieces { Line, Piece, stands_in, total_width }
-import ./reasons { Reason, is_on_track }
+import ./pieces { Line, Piece, order_keeps_width, stands_in, total_width }
+import ./reasons { Reason, forced_moves_are_right, is_on_track }
 import ./reports { Report, report }
+import ./row { full_row_has_one_line }
+
+part proofs/solution
 
 // A step names a piece, and not which copy of it, so it can be taken in another frame too.
 pub data Step { row: Int, piece: Piece, start: Int, reason: Reason }

@@ -120,6 +120,37 @@ proof fn whole_line_has_every_piece(row: Row, line: [Piece]) {
   }
 }
 
+pub proof fn full_row_has_one_line(row: Row, line: [Piece], other: [Piece]) {
+  require row.has_empty_tray() and row.is_part_of(line) and row.is_part_of(other)
+  claim line == other
+
+  same_from(row, line, other, 0)
+}
+
+// The piece that's set in the next column is the next piece of both lines.
+proof fn same_from(row: Row, line: [Piece], other: [Piece], at: Int) {
+  require row.has_empty_tray() and row.is_part_of(line) and row.is_part_of(other)
+  require 0 <= at <= line.size and at <= other.size and line[..at] == other[..at]
+  claim line == other
+  decreases line.size - at
+
+  if at == line.size or at == other.size { return }
+  order_keeps_width(row.pieces, line)
+  full_when_tray_is_empty(row)
+  if row.index_at(total_width(line[..at])) is some(index) {
+    set_piece_is_the_lines(row, index, line, at)
+    set_piece_is_the_lines(row, index, other, at)
+    same_from(row, line, other, at + 1)
+  }
+}
+
+proof fn set_piece_is_the_lines(row: Row, index: Int, line: [Piece], at: Int) {
+  require row.is_part_of(line)
+    and 0 <= at < line.size
+    and row.covers(index, total_width(line[..at]))
+  claim row.pieces[index] == line[at]
+}
+
 // Where a row that's part of a line has a piece, it has that line's face.
 pub proof fn set_faces_are_the_lines(row: Row, line: [Piece], column: Int) {
   require row.is_part_of(line)
