@@ -76,3 +76,13 @@ test "a misprint counts the probes that disagree, and inks each piece where it w
 
   expect edges == ["0", "20", "40", "100", "160", "240", "280"]
 }
+
+// A browser prints a background as solid white, even if it's clear on the screen. `hover` fails if
+// its target is covered.
+test "on paper, nothing lies over the picture" {
+  tab = open_tab("/")
+  solve_first_story(tab)
+  tab.click("Print")
+  tab.set_printing(true)
+  tab.hover(css(".engraving span"))
+}
