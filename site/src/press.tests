@@ -79,10 +79,12 @@ test "a misprint counts the probes that disagree, and inks each piece where it w
 
 // A browser prints a background as solid white, even if it's clear on the screen. `hover` fails if
 // its target is covered.
-test "on paper, nothing lies over the picture" {
+test "on paper, nothing lies over the picture or the words" {
   tab = open_tab("/")
   solve_first_story(tab)
   tab.click("Print")
   tab.set_printing(true)
-  tab.hover(css(".engraving span"))
+  top = [".nameplate", ".folio span:first-child", ".inked:first-child", ".deck"]
+  body = [".engraving span", "figcaption", ".byline", ".report p:last-child", ".advertisement"]
+  for part in top[..] + body { tab.hover(css(".paper {part}")) }
 }
