@@ -65,7 +65,7 @@ Rules 1 and 5 are kept by the type of a piece, which is only a face and a width 
 - That a puzzle is found for every story, within a limit on the work, and has its edition's size. The tests write a few hundred.
 - That stories don't change. The tests record all of the first 25 of each edition, the answer to the last of each, the word lists, and a draft and a back issue as they're saved.
 - The order of a tray, the cipher, and the wording of hints, headlines and articles.
-- All that's drawn, and the mouse, touch, keys, undo, saving, back issues and links. Printing on real paper isn't tested.
+- All that's drawn, and the mouse, touch, keys, undo, saving, back issues and links. The print styles are tested on a screen, and their PDF has only been checked by eye.
 
 ## The code
 

@@ -87,4 +87,7 @@ aside b { display: block; letter-spacing: 0.1em; text-transform: uppercase }
   .printout::backdrop { background: white }
   .paper { background: white; animation: none }
   .actions { display: none }
+
+  /* A background prints as solid white, so the hatching would hide the picture. */
+  .engraving::after { display: none }
 }
