@@ -51,6 +51,9 @@ test "a broken link opens the first story" {
 test "the last story that a link can name has no later one" {
   tab = open_tab("/?edition=morning&story=9223372036854775807")
   expect tab.is_disabled("Later story")
+  type_in(tab, "mayorpawns2a1trifle")
+  tab.click("Print")
+  expect tab.is_visible("Copy puzzle link") and not tab.is_visible("Next story")
 }
 
 // The page runs as JavaScript, and the last story's number is too large for its floats.
