@@ -15,5 +15,5 @@ pub fn open(id: StoryId) {
 }
 
 pub fn leaf(stories: Int) {
-  if game.id.plus(stories) is some(id) { open(id) }
+  open(game.id.plus(stories) else panic("only a story that exists is offered"))
 }
