@@ -80,7 +80,7 @@ view Actions(printout: Printout) {
         <Icon name={icons.printer}/>"Print on paper"
       </button>
       <button on.click={await links.copy_link(printout.id)}>"Copy puzzle link"</button>
-      if printout.id == game.id {
+      if printout.id == game.id and game.id.plus(1) is not none {
         <button class="primary" on.click={desk.leaf(1)}>"Next story"</button>
       }
     }
