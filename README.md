@@ -16,6 +16,16 @@ It's written in Stet, whose pages are experimental. It has only been tried in Ch
     stet prove          # proves the claims
     stet release        # writes the site to site/dist
 
+## Questions for the owner
+
+The spec leaves these open.
+
+- **Should unfinished work ever be dropped?** Solved stories count toward an edition's 50 drafts, so solving 50 more silently erases one that was set aside. Printed ones could go first, or the limit could be far higher.
+- **Should following a link change your place in its edition?** It only does once you make a move. Until then, a look at another edition forgets the linked story. After that, you have to leaf back to your own.
+- **Should the address always name the story?** It stays `/` until you change story, so copying it then doesn't share the puzzle, and a reload opens whichever story any tab touched last. If it did, a bookmark would always open that one story.
+- **May a headline come twice?** Morning Nos. 68 and 85 have the same words. Ruling that out would change published stories.
+- **Should a hint say when its reason takes more thought?** One that falls back on the solver, as described under Hints, is worded like any other.
+
 ## The rules
 
 1. Letters and spaces are one to four units wide.
@@ -58,7 +68,7 @@ It's written in Stet, whose pages are experimental. It has only been tried in Ch
 
 Rules 1 and 5 are kept by the type of a piece, which is only a face and a width from 1 to 4.
 
-**Where the proofs stop.** They're about calls that return, so they don't rule out a panic or an endless search. They reach the functions that the page calls, and not its vars, handlers or views. Those about tickets, hints and printing suppose that the frame has the open puzzle's pieces. Restoring, setting, lifting and clearing are proved to keep that true. That the page never pairs a frame with another story's puzzle is only tested, after each event of the page tests.
+**Where the proofs stop.** They're about calls that return, so they don't rule out a panic or an endless search. They reach the functions that the page calls, and not its vars, handlers or views. Those about tickets, hints and printing suppose that the frame has the open puzzle's pieces. Restoring, setting, lifting and clearing are proved to keep that true. That the page never pairs a frame with another story's puzzle, and that the frame is always its story's draft, are only tested, after each event of the page tests.
 
 ## What's only tested
 
