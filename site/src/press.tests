@@ -84,6 +84,7 @@ test "on paper, nothing lies over the picture or the words" {
   solve_first_story(tab)
   tab.click("Print")
   tab.set_printing(true)
+  expect tab.texts(css(".engraving span")) == ["🦞"]
   top = [".nameplate", ".folio span:first-child", ".inked:first-child", ".deck"]
   body = [".engraving span", "figcaption", ".byline", ".report p:last-child", ".advertisement"]
   for part in top[..] + body { tab.hover(css(".paper {part}")) }
