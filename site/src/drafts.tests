@@ -1,5 +1,6 @@
-import test_tabs { BrowserTab, open_blank_tab, open_tab }
-import ./player { coach, pieces_set, set_count, solve_first_story, type_in }
+import test_tabs { BrowserTab, css, open_blank_tab, open_tab }
+import ./news/story { StoryNumber }
+import ./player { coach, pieces_set, set_count, solve_first_story, symbols_for, type_in }
 import ./rules/frame { PieceId }
 
 test "each edition keeps its 50 latest drafts, and leafing past stories pushes out none" {
@@ -138,4 +139,49 @@ test "looking at a new story doesn't cost a player the oldest of 50 drafts" with
   tab.click("Later story")
   tab.visit("/?edition=morning&story=1")
   expect set_count(tab) == 1
+}
+
+fn morning(number: StoryNumber) -> StoryId { StoryId { edition: :morning, number } }
+
+test "work that's put aside outlasts 51 printed stories, and so do the last 50 of them"
+    with test_tabs {
+  set_time_limit(10m)
+  tab = open_tab("/")
+  type_in(tab, "lob")
+  tab.click("Later story")
+  for number in 2..=52 {
+    type_in(tab, symbols_for(morning(number)))
+    for button in ["Print", "Next story"] { tab.click(button) }
+  }
+
+  tab.reload()
+  tab.click("Back issues")
+  expect tab.count(css(".clipping")) == 51
+  tab.visit("/?edition=morning&story=1")
+  expect pieces_set(tab)
+    == ["L in line 1, columns 1–2", "O in line 1, columns 3–5", "B in line 1, columns 6–7"]
+  tab.click("Later story")
+  for _ in 3..=52 {
+    tab.click("Later story")
+    expect coach(tab) == "Every probe agrees. Roll the press!"
+  }
+}
+
+test "a misprint and 59 stories that were only begun are all kept" with test_tabs {
+  set_time_limit(5m)
+  tab = open_tab("/")
+  type_in(tab, "bolstersnubs1a1comet1")
+  for button in ["Print", "Put it down"] { tab.click(button) }
+  for number in 2..=60 {
+    tab.click("Later story")
+    type_in(tab, symbols_for(morning(number)).first_bytes(1))
+  }
+
+  tab.reload()
+  for number in reverse 2..=60 {
+    expect set_count(tab) == 1 and tab.address() == "/?edition=morning&story={number}"
+    tab.click("Earlier story")
+  }
+
+  expect set_count(tab) == 21
 }

@@ -1,5 +1,6 @@
 // What page tests do as a player, and read back. The first story is LOBSTER / SNUBS A / COMET.
 import test_tabs { BrowserTab, css }
+import ./news/story { StoryId, write_story }
 
 pub fn coach(tab: BrowserTab) -> Text { tab.texts(css(".coach")).join("") }
 
@@ -34,6 +35,13 @@ pub fn type_in(tab: BrowserTab, symbols: Str) {
 }
 
 pub fn solve_first_story(tab: BrowserTab) { type_in(tab, "lobstersnubs1a1comet1") }
+
+// What to type to solve a story.
+pub fn symbols_for(id: StoryId) -> Text {
+  pieces = write_story(id).puzzle.lines.flat_map(line => line)
+  symbols = pieces.map(piece => if piece.is_space() { "{piece.width}" } else { "{piece.face}" })
+  symbols.join("").lower_ascii()
+}
 
 pub fn headline(tab: BrowserTab) -> List<Text> {
   List.filled_by(
