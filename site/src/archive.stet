@@ -8,8 +8,7 @@ Clipping is Json
 
 live saved = storage.slot("clippings", List<Clipping>())
 pub live newest_first = @saved.value.reversed()
-
-pub fn has(id: StoryId) -> Bool { @saved.value.any(clipping => clipping.id == id) }
+pub live printed = Set.of(@saved.value.map(clipping => clipping.id))
 
 pub fn add(clipping: Clipping) {
   @saved.change(clippings => {

@@ -1,6 +1,7 @@
 // The work on recent stories, which is kept in the browser.
 import json { Json }
 import storage
+import ./archive
 import ./game
 import ./news/story { Edition, StoryId }
 import ./rules/frame { Move }
@@ -33,11 +34,17 @@ pub fn moves_in(id: StoryId) -> List<Move> {
 }
 
 pub fn save(id: StoryId, moves: List<Move>) {
-  @saved.change(drafts => file(edit drafts, Draft { id, moves }))
+  printed = archive.printed
+  @saved.change(drafts => file(edit drafts, Draft { id, moves }, printed))
 }
 
-fn file(edit drafts: List<Draft>, newest: Draft) {
+fn file(edit drafts: List<Draft>, newest: Draft, printed: Set<StoryId>) {
   claim drafts.last() == newest
+
+  // Work on a story that hasn't been printed is never lost to another story's.
+  claim every draft in old drafts {
+    drafts.has(draft) or draft.moves.is_empty() or draft.id == newest.id or printed.has(draft.id)
+  }
 
   // Other work is only given up for new work in its edition, and only if there's no room for both.
   spec others =

@@ -8,7 +8,7 @@ test "each edition keeps its 50 latest drafts, and leafing past stories pushes o
   var drafts: List<Draft> = [Draft { id: StoryId { edition: :late, number: 7 }, moves }]
   for number in 1..=200 {
     id = StoryId { edition: :morning, number }
-    file(edit drafts, Draft { id, moves: if number <= 60 { moves } else { [] } })
+    file(edit drafts, Draft { id, moves: if number <= 60 { moves } else { [] } }, Set())
   }
 
   expect drafts.map(draft => Int(draft.id.number))

@@ -54,7 +54,9 @@ view Pager() {
   <Tool label="Earlier story" disabled={game.id.plus(-1) is none} on.click={desk.leaf(-1)}>
     <Icon name={icons.chevron_left}/>
   </Tool>
-  <span class="story-number" class.printed={archive.has(game.id)}>"No. {game.id.number}"</span>
+  <span class="story-number" class.printed={archive.printed.has(game.id)}>
+    "No. {game.id.number}"
+  </span>
   <Tool label="Later story" disabled={game.id.plus(1) is none} on.click={desk.leaf(1)}>
     <Icon name={icons.chevron_right}/>
   </Tool>
