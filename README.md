@@ -6,7 +6,8 @@ Someone has dropped the headline. Put its metal letters back in the frame, going
 - **Watch the tickets.** Each names what its probe crosses, in alphabetical order. It crosses letters off as you set them, and turns red at one that doesn't belong.
 - **Hint** points out a wrong piece, or else explains one that's forced. **Print** prints whatever fills the frame, even a misprint.
 - **There are four editions.** Morning, Evening and Late Final grow from three lines to five. Cipher swaps each letter for another of the same width, so that words are no help.
-- Your work and your back issues are kept in the browser, including the 50 latest drafts of each edition. A story's link gives a friend the same puzzle.
+- **Your work and your back issues are kept in the browser.** Work on a story is never dropped until that story is in Back issues, which a misprint isn't. Each edition also keeps the drafts of the 50 printed stories that you last opened, worked on or printed. An older one's frame may empty, and it stays in Back issues.
+- A story's link gives a friend the same puzzle.
 - Two tabs on one story show the same frame. A move in one empties the other's Undo.
 
 It's written in Stet, whose pages are experimental. It has only been tried in Chromium.
@@ -20,7 +21,6 @@ It's written in Stet, whose pages are experimental. It has only been tried in Ch
 
 The spec leaves these open.
 
-- **Should unfinished work ever be dropped?** Solved stories count toward an edition's 50 drafts, so solving 50 more silently erases one that was set aside. Printed ones could go first, or the limit could be far higher.
 - **Should following a link change your place in its edition?** It only does once you make a move. Until then, a look at another edition forgets the linked story. After that, you have to leaf back to your own.
 - **Should the address always name the story?** It stays `/` until you change story, so copying it then doesn't share the puzzle, and a reload opens whichever story any tab touched last. If it did, a bookmark would always open that one story.
 - **May a headline come twice?** Morning Nos. 68 and 85 have the same words. Ruling that out would change published stories.
@@ -35,6 +35,7 @@ The spec leaves these open.
 5. Swapping two identical pieces is the same answer.
 6. Every puzzle can be solved one forced piece at a time, and there's a right hint until it is.
 7. A story never changes, since links, drafts and back issues find it by its edition and number.
+8. The page never drops work on a story that hasn't been printed, whatever is done in other stories or tabs.
 
 ## What's proved
 
@@ -51,7 +52,7 @@ The spec leaves these open.
 - The frame can be read for printing exactly when its trays are empty. Each line then fills the frame, uses all its pieces once, and has each where it was set.
 - It counts as solved exactly when every piece is where the answer has such a piece.
 - Playing a draft's moves again brings back just the frame that they came from. Damaged moves still give a frame that keeps these rules.
-- Saving a draft drops no other story's work, unless the draft has pieces set and its edition already has 50 others that do. That just the oldest then goes is only tested.
+- Saving a draft never drops the work on another story that hasn't been printed. It can only drop the oldest printed draft of its edition, and only if it's a printed one itself and there are 50 others. Finding which stories have been printed, and keeping drafts in order of age, are only tested.
 
 **Tickets**
 

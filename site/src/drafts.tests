@@ -1,18 +1,35 @@
 import test_tabs { BrowserTab, css, open_blank_tab, open_tab }
+import ./archive { Clipping }
 import ./news/story { StoryNumber }
 import ./player { coach, pieces_set, set_count, solve_first_story, symbols_for, type_in }
 import ./rules/frame { PieceId }
 
-test "each edition keeps its 50 latest drafts, and leafing past stories pushes out none" {
-  moves: List<Move> = [Move { id: PieceId { row: 0, index: 0 }, start: 0 }]
-  var drafts: List<Draft> = [Draft { id: StoryId { edition: :late, number: 7 }, moves }]
+fn morning(number: StoryNumber) -> StoryId { StoryId { edition: :morning, number } }
+
+const one_move: List<Move> = [Move { id: PieceId { row: 0, index: 0 }, start: 0 }]
+
+test "each edition keeps its 50 latest printed drafts, and leafing past stories pushes out none" {
+  late = StoryId { edition: :late, number: 7 }
+  printed = Set.of(List.filled_by(200, at => morning(at + 1)) + [late])
+  var drafts: List<Draft> = [Draft { id: late, moves: one_move }]
   for number in 1..=200 {
-    id = StoryId { edition: :morning, number }
-    file(edit drafts, Draft { id, moves: if number <= 60 { moves } else { [] } }, Set())
+    moves = if number <= 60 { one_move } else { [] }
+    file(edit drafts, Draft { id: morning(number), moves }, printed)
   }
 
   expect drafts.map(draft => Int(draft.id.number))
     == [7] + List.filled_by(50, at => 11 + at) + [200]
+}
+
+test "unprinted drafts are all kept, and take none of the printed ones' room" {
+  printed = Set.of(List.filled_by(100, at => morning(2 * at + 2)))
+  var drafts = List<Draft>()
+  for number in 1..=200 {
+    file(edit drafts, Draft { id: morning(number), moves: one_move }, printed)
+  }
+
+  expect drafts.map(draft => Int(draft.id.number))
+    == List.filled_by(50, at => 2 * at + 1) + List.filled_by(100, at => 101 + at)
 }
 
 test "two tabs on different stories keep each other's work" with test_tabs {
@@ -130,21 +147,37 @@ test "work that couldn't be saved stays on the bench, whatever storage says" wit
   expect set_count(tab) == 3
 }
 
+// Adds 50 printed drafts to what's saved, as another tab would.
+fn print_50_elsewhere(tab: BrowserTab, from: StoryNumber) {
+  ids = List.filled_by(50, at => morning(from + at))
+  earlier = json.decode<List<Draft>>(tab.stored(:local, "drafts") else "[]")
+  tab.store(:local, "drafts", json.encode(earlier + ids.map(id => Draft { id, moves: one_move })))
+  tab.store(:local, "clippings", json.encode(ids.map(id => Clipping { id, headline: "OLD NEWS" })))
+}
+
 test "looking at a new story doesn't cost a player the oldest of 50 drafts" with test_tabs {
-  tab = open_tab("/?edition=morning&story=50")
-  moves: List<Move> = [Move { id: PieceId { row: 0, index: 0 }, start: 0 }]
-  drafts =
-    List.filled_by(50, at => Draft { id: StoryId { edition: :morning, number: at + 1 }, moves })
-  tab.store(:local, "drafts", json.encode(drafts))
+  tab = open_tab("/?edition=morning&story=51")
+  print_50_elsewhere(tab, 1)
   tab.click("Later story")
   tab.visit("/?edition=morning&story=1")
   expect set_count(tab) == 1
 }
 
-fn morning(number: StoryNumber) -> StoryId { StoryId { edition: :morning, number } }
+test "a story that's printed late is the newest printed draft, and the oldest goes" with test_tabs {
+  tab = open_tab("/")
+  solve_first_story(tab)
+  print_50_elsewhere(tab, 2)
+  tab.click("Print")
+  for (number, pieces) in [(2, 0), (3, 1), (1, 21)] {
+    tab.visit("/?edition=morning&story={number}")
+    expect set_count(tab) == pieces
+  }
 
-test "work that's put aside outlasts 51 printed stories, and so do the last 50 of them"
-    with test_tabs {
+  tab.click("Back issues")
+  expect tab.count(css(".clipping")) == 51
+}
+
+test "work that's put aside outlasts 51 printed stories" with test_tabs {
   set_time_limit(10m)
   tab = open_tab("/")
   type_in(tab, "lob")

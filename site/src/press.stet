@@ -1,5 +1,6 @@
 // The printing press. It prints whatever is in the frame, right or wrong.
 import ./archive { Clipping }
+import ./drafts
 import ./game
 import ./hand
 import ./news/story { Story, StoryId, write_story }
@@ -24,6 +25,8 @@ pub fn print() {
     objections = game.reports.count(report => report.verdict() == :broken)
     @printout = Printout { id: game.id, outcome: :misprint(lines, objections) }
   }
+
+  drafts.touch(game.id)
 }
 
 pub fn reprint(id: StoryId) {
