@@ -1,5 +1,5 @@
 import test_tabs { BrowserTab, css, open_tab }
-import ./player { coach, headline, set_count, solve_first_story, type_in }
+import ./player { coach, headline, pieces_set, set_count, solve_first_story, type_in }
 
 with test_tabs
 
@@ -75,4 +75,56 @@ test "the address follows the edition as well as the number" {
   choose_edition(tab, "Evening")
   tab.click("Later story")
   expect tab.address() == "/?edition=evening&story=2"
+}
+
+const bad_link = "That link doesn't name a story."
+
+test "each tab's address names its story, so a reload keeps it" {
+  first = open_tab("/")
+  expect first.address() == "/?edition=morning&story=1"
+  type_in(first, "l")
+  type_in(open_tab("/?edition=morning&story=2"), "2")
+  third = open_tab("/")
+  expect story_number(third) == "No. 2" and third.address() == "/?edition=morning&story=2"
+  expect pieces_set(third) == ["2-unit space in line 1, columns 1–2"]
+  first.reload()
+  expect story_number(first) == "No. 1" and pieces_set(first) == ["L in line 1, columns 1–2"]
+}
+
+test "an address that names no story opens the latest, and says so if it tried to name one" {
+  (address, is_bad) = each(
+    ("/?edition=late&story=x", true),
+    ("/?edition=noon&story=3", true),
+    ("/?story=3", true),
+    ("/?edition=late", true),
+    ("/?story=", true),
+    ("/?edition=late&story=9223372036854775808", true),
+    ("/?from=mail", false),
+  )
+  tab = open_tab(address)
+  expect tab.address() == "/?edition=morning&story=1" and tab.is_visible("L in tray 1")
+  expect tab.is_visible(bad_link) == is_bad
+  tab.click("Later story")
+  tab.visit(address)
+  expect tab.address() == "/?edition=morning&story=2" and story_number(tab) == "No. 2"
+  expect tab.is_visible(bad_link) == is_bad
+  tab.reload()
+  expect not tab.is_visible(bad_link)
+}
+
+test "naming the story adds no step to the Back button" {
+  tab = open_tab("/?edition=morning&story=5")
+  tab.visit(each("/", "/?story=x", "/?edition=morning&story=2"))
+  tab.click("Later story")
+  tab.back()
+  expect tab.address() == "/?edition=morning&story=5" and story_number(tab) == "No. 5"
+}
+
+// Adding a fragment makes a step in the history, and Back then changes the address with no reload.
+test "the story follows an address that changes while the page is open" {
+  tab = open_tab("/?edition=morning&story=5")
+  tab.visit("/?edition=morning&story=5#top")
+  tab.click("Later story")
+  tab.back()
+  expect tab.address() == "/?edition=morning&story=5" and story_number(tab) == "No. 5"
 }
