@@ -6,6 +6,9 @@ import ./links
 import ./news/story { StoryId }
 import ./press
 
+// So a reload, a bookmark or a copied address always gives the story that's showing.
+tested claim links.story_in_address() == game.id
+
 pub fn open(id: StoryId) {
   carry.abandon()
   cursor.reset()
