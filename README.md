@@ -7,7 +7,7 @@ Someone has dropped the headline. Put its metal letters back in the frame, going
 - **Hint** points out a wrong piece, or else explains one that's forced. **Print** prints whatever fills the frame, even a misprint.
 - **There are four editions.** Morning, Evening and Late Final grow from three lines to five. Cipher swaps each letter for another of the same width, so that words are no help.
 - **Your work and your back issues are kept in the browser.** Work on a story is never dropped until that story is in Back issues, which a misprint isn't. Each edition also keeps the drafts of the 50 printed stories that you last opened, worked on or printed. An older one's frame may empty, and it stays in Back issues.
-- A story's link gives a friend the same puzzle.
+- **The address names the open story,** so it gives a friend the same puzzle, and changing story adds no step to Back. An address that names none opens the story that was touched last in any tab, and says so if it had an edition or a story. Anything else in the address is dropped.
 - Two tabs on one story show the same frame. A move in one empties the other's Undo.
 
 It's written in Stet, whose pages are experimental. It has only been tried in Chromium.
@@ -22,7 +22,6 @@ It's written in Stet, whose pages are experimental. It has only been tried in Ch
 The spec leaves these open.
 
 - **Should following a link change your place in its edition?** It only does once you make a move. Until then, a look at another edition forgets the linked story. After that, you have to leaf back to your own.
-- **Should the address always name the story?** It stays `/` until you change story, so copying it then doesn't share the puzzle, and a reload opens whichever story any tab touched last. If it did, a bookmark would always open that one story.
 - **May a headline come twice?** Morning Nos. 68 and 85 have the same words. Ruling that out would change published stories.
 - **Should a hint say when its reason takes more thought?** One that falls back on the solver, as described under Hints, is worded like any other.
 
@@ -36,6 +35,7 @@ The spec leaves these open.
 6. Every puzzle can be solved one forced piece at a time, and there's a right hint until it is.
 7. A story never changes, since links, drafts and back issues find it by its edition and number.
 8. The page never drops work on a story that hasn't been printed, whatever is done in other stories or tabs.
+9. The address always names the story that's showing.
 
 ## What's proved
 
@@ -69,7 +69,7 @@ The spec leaves these open.
 
 Rules 1 and 5 are kept by the type of a piece, which is only a face and a width from 1 to 4.
 
-**Where the proofs stop.** They're about calls that return, so they don't rule out a panic or an endless search. They reach the functions that the page calls, and not its vars, handlers or views. Those about tickets, hints and printing suppose that the frame has the open puzzle's pieces. Restoring, setting, lifting and clearing are proved to keep that true. That the page never pairs a frame with another story's puzzle, and that the frame is always its story's draft, are only tested, after each event of the page tests.
+**Where the proofs stop.** They're about calls that return, so they don't rule out a panic or an endless search. They reach the functions that the page calls, and not its vars, handlers or views. Those about tickets, hints and printing suppose that the frame has the open puzzle's pieces. Restoring, setting, lifting and clearing are proved to keep that true. That the page never pairs a frame with another story's puzzle, that the frame is always its story's draft, and that the address names that story, are only tested, after each event of the page tests.
 
 ## What's only tested
 

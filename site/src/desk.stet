@@ -1,4 +1,6 @@
 // Going from one story to another.
+import router
+import widgets/toasts
 import ./carry
 import ./cursor
 import ./game
@@ -9,12 +11,25 @@ import ./press
 // So a reload, a bookmark or a copied address always gives the story that's showing.
 tested claim links.story_in_address() == game.id
 
+// This runs as the page opens, and when Back or Forward changes the address without a reload.
+task follow_address {
+  restart on router.url
+
+  if router.arrival == :replaced { return }
+  if links.is_broken() {
+    toasts.show("That link doesn't name a story.", kind: :warning, duration: 10s)
+  }
+
+  open(links.story_in_address() else game.id)
+}
+
 pub fn open(id: StoryId) {
+  links.show_in_address(id)
+  if id == game.id { return }
   carry.abandon()
   cursor.reset()
   press.put_down()
   game.open(id)
-  links.show_in_address(id)
 }
 
 pub fn leaf(stories: Int) {

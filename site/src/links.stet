@@ -10,6 +10,11 @@ pub fn story_in_address() -> StoryId? {
   StoryId { edition, number: try StoryNumber.of(number) }
 }
 
+// The address has an edition or a story, and yet names none.
+pub fn is_broken() -> Bool {
+  story_in_address() is none and ["edition", "story"].any(name => router.query(name) is not none)
+}
+
 pub fn show_in_address(id: StoryId) {
   router.replace("?edition={id.edition.name}&story={id.number}")
 }
