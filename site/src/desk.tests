@@ -128,3 +128,28 @@ test "the story follows an address that changes while the page is open" {
   tab.back()
   expect tab.address() == "/?edition=morning&story=5" and story_number(tab) == "No. 5"
 }
+
+test "a linked story is the player's place in its edition, before any move" {
+  tab = open_tab("/?edition=late&story=7")
+  for title in ["Morning", "Late Final"] { choose_edition(tab, title) }
+  expect story_number(tab) == "No. 7" and tab.count(css(".line")) == 5
+}
+
+test "a story that was only opened is the latest, even by a reload" {
+  first = open_tab("/?edition=evening&story=4")
+  expect open_tab("/").address() == "/?edition=evening&story=4"
+  _ = open_tab("/?edition=morning&story=2")
+  first.reload()
+  expect open_tab("/").address() == "/?edition=evening&story=4"
+}
+
+test "opening a story keeps the pieces that this tab hasn't heard of" {
+  tab = open_tab("/?edition=morning&story=2")
+  moves = `[{"id":{"row":0,"index":2},"start":0}]`
+  drafts = `[{"id":{"edition":"morning","number":1},"moves":` + moves + `}]`
+  tab.store(:local, "drafts", drafts, is_heard: false)
+  tab.click("Earlier story")
+  expect pieces_set(tab) == ["L in line 1, columns 1–2"]
+  tab.reload()
+  expect pieces_set(tab) == ["L in line 1, columns 1–2"]
+}
