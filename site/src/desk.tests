@@ -1,9 +1,7 @@
 import test_tabs { BrowserTab, css, open_tab }
-import ./player { coach, headline, pieces_set, set_count, solve_first_story, type_in }
+import ./player { choose_edition, coach, headline, pieces_set, set_count, solve_first_story, type_in }
 
 with test_tabs
-
-fn choose_edition(tab: BrowserTab, title: Str) { tab.click(css("[role=tab] b", text: title)) }
 
 fn story_number(tab: BrowserTab) -> Text { tab.texts(css(".story-number")).join("") }
 

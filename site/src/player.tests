@@ -30,6 +30,8 @@ pub fn click_column(tab: BrowserTab, line: Int, column: F64) {
   tab.pointer_up()
 }
 
+pub fn choose_edition(tab: BrowserTab, title: Str) { tab.click(css("[role=tab] b", text: title)) }
+
 pub fn type_in(tab: BrowserTab, symbols: Str) {
   for symbol in symbols.chars { tab.press("{symbol}") }
 }
