@@ -7,7 +7,8 @@ Someone has dropped the headline. Put its metal letters back in the frame, going
 - **Hint** points out a wrong piece, or else explains one that's forced. **Print** prints whatever fills the frame, even a misprint.
 - **There are four editions.** Morning, Evening and Late Final grow from three lines to five. Cipher swaps each letter for another of the same width, so that words are no help.
 - **Your work and your back issues are kept in the browser.** Work on a story is never dropped until that story is in Back issues, which a misprint isn't. Each edition also keeps the drafts of the 50 printed stories that you last opened, worked on or printed. An older one's frame may empty, and it stays in Back issues.
-- **The address names the open story,** so it gives a friend the same puzzle, and changing story adds no step to Back. An address that names none opens the story that was touched last in any tab, and says so if it had an edition or a story. Anything else in the address is dropped.
+- **The address names the open story,** so it gives a friend the same puzzle, and changing story adds no step to Back. An address that names none opens the story that was last opened or worked on in any tab, or Morning No. 1 for a newcomer, and says so if it had an edition or a story. Anything else in the address is dropped.
+- **Each edition remembers your place,** which is its story that you last opened or worked on, however you got there.
 - Two tabs on one story show the same frame. A move in one empties the other's Undo.
 
 It's written in Stet, whose pages are experimental. It has only been tried in Chromium.
@@ -21,7 +22,6 @@ It's written in Stet, whose pages are experimental. It has only been tried in Ch
 
 The spec leaves these open.
 
-- **Should following a link change your place in its edition?** It only does once you make a move. Until then, a look at another edition forgets the linked story. After that, you have to leaf back to your own.
 - **May a headline come twice?** Morning Nos. 68 and 85 have the same words. Ruling that out would change published stories.
 - **Should a hint say when its reason takes more thought?** One that falls back on the solver, as described under Hints, is worded like any other.
 
@@ -35,7 +35,7 @@ The spec leaves these open.
 6. Every puzzle can be solved one forced piece at a time, and there's a right hint until it is.
 7. A story never changes, since links, drafts and back issues find it by its edition and number.
 8. The page never drops work on a story that hasn't been printed, whatever is done in other stories or tabs.
-9. The address always names the story that's showing.
+9. The address always names the story that's showing, and opening a story never changes its pieces.
 
 ## What's proved
 
@@ -53,6 +53,7 @@ The spec leaves these open.
 - It counts as solved exactly when every piece is where the answer has such a piece.
 - Playing a draft's moves again brings back just the frame that they came from. Damaged moves still give a frame that keeps these rules.
 - Saving a draft never drops the work on another story that hasn't been printed. It can only drop the oldest printed draft of its edition, and only if it's a printed one itself and there are 50 others. Finding which stories have been printed, and keeping drafts in order of age, are only tested.
+- Marking a story as the one that was opened last leaves its saved pieces as they were.
 
 **Tickets**
 

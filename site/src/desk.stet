@@ -3,6 +3,7 @@ import router
 import widgets/toasts
 import ./carry
 import ./cursor
+import ./drafts
 import ./game
 import ./links
 import ./news/story { StoryId }
@@ -24,6 +25,7 @@ task follow_address {
 }
 
 pub fn open(id: StoryId) {
+  drafts.touch(id)
   links.show_in_address(id)
   if id == game.id { return }
   carry.abandon()

@@ -1,5 +1,7 @@
 import test_tabs { BrowserTab, css, open_tab }
-import ./player { choose_edition, coach, headline, pieces_set, set_count, solve_first_story, type_in }
+import ./player {
+  choose_edition, coach, headline, pieces_set, set_count, solve_first_story, type_in,
+}
 
 with test_tabs
 

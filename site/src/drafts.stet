@@ -47,6 +47,9 @@ pub fn touch(id: StoryId) {
 }
 
 fn refile(edit drafts: List<Draft>, id: StoryId, printed: Set<StoryId>) {
+  claim drafts.last()?.id == id
+  claim find_moves(drafts, id) == find_moves(old drafts, id)
+
   file(edit drafts, Draft { id, moves: find_moves(drafts, id) }, printed)
 }
 

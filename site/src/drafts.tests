@@ -67,7 +67,7 @@ test "a draft that the first release saved still has its pieces in place" with t
   tab = open_tab("/")
   moves = `[{"id":{"row":2,"index":1},"start":4},{"id":{"row":1,"index":7},"start":0}]`
   tab.store(:local, "drafts", `[{"id":{"edition":"evening","number":1},"moves":` + moves + `}]`)
-  tab.reload()
+  tab.visit("/")
   expect set_count(tab) == 2 and tab.is_visible("E in line 3, columns 5–6")
   expect tab.is_visible("4-unit space in line 2, columns 1–4")
 }

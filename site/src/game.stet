@@ -28,7 +28,7 @@ pub fn open(next: StoryId) {
   @id = next
   @frame = saved_frame()
   @history.clear()
-  note_change()
+  @revision += 1
 }
 
 // Takes up what another tab has done to this story. Undo starts afresh, or it would erase that.
