@@ -8,6 +8,7 @@ Someone has dropped the headline. Put its metal letters back in the frame, going
 - **There are four editions.** Morning, Evening and Late Final grow from three lines to five. Cipher swaps each letter for another of the same width, so that words are no help.
 - **Your work and your back issues are kept in the browser.** Work on a story is never dropped until that story is in Back issues, which a misprint isn't. Each edition also keeps the drafts of the 50 printed stories that you last opened, worked on or printed. An older one's frame may empty, and it stays in Back issues.
 - **The address names the open story,** so it gives a friend the same puzzle, and changing story adds no step to Back. An address that names none opens the story that was last opened or worked on in any tab, or Morning No. 1 for a newcomer, and says so if it had an edition or a story. Anything else in the address is dropped.
+- **Go to any story** of the edition by typing over its number in the header, and pressing Enter. Escape or leaving the field cancels, and keys pressed there never reach the frame. Enter and Escape hand the keys back to the frame.
 - **Each edition remembers your place,** which is its story that you last opened or worked on, however you got there.
 - Two tabs on one story show the same frame. A move in one empties the other's Undo.
 
@@ -77,7 +78,7 @@ Rules 1 and 5 are kept by the type of a piece, which is only a face and a width 
 - That a puzzle is found for every story, within a limit on the work, and has its edition's size. The tests write a few hundred.
 - That stories don't change. The tests record all of the first 25 of each edition, the answer to the last of each, the word lists, and a draft and a back issue as they're saved.
 - The order of a tray, the cipher, and the wording of hints, headlines and articles.
-- All that's drawn, and the mouse, touch, keys, undo, saving, back issues and links. The print styles are tested on a screen, and their PDF has only been checked by eye.
+- All that's drawn, and the mouse, touch, keys, undo, saving, back issues, links, places and the story number. The print styles are tested on a screen, and their PDF has only been checked by eye.
 
 ## The code
 
@@ -85,4 +86,4 @@ In site/src, rules/ has the puzzle, the frame and the deduction, and news/ makes
 
 A story comes from its edition and number alone. So a change to the words or the generator would change what old links, drafts and back issues open, which news/published.tests is there to catch.
 
-The page uses Stet's look, icons, dialog, tabs, toasts, tooltips, shortcuts, extra/undo, and the dragging from extra/sortable. It leaves out `Sortable` itself, since a sortable list closes up its gaps, and here a piece has to stand at a column before its neighbors are known.
+The page uses Stet's look, icons, dialog, tabs, toasts, tooltips, shortcuts, extra/undo, and the dragging from extra/sortable. It leaves out `Sortable` itself, since a sortable list closes up its gaps, and here a piece has to stand at a column before its neighbors are known. The story number says what's wanted just under itself, since a phone's keyboard would cover a toast.

@@ -1,11 +1,9 @@
-import test_tabs { BrowserTab, css, open_tab }
+import test_tabs { css, open_tab }
 import ./player {
-  choose_edition, coach, headline, pieces_set, set_count, solve_first_story, type_in,
+  choose_edition, coach, headline, pieces_set, set_count, solve_first_story, story_number, type_in,
 }
 
 with test_tabs
-
-fn story_number(tab: BrowserTab) -> Text { tab.texts(css(".story-number")).join("") }
 
 test "each edition remembers its story and its pieces" {
   tab = open_tab("/")

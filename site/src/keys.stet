@@ -27,6 +27,7 @@ pub const commands: List<Command<Order>> = [
 var listener = shortcuts.Listener()
 
 pub fn press(event: KeyEvent) {
+  if event.in_text_field { return }
   if @listener.press(event, commands) is some(order) {
     run(order)
   } else if typed_piece(event) is some(piece) {

@@ -2,12 +2,11 @@
 import browser
 import router
 import widgets/toasts
-import ./news/story { Edition, StoryId, StoryNumber }
+import ./news/story { Edition, StoryId, read_story_number }
 
 pub fn story_in_address() -> StoryId? {
   edition = try Edition.from_name(try router.query("edition"))
-  number = try (try router.query("story")).to_int()
-  StoryId { edition, number: try StoryNumber.of(number) }
+  StoryId { edition, number: try read_story_number(try router.query("story")) }
 }
 
 // The address has an edition or a story, and yet names none.

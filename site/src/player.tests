@@ -4,6 +4,10 @@ import ./news/story { StoryId, write_story }
 
 pub fn coach(tab: BrowserTab) -> Text { tab.texts(css(".coach")).join("") }
 
+pub fn story_number(tab: BrowserTab) -> Text {
+  "{tab.texts(css(".story-number")).join("")} {tab.value("Story number")}"
+}
+
 pub fn set_count(tab: BrowserTab) -> Int { tab.count(css(".set")) }
 
 // The name of each piece in the frame, which says where it is, in reading order.

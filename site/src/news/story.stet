@@ -25,6 +25,8 @@ pub data Event { adjective: Text?, subject: Subject, deed: Deed, object: Text, s
 // The puzzle's lines are the headline's, except that the Cipher edition has them in code.
 pub data Story { event: Event, headline: List<Line>, puzzle: Puzzle }
 
+pub fn read_story_number(text: Str) -> StoryNumber? { StoryNumber.of(try text.to_int()) }
+
 pub fn StoryId.rng(self) -> Rng { random.stream(@number, Int(@edition)) }
 
 pub fn StoryId.plus(self, stories: Int) -> StoryId? {

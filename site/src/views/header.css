@@ -10,8 +10,6 @@ header {
 
 h1 { max-width: 16rem; margin: 0; color: var(--molten); filter: drop-shadow(0 0 9px #ff5a0099) }
 .tools { display: flex; align-items: center; justify-content: end }
-.story-number { overflow: hidden; max-width: 6rem; font: 1rem var(--font-heading); text-overflow: ellipsis; white-space: nowrap }
-.printed::after { content: " ✓" / ", printed"; color: var(--good) }
 
 .editions :global([role="tablist"]) { justify-content: center; gap: 0; margin: 0; border: 0; box-shadow: none }
 .editions :global([role="tab"]) { display: block; height: auto; padding: 0.55rem clamp(0.5rem, 2.4vw, 1.2rem); line-height: 1.2 }

@@ -1,6 +1,5 @@
 import icons { Icon }
 import widgets/tabs
-import ../archive
 import ../desk
 import ../drafts
 import ../game
@@ -9,6 +8,7 @@ import ../rules/pieces { spell }
 import ./back_issues { BackIssues }
 import ./glyphs { Inked }
 import ./help { Help }
+import ./story_number { StoryNumberField }
 
 pub view Header() {
   var shows_back_issues = false
@@ -54,9 +54,7 @@ view Pager() {
   <Tool label="Earlier story" disabled={game.id.plus(-1) is none} on.click={desk.leaf(-1)}>
     <Icon name={icons.chevron_left}/>
   </Tool>
-  <span class="story-number" class.printed={archive.printed.has(game.id)}>
-    "No. {game.id.number}"
-  </span>
+  <StoryNumberField/>
   <Tool label="Later story" disabled={game.id.plus(1) is none} on.click={desk.leaf(1)}>
     <Icon name={icons.chevron_right}/>
   </Tool>
