@@ -34,7 +34,7 @@ test "a piece that a probe doesn't name is marked, until it's put back" {
   tab.click("L in tray 1")
   click_column(tab, 1, 16.0)
   expect tab.name_of(css(".set.stray")) == "L in line 1, columns 15–16"
-  expect coach(tab) == "The probe in column 16 crosses no L."
+  expect coach(tab) == "The ticket for column 16 names no L."
   tab.click("L in line 1, columns 15–16")
   tab.click(css("#tray-0 .tray-number"))
   expect set_count(tab) == 0 and tab.count(css(".probe.broken")) == 0
@@ -80,6 +80,6 @@ test "only the stray is marked, and not its twin or the probe's other pieces" {
 test "when a probe has a letter once too often, both are marked, since either could be wrong" {
   tab = open_tab("/")
   type_in(tab, "lobstersnubs1a1o")
-  expect coach(tab) == "The probe in column 4 crosses no other O."
+  expect coach(tab) == "The ticket for column 4 names no other O."
   expect tab.count(css(".set.stray")) == 2
 }
