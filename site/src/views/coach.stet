@@ -37,5 +37,5 @@ fn complaint(report: Report) -> Text {
   stray = report.strays[0]
   named = report.marks.count(mark => mark.face == stray)
   amount = if named == 0 { "no" } else { "no other" }
-  "The probe in column {report.column + 1} crosses {amount} {face_name(stray)}."
+  "The ticket for column {report.column + 1} names {amount} {face_name(stray)}."
 }
