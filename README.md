@@ -19,12 +19,10 @@ It's written in Stet, whose pages are experimental. It has only been tried in Ch
     stet prove          # proves the claims
     stet release        # writes the site to site/dist
 
-## Questions for the owner
+## Limits
 
-The spec leaves these open.
-
-- **May a headline come twice?** Morning Nos. 68 and 85 have the same words. Ruling that out would change published stories.
-- **Should a hint say when its reason takes more thought?** One that falls back on the solver, as described under Hints, is worded like any other.
+- **A headline may come twice,** since stories never change. Morning Nos. 68 and 85 have the same words.
+- **A hint that falls back on the solver,** as described under Hints, is worded like any other, though its reason may take more thought.
 
 ## The rules
 
@@ -77,7 +75,7 @@ Rules 1 and 5 are kept by the type of a piece, which is only a face and a width 
 
 - That a puzzle is found for every story, within a limit on the work, and has its edition's size. The tests write a few hundred.
 - That stories don't change. The tests record all of the first 25 of each edition, the answer to the last of each, the word lists, and a draft and a back issue as they're saved.
-- The order of a tray, the cipher, and the wording of hints, headlines and articles.
+- The order of a tray, the cipher, and the wording of complaints, hints, headlines and articles.
 - All that's drawn, and the mouse, touch, keys, undo, saving, back issues, links, places and the story number. The print styles are tested on a screen, and their PDF has only been checked by eye.
 
 ## The code
