@@ -151,3 +151,13 @@ test "opening a story keeps the pieces that this tab hasn't heard of" {
   tab.reload()
   expect pieces_set(tab) == ["L in line 1, columns 1–2"]
 }
+
+// A browser has no lock on storage, so a tab that's loading would save over another's latest move.
+test "opening a story doesn't write the drafts" {
+  tab = open_tab("/")
+  type_in(tab, "l")
+  saved = tab.stored(:local, "drafts")
+  other = open_tab("/?edition=morning&story=2")
+  other.click("Later story")
+  expect saved is not none and tab.stored(:local, "drafts") == saved
+}
