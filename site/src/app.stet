@@ -2,6 +2,7 @@ import widgets/tabs
 import widgets/toasts
 import widgets/tooltips
 import ./game
+import ./drafts  // This comes after game, so that game starts last in their cycle.
 import ./keys
 import ./press
 import ./views/bench { Bench }
@@ -9,6 +10,10 @@ import ./views/coach { Coach }
 import ./views/front_page { FrontPage }
 import ./views/header { Header }
 import ./views/toolbar { Toolbar }
+
+// Only a move writes the drafts. A browser has no lock on its storage, so anything that a tab did by
+// itself, as it opened or woke, could save over the player's latest move in another.
+claim never uses drafts.file except [game.change, game.undo_step, game.redo_step]
 
 view Page() {
   <div class="shop dark" on.keydown={keys.press(event)}>
