@@ -23,6 +23,7 @@ It's written in Stet, whose pages are experimental. It has only been tried in Ch
 
 - **A headline may come twice,** since stories never change. Morning Nos. 68 and 85 have the same words.
 - **A hint that falls back on the solver,** as described under Hints, is worded like any other, though its reason may take more thought.
+- **The browser's storage holds about 5 MB,** which is some 3,000 full frames. Past that the page says that it can't save, and drops no unprinted work to make room. Near it, a move takes about 0.2 s.
 
 ## The rules
 
@@ -51,8 +52,12 @@ It's written in Stet, whose pages are experimental. It has only been tried in Ch
 - The frame can be read for printing exactly when its trays are empty. Each line then fills the frame, uses all its pieces once, and has each where it was set.
 - It counts as solved exactly when every piece is where the answer has such a piece.
 - Playing a draft's moves again brings back just the frame that they came from. Damaged moves still give a frame that keeps these rules.
-- Saving a draft never drops the work on another story that hasn't been printed. It can only drop the oldest printed draft of its edition, and only if it's a printed one itself and there are 50 others. Finding which stories have been printed, and keeping drafts in order of age, are only tested.
-- Marking a story as the one that was opened last leaves its saved pieces as they were.
+
+**Drafts and places**
+
+- Saving a draft never drops the work on another story that hasn't been printed. It only drops a printed one of the same edition, once 50 of that edition's printed stories have been touched since. Finding which stories have been printed, and keeping them in the order that they were touched, are only tested.
+- A draft is only saved by way of a change to the frame, Undo or Redo. That opening a story does none of those is only tested.
+- Marking a story as your place makes it the latest, and leaves every other edition's place as it was. That opening, working and printing each mark it is only tested.
 
 **Tickets**
 

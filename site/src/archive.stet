@@ -10,6 +10,8 @@ live saved = storage.slot("clippings", List<Clipping>())
 pub live newest_first = @saved.value.reversed()
 pub live printed = Set.of(@saved.value.map(clipping => clipping.id))
 
+pub fn read_again() { @saved.read_again() }
+
 pub fn add(clipping: Clipping) {
   @saved.change(clippings => {
     if clippings.all(other => other.id != clipping.id) { clippings.push(clipping) }

@@ -1,12 +1,14 @@
 // Going from one story to another.
 import router
 import widgets/toasts
+import ./archive
 import ./carry
 import ./cursor
 import ./drafts
 import ./game
 import ./links
 import ./news/story { StoryId }
+import ./places
 import ./press
 
 // So a reload, a bookmark or a copied address always gives the story that's showing.
@@ -24,8 +26,23 @@ task follow_address {
   open(links.story_in_address() else game.id)
 }
 
+// A tab that the browser has put to sleep doesn't hear what others save.
+task read_on_waking {
+  loop {
+    await Window.wait_for(["visibilitychange"])
+    read_again()
+  }
+}
+
+fn read_again() {
+  archive.read_again()
+  drafts.read_again()
+  places.read_again()
+}
+
 pub fn open(id: StoryId) {
-  drafts.touch(id)
+  read_again()
+  places.mark(id)
   links.show_in_address(id)
   if id == game.id { return }
   carry.abandon()

@@ -8,27 +8,24 @@ fn morning(number: StoryNumber) -> StoryId { StoryId { edition: :morning, number
 
 const one_move: List<Move> = [Move { id: PieceId { row: 0, index: 0 }, start: 0 }]
 
-test "each edition keeps its 50 latest printed drafts, and leafing past stories pushes out none" {
-  late = StoryId { edition: :late, number: 7 }
-  printed = Set.of(List.filled_by(200, at => morning(at + 1)) + [late])
-  var drafts: List<Draft> = [Draft { id: late, moves: one_move }]
-  for number in 1..=200 {
-    moves = if number <= 60 { one_move } else { [] }
-    file(edit drafts, Draft { id: morning(number), moves }, printed)
+// The numbers of the drafts that are left, after a move in each of these stories in turn.
+fn left_after(trail: [StoryId], printed: Set<StoryId>) -> List<Int> {
+  var drafts = List<Draft>()
+  for at, id in trail {
+    file(edit drafts, Draft { id, moves: one_move }, printed, trail[..at + 1])
   }
 
-  expect drafts.map(draft => Int(draft.id.number))
-    == [7] + List.filled_by(50, at => 11 + at) + [200]
+  drafts.map(draft => Int(draft.id.number))
+}
+
+test "each edition keeps its 50 latest printed drafts" {
+  trail = [StoryId { edition: :late, number: 7 }] + List.filled_by(60, at => morning(at + 1))
+  expect left_after(trail, Set.of(trail)) == [7] + List.filled_by(50, at => 11 + at)
 }
 
 test "unprinted drafts are all kept, and take none of the printed ones' room" {
   printed = Set.of(List.filled_by(100, at => morning(2 * at + 2)))
-  var drafts = List<Draft>()
-  for number in 1..=200 {
-    file(edit drafts, Draft { id: morning(number), moves: one_move }, printed)
-  }
-
-  expect drafts.map(draft => Int(draft.id.number))
+  expect left_after(List.filled_by(200, at => morning(at + 1)), printed)
     == List.filled_by(50, at => 2 * at + 1) + List.filled_by(100, at => 101 + at)
 }
 
@@ -64,7 +61,7 @@ test "the game can be played when nothing can be saved" with test_tabs {
 }
 
 test "a draft that the first release saved still has its pieces in place" with test_tabs {
-  tab = open_tab("/")
+  tab = open_blank_tab()
   moves = `[{"id":{"row":2,"index":1},"start":4},{"id":{"row":1,"index":7},"start":0}]`
   tab.store(:local, "drafts", `[{"id":{"edition":"evening","number":1},"moves":` + moves + `}]`)
   tab.visit("/")
@@ -153,22 +150,26 @@ fn print_50_elsewhere(tab: BrowserTab, from: StoryNumber) {
   earlier = json.decode<List<Draft>>(tab.stored(:local, "drafts") else "[]")
   tab.store(:local, "drafts", json.encode(earlier + ids.map(id => Draft { id, moves: one_move })))
   tab.store(:local, "clippings", json.encode(ids.map(id => Clipping { id, headline: "OLD NEWS" })))
+  trail = json.decode<List<StoryId>>(tab.stored(:local, "places") else "[]")
+  tab.store(:local, "places", json.encode(trail + ids))
 }
 
-test "looking at a new story doesn't cost a player the oldest of 50 drafts" with test_tabs {
+test "looking at new stories, or working on one, costs none of 50 printed drafts" with test_tabs {
   tab = open_tab("/?edition=morning&story=51")
   print_50_elsewhere(tab, 1)
-  tab.click("Later story")
+  for button in ["Later story", "Later story", "Hint", "Set it"] { tab.click(button) }
   tab.visit("/?edition=morning&story=1")
   expect set_count(tab) == 1
 }
 
-test "a story that's printed late is the newest printed draft, and the oldest goes" with test_tabs {
+test "printing or opening a story saves it from being the printed draft that goes" with test_tabs {
   tab = open_tab("/")
   solve_first_story(tab)
   print_50_elsewhere(tab, 2)
-  tab.click("Print")
-  for (number, pieces) in [(2, 0), (3, 1), (1, 21)] {
+  for button in ["Print", "Next story"] { tab.click(button) }
+  tab.visit("/?edition=morning&story=99")
+  take_turn(tab, :hint)
+  for (number, pieces) in [(1, 21), (2, 1), (3, 0), (4, 1)] {
     tab.visit("/?edition=morning&story={number}")
     expect set_count(tab) == pieces
   }

@@ -3,10 +3,11 @@ import extra/undo
 import ./drafts
 import ./links
 import ./news/story { StoryId, write_story }
+import ./places
 import ./rules/frame { Frame, Move, PieceId }
 import ./rules/play
 
-pub var id = links.story_in_address() else drafts.latest()
+pub var id = links.story_in_address() else places.latest()
 pub live story = write_story(@id)
 pub live puzzle = @story.puzzle
 pub var frame = saved_frame()
@@ -69,5 +70,6 @@ fn change(make_change: fn(edit Frame)) {
 
 fn note_change() {
   @revision += 1
-  drafts.save(@id, @frame.moves())
+  places.mark(@id)
+  drafts.save(@id, @frame.moves(), places.trail)
 }

@@ -1,20 +1,57 @@
-// Two tabs wander among the stories, and are compared with a plain record of what the player did.
 import random { Rng }
-import test_tabs { BrowserTab, open_tab }
+import test_tabs { BrowserTab, css, open_blank_tab, open_tab }
 import ./news/story { Edition, StoryId, pick }
 import ./player { choose_edition, set_count }
 
+test "leafing uses no room, and printed stories stay in the order that they were touched" {
+  late = StoryId { edition: :late, number: 7 }
+  printed = Set.of([3, 5].map(number => StoryId { edition: :morning, number }))
+  var visited: List<StoryId> = [late]
+  for number in reverse 1..=200 {
+    extend(edit visited, StoryId { edition: :morning, number }, printed)
+  }
+
+  expect visited.map(id => Int(id.number)) == [7, 5, 3, 1]
+}
+
+test "the places that an earlier release kept among its drafts are still the player's"
+    with test_tabs {
+  tab = open_blank_tab()
+  evening = `{"id":{"edition":"evening","number":4},"moves":[]}`
+  morning = `{"id":{"edition":"morning","number":2},"moves":[]}`
+  tab.store(:local, "drafts", "[{evening},{morning}]")
+  tab.visit("/")
+  expect tab.address() == "/?edition=morning&story=2"
+  for button in ["Hint", "Set it"] { tab.click(button) }
+  tab.reload()
+  choose_edition(tab, "Evening")
+  expect tab.address() == "/?edition=evening&story=4"
+}
+
+test "a tab that slept learns of another's place and back issue when it's shown" with test_tabs {
+  tab = open_tab("/")
+  tab.hide()
+  tab.store(:local, "places", `[{"edition":"evening","number":4}]`, is_heard: false)
+  clippings = `[{"id":{"edition":"morning","number":1},"headline":"OLD NEWS"}]`
+  tab.store(:local, "clippings", clippings, is_heard: false)
+  tab.show()
+  expect tab.count(css(".story-number.printed")) == 1
+  choose_edition(tab, "Evening")
+  expect tab.address() == "/?edition=evening&story=4"
+}
+
+// Two tabs wander among the stories, and are compared with a plain record of what the player did.
 type Step = link | broken_link | bare_address | reload | leaf | edition | set_piece
 
 fn address_of(id: StoryId) -> Text { "/?edition={id.edition.name}&story={id.number}" }
 
-// Takes a step, and returns the story that should then be showing. The trail has each story that
+// Takes a step, and returns the story that should then be showing. `visited` has each story that
 // was opened or worked on, in order.
 fn take_step(
   tab: BrowserTab,
   step: Step,
   showing: StoryId,
-  trail: [StoryId],
+  visited: [StoryId],
   edit rng: Rng,
 ) -> StoryId {
   match step {
@@ -29,7 +66,7 @@ fn take_step(
     }
     :broken_link | :bare_address => {
       tab.visit(if step == :broken_link { "/?edition=late" } else { "/" })
-      trail[trail.size - 1]
+      visited[visited.size - 1]
     }
     :reload => {
       tab.reload()
@@ -43,7 +80,7 @@ fn take_step(
     :edition => {
       edition = if showing.edition == :morning { Edition.evening } else { :morning }
       choose_edition(tab, edition.title)
-      trail.last_where(id => id.edition == edition) else StoryId { edition, number: 1 }
+      visited.last_where(id => id.edition == edition) else StoryId { edition, number: 1 }
     }
     :set_piece => {
       for button in ["Hint", "Set it"] { tab.click(button) }
@@ -57,11 +94,11 @@ test "each tab shows the story and the pieces that it should, however it got the
   var rng = random.new(each(1, 2, 3))
   first = StoryId { edition: :morning, number: 1 }
   tabs = [open_tab("/"), open_tab("/")]
-  var showing = [first, first], trail: List<StoryId> = [first], worked_on = List<StoryId>()
+  var showing = [first, first], visited: List<StoryId> = [first], worked_on = List<StoryId>()
   for _ in 0..40 {
     (at, step) = (rng.below(2), pick(Step.all, edit rng))
-    showing[at] = take_step(tabs[at], step, showing[at], trail, edit rng)
-    trail.push(showing[at])
+    showing[at] = take_step(tabs[at], step, showing[at], visited, edit rng)
+    visited.push(showing[at])
     if step == :set_piece { worked_on.push(showing[at]) }
     for each_at, tab in tabs {
       expect tab.address() == address_of(showing[each_at])

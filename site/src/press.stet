@@ -1,9 +1,9 @@
 // The printing press. It prints whatever is in the frame, right or wrong.
 import ./archive { Clipping }
-import ./drafts
 import ./game
 import ./hand
 import ./news/story { Story, StoryId, write_story }
+import ./places
 import ./rules/pieces { Line, wording }
 
 pub type Outcome = correct(Story) | misprint(lines: List<Line>, objections: Int)
@@ -26,7 +26,7 @@ pub fn print() {
     @printout = Printout { id: game.id, outcome: :misprint(lines, objections) }
   }
 
-  drafts.touch(game.id)
+  places.mark(game.id)
 }
 
 pub fn reprint(id: StoryId) {

@@ -1,9 +1,9 @@
 import icons { Icon }
 import widgets/tabs
 import ../desk
-import ../drafts
 import ../game
 import ../news/story { Edition }
+import ../places
 import ../rules/pieces { spell }
 import ./back_issues { BackIssues }
 import ./glyphs { Inked }
@@ -43,7 +43,7 @@ view Editions() {
       aria-label="Editions"
       items={Edition.all}
       selected={game.id.edition}
-      on.select={if value != game.id.edition { desk.open(drafts.latest_in(value)) }}
+      on.select={if value != game.id.edition { desk.open(places.latest_in(value)) }}
     >
       view label(edition) { <b>{edition.title}</b>" "<small>{edition.level}</small> }
     </tabs.Tabs>
