@@ -4,13 +4,15 @@ Someone has dropped the headline. Put its metal letters back in the frame, going
 
 - **Set a piece** by dragging it from its tray, or by choosing it and then its place. You can also type it, with 1 to 4 for the spaces.
 - **Watch the tickets.** Each names what its probe crosses, in alphabetical order. It crosses letters off as you set them, and turns red at one that doesn't belong.
-- **Hint** points out a wrong piece, or else explains one that's forced. **Print** prints whatever fills the frame, even a misprint.
+- **Pencil in notes** when you know which line gives a ticket its letter, but not where the piece stands. See Notes, below.
+- **Hint** points out a wrong piece, or else a wrong note, or else explains a piece that's forced. **Print** prints whatever fills the frame, even a misprint, which names the columns of the probes that disagree.
 - **There are four editions.** Morning, Evening and Late Final grow from three lines to five. Cipher swaps each letter for another of the same width, so that words are no help.
-- **Your work and your back issues are kept in the browser.** Work on a story is never dropped until that story is in Back issues, which a misprint isn't. Each edition also keeps the drafts of the 50 printed stories that you last opened, worked on or printed. An older one's frame may empty, and it stays in Back issues.
+- **Your work and your back issues are kept in the browser.** Work on a story is never dropped until that story is in Back issues, which a misprint isn't. Each edition also keeps the drafts of the 50 printed stories that you last opened, worked on or printed. An older one's pieces and notes may go, and it stays in Back issues.
 - **The address names the open story,** so it gives a friend the same puzzle, and changing story adds no step to Back. An address that names none opens the story that was last opened or worked on in any tab, or Morning No. 1 for a newcomer, and says so if it had an edition or a story. Anything else in the address is dropped.
 - **Go to any story** of the edition by typing over its number in the header, and pressing Enter. Escape or leaving the field cancels, and keys pressed there never reach the frame. Enter and Escape hand the keys back to the frame.
 - **Each edition remembers your place,** which is its story that you last opened or worked on, however you got there.
-- Two tabs on one story show the same frame. A move in one empties the other's Undo.
+- Two tabs on one story show the same pieces and notes. A change in one empties the other's Undo.
+- On a 390 by 800 phone, every edition's tickets, frame, trays, sentence and buttons show without scrolling.
 
 It's written in Stet, whose pages are experimental. It has only been tried in Chromium.
 
@@ -18,6 +20,19 @@ It's written in Stet, whose pages are experimental. It has only been tried in Ch
     stet test           # runs the tests
     stet prove          # proves the claims
     stet release        # writes the site to site/dist
+
+## Notes
+
+A note belongs to a crossing, where a probe passes through a line. It lists faces (letters, "!" or a space), and means "the probe meets one of these here". It may have any that both the ticket and that line's pieces have, set or not, and shows them in the ticket's order.
+
+- **Writing.** The Pencil button, or the "." key, turns the pencil on and off. Escape, taking a piece from a tray, or changing story turns it off. While it's on, a click or a tap on a line chooses its nearest crossing, and offers its faces to tick and untick. The arrows go from crossing to crossing. Typing a face adds or removes it, with any of 1 to 4 for a space, and Backspace or Delete rubs out the note.
+- **Pieces** hide the notes that they cover, unless those clash, and the notes are back when they're lifted. A solved frame shows no notes or clashes, and notes are never printed.
+- **Clashes.** At each probe, a line claims the face of its piece there, or else its note's face if it has only one. A note clashes if a piece covers it whose face it lacks, or if it's uncovered and claims a face that more lines claim than the ticket names. A clash has a ✕, and blocks nothing. The sentence under the frame gives the first, leftmost and then topmost, unless it has a hint, a held piece or a red ticket to tell of.
+- **Tickets.** Each uncovered one-face note that doesn't clash underlines one of that face on its ticket, among those that aren't crossed off.
+- **Hints.** A note is wrong if it lacks the answer's face, and only Hint says so. Wrong pieces come first, and then the first wrong note, in the order of clashes, which "Rub it out" removes. Otherwise the hint is what it would be without notes.
+- **Undo and Clear.** Each change to a note is one step, in the same Undo and Redo as the pieces. Clear lifts the pieces and leaves the notes. With no pieces set, it rubs out all the notes.
+- **Notes are work.** They're kept with their story and shared between tabs, just as its pieces are, even if no piece is set. Links don't carry them.
+- **Screen readers** hear each note that shows, its clash, and which of a ticket's faces are noted.
 
 ## Limits
 
@@ -34,8 +49,10 @@ It's written in Stet, whose pages are experimental. It has only been tried in Ch
 5. Swapping two identical pieces is the same answer.
 6. Every puzzle can be solved one forced piece at a time, and there's a right hint until it is.
 7. A story never changes, since links, drafts and back issues find it by its edition and number.
-8. The page never drops work on a story that hasn't been printed, whatever is done in other stories or tabs.
-9. The address always names the story that's showing, and opening a story never changes its pieces.
+8. The page never drops pieces or notes on a story that hasn't been printed, whatever is done in other stories or tabs.
+9. The address always names the story that's showing, and opening a story never changes its pieces or notes.
+10. While the pieces are right and no note is wrong, no note clashes, and no hint calls one wrong.
+11. Writing notes never moves a piece, or changes a ticket's color, whether the story is solved, or what prints.
 
 ## What's proved
 
