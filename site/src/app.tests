@@ -18,13 +18,13 @@ test "each ticket names what's in its column of the headline" {
   expect tab.texts(css(".ticket")).map(text => text.replace(" ", ""))
     == ["CNO", "BOU", "MSU", "BMS", "MST", "EES", "AR"]
   expect tab.count(css(".mark.blank")) == 1
-    and tab.is_visible(role(:img, "Column 16 crosses A, R, space"))
+    and tab.is_visible(role(:img, "Column 16 names A, R, space"))
 }
 
 test "the help opens and closes, and keys pressed in it set no type" {
   tab = open_tab("/")
   tab.click("How to play")
-  expect tab.is_visible(role(:img, "Column 4 crosses A, X"))
+  expect tab.is_visible(role(:img, "Column 4 names A, X"))
   tab.press("l")
   tab.press("escape")
   expect tab.count(css("dialog")) == 0 and tab.count(css(".set")) == 0

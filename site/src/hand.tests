@@ -12,7 +12,7 @@ test "a piece is set where its preview showed, and crosses off its letter" {
   preview = tab.bounding_box(css(".preview"))
   click_column(tab, 3, 9.5)
   expect tab.bounding_box("M in line 3, columns 8–11").x == preview.x
-  expect tab.is_visible(role(:img, "Column 9 crosses B, M (set), S"))
+  expect tab.is_visible(role(:img, "Column 9 names B, M (set), S"))
   expect coach(tab) == "20 pieces to set. 0 of 7 probes satisfied."
 }
 
@@ -22,7 +22,7 @@ test "pieces, tickets and the ruler's numbers line up" {
   click_column(tab, 2, 16.0)
   boxes = [
     "1-unit space in line 2, column 16",
-    role(:img, "Column 16 crosses A, R, space (set)"),
+    role(:img, "Column 16 names A, R, space (set)"),
     css(".ruler span", text: "16"),
   ].map(target => tab.bounding_box(target))
   middles = boxes.map(box => box.x + box.width / 2.0)
@@ -74,7 +74,7 @@ test "only the stray is marked, and not its twin or the probe's other pieces" {
   expect tab.count(css(".set.stray")) == 1
   expect tab.name_of(css(".set.stray")) == "S in line 2, columns 3–4"
   expect tab.name_of(css(".probe.broken .ticket"))
-    == "Column 4 crosses C, N, O (set). It has a stray S"
+    == "Column 4 names C, N, O (set). It has a stray S"
 }
 
 test "when a probe has a letter once too often, both are marked, since either could be wrong" {

@@ -28,7 +28,7 @@ view Probe(report: Report) {
 
 fn describe(report: Report) -> Text {
   marks = report.marks.map(mark => face_name(mark.face) + (if mark.is_met { " (set)" } else { "" }))
-  named = "Column {report.column + 1} crosses {marks.join(", ")}"
+  named = "Column {report.column + 1} names {marks.join(", ")}"
   if report.strays.is_empty() { return named }
   "{named}. It has a stray {report.strays.map(face_name).join(" and ")}"
 }
