@@ -6,7 +6,8 @@ import ./news/story { Story, StoryId, write_story }
 import ./places
 import ./rules/pieces { Line, wording }
 
-pub type Outcome = correct(Story) | misprint(lines: List<Line>, objections: Int)
+// A misprint has the columns of the probes that disagree with it.
+pub type Outcome = correct(Story) | misprint(lines: List<Line>, columns: List<Int>)
 pub data Printout { id: StoryId, outcome: Outcome }
 
 pub var printout: Printout? = none
@@ -22,8 +23,9 @@ pub fn print() {
 
     @printout = Printout { id: game.id, outcome: :correct(game.story) }
   } else {
-    objections = game.reports.count(report => report.verdict() == :broken)
-    @printout = Printout { id: game.id, outcome: :misprint(lines, objections) }
+    broken = game.reports.filter(report => report.verdict() == :broken)
+    columns = broken.map(report => report.column)
+    @printout = Printout { id: game.id, outcome: :misprint(lines, columns) }
   }
 
   places.mark(game.id)

@@ -22,7 +22,7 @@ test "a wrong headline comes out as a misprint, which doesn't give the story awa
   type_in(tab, "bolstersnubs1a1comet1")
   tab.click("Print")
   expect headline(tab) == ["BOLSTER", "SNUBS A", "COMET"] and tab.is_visible("Misprint")
-  expect tab.is_visible("The editor has fainted. 1 probe disagrees with this.")
+  expect tab.is_visible("The editor has fainted. 1 probe disagrees with this, in column 7.")
   expect not tab.screen().lower_ascii().contains("lobster")
 
   // Keys don't reach the frame while the paper covers it.
@@ -67,14 +67,22 @@ test "a misprint counts the probes that disagree, and inks each piece where it w
   tab = open_tab("/")
   type_in(tab, "lobstersnubs1a11comet")
   tab.click("Print")
-
-  // They're the probes in columns 8, 12 and 16.
-  expect tab.is_visible("The editor has fainted. 3 probes disagree with this.")
+  expect tab.texts(css(".deck"))
+    == ["The editor has fainted. 3 probes disagree with this, in columns 8, 12 and 16."]
   edges = List.filled_by(7, at => {
     tab.attribute(css(".headline > svg:nth-child(3) > svg:nth-child({at + 1})"), "x")
   })
 
   expect edges == ["0", "20", "40", "100", "160", "240", "280"]
+}
+
+test "a misprint with the right words names the columns that disagree" {
+  tab = open_tab("/?edition=morning&story=2")
+  type_in(tab, "2newt32pawns1the1sea")
+  tab.click("Print")
+  expect headline(tab) == ["NEWT", "PAWNS", "THE SEA"]
+  expect tab.texts(css(".deck"))
+    == ["The editor has fainted. 3 probes disagree with this, in columns 3, 6 and 14."]
 }
 
 // A browser prints a background as solid white, even if it's clear on the screen. `hover` fails if

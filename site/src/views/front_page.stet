@@ -15,11 +15,7 @@ pub view FrontPage(printout: Printout) {
     <article class="paper">
       match printout.outcome {
         :correct(story) => <Issue id={printout.id} story={story}/>
-        :misprint(lines, objections) => <Misprint
-          id={printout.id}
-          lines={lines}
-          objections={objections}
-        />
+        :misprint(lines, columns) => <Misprint id={printout.id} lines={lines} columns={columns}/>
       }
     </article>
     <Actions printout={printout}/>
@@ -48,13 +44,19 @@ view Issue(id: StoryId, story: Story) {
   </div>
 }
 
-view Misprint(id: StoryId, lines: [Line], objections: Int) {
+view Misprint(id: StoryId, lines: [Line], columns: [Int]) {
   <Masthead id={id} weather="Stormy in the editor’s office."/>
   <Headline lines={lines} width={id.edition.width}/>
   <p class="stamp">"Misprint"</p>
-  <p class="deck">
-    "The editor has fainted. {objections.with_noun("probe disagrees", "probes disagree")} with this."
-  </p>
+  <p class="deck">"The editor has fainted. {objection(columns)}"</p>
+}
+
+fn objection(columns: [Int]) -> Text {
+  numbers = columns.map(column => "{column + 1}")
+  last = numbers.last() else panic("a misprint always has a red ticket")
+  if numbers.size == 1 { return "1 probe disagrees with this, in column {last}." }
+  others = numbers[..numbers.size - 1].join(", ")
+  "{numbers.size} probes disagree with this, in columns {others} and {last}."
 }
 
 view Masthead(id: StoryId, weather: Str) {
