@@ -19,7 +19,7 @@ pub fn faces_named(lines: [Line], column: Int) -> List<Char> {
   lines.filter_map(line => face_at(line, column)).sorted_by(face => (face == blank, face))
 }
 
-spec fn is_in_order(face: Char, next: Char) -> Bool {
+pub spec fn is_in_order(face: Char, next: Char) -> Bool {
   next == blank or (face != blank and face <= next)
 }
 

@@ -1,0 +1,102 @@
+// Pencil notes, each of which says "the probe meets one of these faces here".
+import ./answers { crossings }
+import ./puzzle { Puzzle }
+import ./reports { faces_named, is_in_order }
+
+// Where a probe passes through a line.
+pub data Crossing { row: Int, column: Int }
+
+pub type Notes { written: Map<Crossing, List<Char>> }
+  // A note that loses its last face is gone.
+  claim every _, faces in @written { not faces.is_empty() }
+
+pub fn is_crossing(puzzle: Puzzle, at: Crossing) -> Bool {
+  0 <= at.row < puzzle.lines.size and puzzle.probes.has(at.column)
+}
+
+// The line's crossing that's nearest to a point, which is `across` columns from the left edge.
+pub fn nearest_crossing(puzzle: Puzzle, row: Int, across: F64) -> Crossing? {
+  claim if 0 <= row < puzzle.lines.size and result is some(at) { is_crossing(puzzle, at) }
+
+  Crossing { row, column: try puzzle.probes.min_by(column => (F64(column) + 0.5 - across).abs()) }
+}
+
+// The faces that a note may have here, once each, in the ticket's order.
+pub fn faces_offered(puzzle: Puzzle, at: Crossing) -> List<Char> {
+  claim every face: Char { result.has(face) == may_note(puzzle, at, face) }
+  claim are_in_ticket_order(result)
+
+  var offered = List<Char>()
+  if not is_crossing(puzzle, at) { return offered }
+  line = puzzle.lines[at.row]
+  for face in faces_named(puzzle.lines, at.column) {
+    if line.any(piece => piece.face == face) and not offered.has(face) { offered.push(face) }
+  }
+
+  offered
+}
+
+// Both the ticket and the line's pieces have this face.
+pub spec fn may_note(puzzle: Puzzle, at: Crossing, face: Char) -> Bool {
+  is_crossing(puzzle, at)
+    and crossings(puzzle.lines, at.column, face) > 0
+    and any piece in puzzle.lines[at.row] { piece.face == face }
+}
+
+pub spec fn are_in_ticket_order(faces: [Char]) -> Bool {
+  every later in 0..faces.size {
+    every earlier in 0..later {
+      faces[earlier] != faces[later] and is_in_order(faces[earlier], faces[later])
+    }
+  }
+}
+
+pub fn Notes.new() -> Notes { Notes { written: Map() } }
+
+pub fn Notes.is_empty(self) -> Bool { @written.is_empty() }
+
+pub fn Notes.has(self, at: Crossing) -> Bool { @written.has(at) }
+
+// It's empty where there's no note.
+pub fn Notes.faces_at(self, at: Crossing) -> List<Char> { @written.get(at) else [] }
+
+// The crossings that have a note, leftmost first and then topmost.
+pub fn Notes.in_order(self) -> List<Crossing> {
+  claim every at: Crossing { result.has(at) == @has(at) }
+  claim every later in 0..result.size {
+    every earlier in 0..later { is_no_later(result[earlier], result[later]) }
+  }
+
+  @written.keys().sorted_by(at => (at.column, at.row))
+}
+
+pub spec fn is_no_later(at: Crossing, other: Crossing) -> Bool {
+  at.column < other.column or (at.column == other.column and at.row <= other.row)
+}
+
+// Adds the face to the note or removes it, unless it isn't offered there.
+pub fn Notes.toggle(edit self, puzzle: Puzzle, at: Crossing, face: Char) {
+  claim every other: Char {
+    @faces_at(at).has(other)
+      == (may_note(puzzle, at, other) and (old self).faces_at(at).has(other) != (other == face))
+  }
+
+  claim are_in_ticket_order(@faces_at(at)) and @differs_only_at(old self, at)
+
+  noted = copy @faces_at(at)
+  @write(at, faces_offered(puzzle, at).filter(other => noted.has(other) != (other == face)))
+}
+
+pub fn Notes.rub_out(edit self, at: Crossing) {
+  claim not @has(at) and @differs_only_at(old self, at)
+
+  @write(at, [])
+}
+
+fn Notes.write(edit self, at: Crossing, take faces: List<Char>) {
+  if faces.is_empty() { _ = @written.swap_remove(at) } else { @written[at] = faces }
+}
+
+pub spec fn Notes.differs_only_at(self, other: Notes, changed: Crossing) -> Bool {
+  every at: Crossing { at == changed or @faces_at(at) == other.faces_at(at) }
+}
