@@ -10,6 +10,7 @@
   --brass: #e6b85c;
   --molten: #ffa640;
   --hint: #8fd3f4;
+  --pencil: #cdbcff;
   --good: #7fd08a;
   --bad: #ff6a55;
 }

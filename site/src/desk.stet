@@ -8,6 +8,7 @@ import ./drafts
 import ./game
 import ./links
 import ./news/story { StoryId }
+import ./pencil
 import ./places
 import ./press
 
@@ -47,6 +48,7 @@ pub fn open(id: StoryId) {
   if id == game.id { return }
   carry.abandon()
   cursor.reset()
+  pencil.turn_off()
   press.put_down()
   game.open(id)
 }

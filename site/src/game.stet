@@ -5,15 +5,19 @@ import ./links
 import ./news/story { StoryId, write_story }
 import ./places
 import ./rules/frame { Frame, Move, PieceId }
+import ./rules/notes { Crossing, Notes }
 import ./rules/play
+import ./rules/work { Work }
 
 pub var id = links.story_in_address() else places.latest()
 pub live story = write_story(@id)
 pub live puzzle = @story.puzzle
-pub var frame = saved_frame()
-pub var history = undo.History<Frame>.new()
+pub var work = saved_work()
+pub live frame = @work.frame
+pub live notes = @work.notes
+pub var history = undo.History<Work>.new()
 
-// This counts the changes to the frame.
+// This counts the changes to the work.
 pub var revision = 0
 
 pub live reports = play.tickets(@puzzle, @frame)
@@ -23,52 +27,56 @@ pub live is_solved = play.is_solved(@puzzle, @frame)
 tested claim play.belong_together(@puzzle, @frame)
 
 // A move saves the whole frame, so one that lagged behind its draft would erase some work.
-tested claim @frame == saved_frame()
+tested claim @frame == saved_work().frame
 
 pub fn open(next: StoryId) {
   @id = next
-  @frame = saved_frame()
+  @work = saved_work()
   @history.clear()
   @revision += 1
 }
 
 // Takes up what another tab has done to this story. Undo starts afresh, or it would erase that.
 pub fn catch_up() {
-  saved = saved_frame()
-  if saved == @frame { return }
-  @frame = saved
+  saved = saved_work()
+  if saved == @work { return }
+  @work = saved
   @history.clear()
   @revision += 1
 }
 
-fn saved_frame() -> Frame {
-  Frame.restored(@puzzle.lines, @puzzle.width, drafts.moves_in(@id))
+fn saved_work() -> Work {
+  Work { frame: Frame.restored(@puzzle.lines, @puzzle.width, drafts.moves_in(@id)), notes: Notes() }
 }
 
-pub fn set(move: Move) { change(it => it.set(move)) }
+pub fn set(move: Move) { change(it => it.frame.set(move)) }
 
-pub fn lift(piece: PieceId) { change(it => it.lift(piece)) }
+pub fn lift(piece: PieceId) { change(it => it.frame.lift(piece)) }
+
+pub fn toggle_note(at: Crossing, face: Char) { change(it => it.notes.toggle(@puzzle, at, face)) }
+
+pub fn rub_out(at: Crossing) { change(it => it.notes.rub_out(at)) }
 
 pub fn clear() { change(it => it.clear()) }
 
 pub fn undo_step() {
-  if @history.undo(edit @frame) { note_change() }
+  if @history.undo(edit @work) { keep_change() }
 }
 
 pub fn redo_step() {
-  if @history.redo(edit @frame) { note_change() }
+  if @history.redo(edit @work) { keep_change() }
 }
 
-fn change(make_change: fn(edit Frame)) {
-  var changed = @frame
+fn change(make_change: fn(edit Work)) {
+  var changed = @work
   make_change(edit changed)
-  if changed == @frame { return }
-  @history.record(@frame)
-  @frame = changed
-  note_change()
+  if changed == @work { return }
+  @history.record(@work)
+  @work = changed
+  keep_change()
 }
 
-fn note_change() {
+fn keep_change() {
   @revision += 1
   places.mark(@id)
   drafts.save(@id, @frame.moves(), places.trail)

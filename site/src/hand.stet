@@ -1,5 +1,6 @@
 // The piece that the player is holding, and where it would land.
 import ./game
+import ./pencil
 import ./rules/frame { Move, PieceId }
 
 pub var held: PieceId? = none
@@ -16,6 +17,7 @@ fn find_landing() -> Move? {
 }
 
 pub fn pick_up(id: PieceId) {
+  pencil.turn_off()
   @held = id
   @middle = none
 }

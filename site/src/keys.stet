@@ -4,9 +4,21 @@ import ./carry
 import ./cursor
 import ./game
 import ./hand
+import ./pencil
 import ./rules/pieces { Piece, spell }
 
-pub type Order = left | right | up | down | backspace | delete | let_go | undo | redo | clear
+pub type Order =
+  | left
+  | right
+  | up
+  | down
+  | backspace
+  | delete
+  | let_go
+  | pencil
+  | undo
+  | redo
+  | clear
 
 pub const commands: List<Command<Order>> = [
   Command { id: :left, label: "Move the cursor or the held piece left", keys: "left" },
@@ -19,7 +31,8 @@ pub const commands: List<Command<Order>> = [
     keys: "backspace",
   },
   Command { id: :delete, label: "Put back the one after the cursor", keys: "delete" },
-  Command { id: :let_go, label: "Let go of a piece", keys: "escape" },
+  Command { id: :let_go, label: "Let go of a piece or the pencil", keys: "escape" },
+  Command { id: :pencil, label: "Turn the pencil on or off", keys: "." },
   Command { id: :undo, label: "Undo", keys: "mod+z" },
   Command { id: :redo, label: "Redo", keys: "mod+shift+z" },
 ]
@@ -29,12 +42,14 @@ var listener = shortcuts.Listener()
 pub fn press(event: KeyEvent) {
   if event.in_text_field { return }
   if @listener.press(event, commands) is some(order) {
+    // Left on the editions, the focus would keep the arrows from the pencil.
+    if order == :pencil { Window.focus("chase") }
     run(order)
   } else if typed_piece(event) is some(piece) {
     event.prevent_default()
     carry.abandon()
     Window.focus("chase")
-    cursor.enter(piece)
+    if pencil.is_on { pencil.write(piece.face) } else { cursor.enter(piece) }
   }
 }
 
@@ -61,13 +76,15 @@ pub fn run(order: Order) {
 fn run_empty_handed(order: Order) {
   hand.let_go()
   match order {
-    :left => cursor.step(0, -1)
-    :right => cursor.step(0, 1)
-    :up => cursor.step(-1, 0)
-    :down => cursor.step(1, 0)
+    :left => step(0, -1)
+    :right => step(0, 1)
+    :up => step(-1, 0)
+    :down => step(1, 0)
+    :backspace | :delete if pencil.is_on => pencil.rub_out()
     :backspace => cursor.backspace()
     :delete => cursor.delete()
-    :let_go => {}
+    :let_go => pencil.turn_off()
+    :pencil => pencil.toggle()
     :undo => game.undo_step()
     :redo => game.redo_step()
     :clear => {
@@ -75,4 +92,8 @@ fn run_empty_handed(order: Order) {
       cursor.reset()
     }
   }
+}
+
+fn step(down: Int, across: Int) {
+  if pencil.is_on { pencil.step(down, across) } else { cursor.step(down, across) }
 }

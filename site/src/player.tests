@@ -55,3 +55,30 @@ pub fn headline(tab: BrowserTab) -> List<Text> {
     at => tab.name_of(css(".headline > svg:nth-child({at + 1})")),
   )
 }
+
+// The name of each note that shows, in reading order.
+pub fn notes_shown(tab: BrowserTab) -> List<Text> {
+  var names = List<Text>()
+  for line in 0..tab.count(css(".line")) {
+    for at in 1..=tab.count(css("#line-{line} .note")) {
+      names.push(tab.name_of(css("#line-{line} .note:nth-of-type({at})")))
+    }
+  }
+
+  names
+}
+
+// Types faces at a crossing with the pencil, which it turns on and then off again.
+pub fn note(tab: BrowserTab, line: Int, column: Int, symbols: Str) {
+  tab.press(".")
+  probes = tab.texts(css(".ruler .probed"))
+  go_to = (line - 1, probes.find("{column}") else panic("no probe is there"))
+  for key in ["up", "left"] {
+    for _ in probes { tab.press(key) }
+  }
+
+  for _ in 0..go_to.0 { tab.press("down") }
+  for _ in 0..go_to.1 { tab.press("right") }
+  type_in(tab, symbols)
+  tab.press(".")
+}

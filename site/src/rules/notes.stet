@@ -10,6 +10,9 @@ pub type Notes { written: Map<Crossing, List<Char>> }
   // A note that loses its last face is gone.
   claim every _, faces in @written { not faces.is_empty() }
 
+// This numbers it as the page does.
+pub fn Crossing.name(self) -> Text { "line {@row + 1}, column {@column + 1}" }
+
 pub fn is_crossing(puzzle: Puzzle, at: Crossing) -> Bool {
   0 <= at.row < puzzle.lines.size and puzzle.probes.has(at.column)
 }

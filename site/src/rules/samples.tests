@@ -26,7 +26,9 @@ pub fn lobster() -> Puzzle {
 }
 
 // Lines and columns count from 1, as they do on the page.
-pub fn crossing(line: Int, column: Int) -> Crossing { Crossing { row: line - 1, column: column - 1 } }
+pub fn crossing(line: Int, column: Int) -> Crossing {
+  Crossing { row: line - 1, column: column - 1 }
+}
 
 // Toggles each of these faces in turn, at its line and column.
 pub fn pencilled(puzzle: Puzzle, strokes: [(Int, Int, Str)]) -> Notes {

@@ -4,8 +4,10 @@ import ../cursor
 import ../game
 import ../hand
 import ../hinting
+import ../pencil
 import ../rules/frame { Move, PieceId }
 import ./glyphs { Metal }
+import ./pencil_notes { LineNotes }
 
 pub view Chase() {
   <div class="chase" class.solved={game.is_solved} id="chase" tabindex="-1">
@@ -48,7 +50,12 @@ view FrameLine(at: Int) {
         key move.id.index {
       <SetPiece move={move}/>
     }
-    if cursor.is_shown and cursor.row == at and hand.held is none and not game.is_solved {
+    <LineNotes row={at}/>
+    if cursor.is_shown
+        and cursor.row == at
+        and hand.held is none
+        and not pencil.is_on
+        and not game.is_solved {
       <div class="cursor" style.--start={cursor.column}></div>
     }
     if hinting.hint is some(:forced(step)) and step.move.id.row == at {

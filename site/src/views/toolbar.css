@@ -1,5 +1,6 @@
 .toolbar { display: flex; flex-wrap: wrap; justify-content: center; gap: 0.5rem }
 button { min-height: 2.6rem }
+[aria-pressed="true"] { background: var(--pencil); color: var(--ink) }
 .hint { min-width: 5.6rem }
 .ready { box-shadow: 0 0 22px 2px #ff8a2099; animation: beckon 0.9s ease-in-out infinite alternate }
 

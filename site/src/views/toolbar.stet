@@ -2,6 +2,7 @@ import icons { Icon }
 import ../game
 import ../hinting
 import ../keys
+import ../pencil
 import ../press
 
 pub view Toolbar() {
@@ -12,8 +13,11 @@ pub view Toolbar() {
     <button class="ghost" disabled={not game.history.can_redo()} on.click={keys.run(:redo)}>
       <Icon name={icons.redo_2}/><span>"Redo"</span>
     </button>
-    <button class="ghost" disabled={game.frame.is_empty()} on.click={keys.run(:clear)}>
+    <button class="ghost" disabled={game.work.is_untouched()} on.click={keys.run(:clear)}>
       <Icon name={icons.eraser}/><span>"Clear"</span>
+    </button>
+    <button class="ghost" aria-pressed={pencil.is_on} on.click={keys.run(:pencil)}>
+      <Icon name={icons.pencil}/><span>"Pencil"</span>
     </button>
     <button class="hint" disabled={game.is_solved} on.click={hinting.press()}>
       <Icon name={icons.lightbulb}/>

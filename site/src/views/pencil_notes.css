@@ -1,0 +1,22 @@
+/* These lie over the needle, which would otherwise strike the faces out. */
+.note, .chosen { position: absolute; z-index: 3; left: calc(var(--unit) * var(--column)); width: var(--unit); pointer-events: none }
+.chosen { top: 0; height: 100%; border-radius: 3px; outline: 2px solid var(--pencil); background: #cdbcff2e }
+
+/* Its faces are stacked like a ticket's, and shrink only as far as the line's height demands. */
+.note {
+  --pitch: min(var(--unit) * 3.5 / var(--faces), var(--unit), 1.75rem);
+  top: 50%;
+  translate: 0 -50%;
+  border-radius: 3px;
+  background: #1c1830;
+  color: var(--pencil);
+  font: italic 600 min(var(--pitch) * 1.1, var(--unit) * 0.9, 1.5rem) / var(--pitch) var(--font-sans);
+  text-align: center;
+}
+
+.face { position: relative; display: block; height: var(--pitch) }
+.blank::before { content: ""; position: absolute; inset: 40% calc(50% - 0.35em) 22%; border: 0.13em solid; border-top: 0 }
+
+@media print {
+  .note, .chosen { display: none }
+}
