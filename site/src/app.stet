@@ -11,8 +11,8 @@ import ./views/front_page { FrontPage }
 import ./views/header { Header }
 import ./views/toolbar { Toolbar }
 
-// Only a move writes the drafts. A browser has no lock on its storage, so anything that a tab did
-// by itself, as it opened or woke, could save over the player's latest move in another.
+// Only a move or a note writes the drafts. A browser has no lock on its storage, so anything that a
+// tab did by itself, as it opened or woke, could save over the player's latest move in another.
 claim never uses drafts.file except [game.change, game.undo_step, game.redo_step]
 
 view Page() {

@@ -5,52 +5,103 @@ import ./archive
 import ./game
 import ./news/story { StoryId }
 import ./rules/frame { Move }
+import ./rules/notes { Note }
 
 const printed_per_edition = 50
 
 data Draft { id: StoryId, moves: List<Move> }
+data NoteDraft { id: StoryId, notes: List<Note> }
 Draft is Json
+NoteDraft is Json
 
-live saved = storage.slot("drafts", List<Draft>(), on.outside_change: game.catch_up())
+// Pieces and notes are kept and dropped by the same rule.
+trait Filed {
+  story(self) -> StoryId
+  is_blank(self) -> Bool
+}
+
+Draft is Filed {
+  fn story(self) -> StoryId { @id }
+  fn is_blank(self) -> Bool { @moves.is_empty() }
+}
+
+NoteDraft is Filed {
+  fn story(self) -> StoryId { @id }
+  fn is_blank(self) -> Bool { @notes.is_empty() }
+}
+
+live saved = storage.slot("drafts", List<Draft>(), on.outside_change: hear_other_tab())
+
+// A tab that's still running an earlier release writes "drafts" anew at each move, and would drop
+// any notes that were in it.
+live saved_notes = storage.slot("notes", List<NoteDraft>(), on.outside_change: hear_other_tab())
 pub live stories = @saved.value.map(draft => draft.id)
 
-pub fn read_again() { @saved.read_again() }
+var is_saving = false
+
+// Saving may come upon another tab's work while only one slot has this tab's change. Catching up
+// then would take the other half of that change off the bench.
+fn hear_other_tab() {
+  if not @is_saving { game.catch_up() }
+}
+
+pub fn read_again() {
+  @saved.read_again()
+  @saved_notes.read_again()
+}
 
 pub fn moves_in(id: StoryId) -> List<Move> {
   @saved.value.first_where(draft => draft.id == id)?.moves else []
 }
 
-// The trail has stories in the order that they were last touched.
-pub fn save(id: StoryId, moves: List<Move>, trail: List<StoryId>) {
-  printed = archive.printed
-  @saved.change(drafts => file(edit drafts, Draft { id, moves }, printed, trail))
+pub fn notes_in(id: StoryId) -> List<Note> {
+  @saved_notes.value.first_where(draft => draft.id == id)?.notes else []
 }
 
-fn file(edit drafts: List<Draft>, newest: Draft, printed: Set<StoryId>, trail: [StoryId]) {
+// The trail has stories in the order that they were last touched.
+pub fn save(id: StoryId, moves: List<Move>, notes: List<Note>, trail: List<StoryId>) {
+  printed = archive.printed
+  @is_saving = true
+  @saved.change(drafts => file(edit drafts, Draft { id, moves }, printed, trail))
+  @saved_notes.change(drafts => file(edit drafts, NoteDraft { id, notes }, printed, trail))
+  @is_saving = false
+}
+
+fn file<T: Filed + Copy + Equal + Owned>(
+  edit drafts: List<T>,
+  newest: T,
+  printed: Set<StoryId>,
+  trail: [StoryId],
+) {
   claim drafts.last() == newest
 
   // Work on a story that hasn't been printed is never lost to another story's.
   claim every draft in old drafts {
-    drafts.has(draft) or draft.moves.is_empty() or draft.id == newest.id or printed.has(draft.id)
+    drafts.has(draft)
+      or draft.is_blank()
+      or draft.story() == newest.story()
+      or printed.has(draft.story())
   }
 
   // A printed draft only goes if it's of this edition, and 50 of its printed stories are later in
   // the trail, wherever it comes there.
-  spec issues = trail.filter(id => id.edition == newest.id.edition and printed.has(id))
+  spec issues = trail.filter(id => id.edition == newest.story().edition and printed.has(id))
   claim every draft in old drafts {
     drafts.has(draft)
-      or draft.moves.is_empty()
-      or draft.id == newest.id
-      or (issues.has(draft.id) and every at, id in issues {
-        id != draft.id or issues.size - 1 - at >= printed_per_edition
+      or draft.is_blank()
+      or draft.story() == newest.story()
+      or (issues.has(draft.story()) and every at, id in issues {
+        id != draft.story() or issues.size - 1 - at >= printed_per_edition
       })
   }
 
-  by_age = trail.filter(id => id.edition == newest.id.edition and printed.has(id))
+  by_age = trail.filter(id => id.edition == newest.story().edition and printed.has(id))
   recent = by_age[max(by_age.size - printed_per_edition, 0)..]
   expired = Set.of(by_age.filter(id => not recent.has(id)))
   drafts.retain(
-    draft => draft.id != newest.id and not draft.moves.is_empty() and not expired.has(draft.id)
+    draft => draft.story() != newest.story()
+      and not draft.is_blank()
+      and not expired.has(draft.story())
   )
   drafts.push(newest)
 }

@@ -1,7 +1,9 @@
 import test_tabs { BrowserTab, css, open_blank_tab, open_tab }
 import ./archive { Clipping }
 import ./news/story { StoryNumber }
-import ./player { coach, pieces_set, set_count, solve_first_story, symbols_for, type_in }
+import ./player {
+  coach, note, notes_shown, pieces_set, set_count, solve_first_story, symbols_for, type_in,
+}
 import ./rules/frame { PieceId }
 
 fn morning(number: StoryNumber) -> StoryId { StoryId { edition: :morning, number } }
@@ -87,11 +89,12 @@ test "a move in an older tab keeps the work that another did on the same story" 
   expect set_count(newer) == 15
 }
 
-type Turn = hint | undo | redo | clear | leaf | reload
+type Turn = hint | note | undo | redo | clear | leaf | reload
 
 fn take_turn(tab: BrowserTab, turn: Turn) {
   match turn {
     :hint => for button in ["Hint", "Set it"] { tab.click(button) }
+    :note => type_in(tab, ".o.")
     :undo => tab.press("ctrl+z")
     :redo => tab.press("ctrl+shift+z")
     :clear => if tab.is_enabled("Clear") { tab.click("Clear") }
@@ -100,14 +103,16 @@ fn take_turn(tab: BrowserTab, turn: Turn) {
   }
 }
 
-test "two tabs on one story show the same pieces, whatever is done in each" with test_tabs {
-  set_time_limit(120s)
+test "two tabs on one story show the same pieces and notes, whatever is done in each"
+    with test_tabs {
+  set_time_limit(5m)
   tabs = [open_tab("/"), open_tab("/")]
   for turn in [Turn.hint, :hint, :hint, :undo] { take_turn(tabs[0], turn) }
 
   for tab in tabs {
     take_turn(tab, Turn.all[each(0..Turn.all.size)])
     expect pieces_set(tabs[0]) == pieces_set(tabs[1])
+    expect notes_shown(tabs[0]) == notes_shown(tabs[1])
   }
 }
 
@@ -218,4 +223,96 @@ test "a misprint and 59 stories that were only begun are all kept" with test_tab
   }
 
   expect set_count(tab) == 21
+}
+
+test "notes alone are shared between tabs, and outlast 51 printed stories" with test_tabs {
+  set_time_limit(10m)
+  first = open_tab("/")
+  note(first, 1, 7, "bo")
+  second = open_tab("/")
+  expect notes_shown(second) == ["Note in line 1, column 7: B or O"] and first.is_enabled("Undo")
+  note(second, 3, 9, "m")
+  both: List<Text> = ["Note in line 1, column 7: B or O", "Note in line 3, column 9: M"]
+  expect notes_shown(first) == both and first.is_disabled("Undo")
+  expect notes_shown(open_tab(first.address(), browser: "friend")).is_empty()
+  second.close()
+
+  first.click("Later story")
+  expect notes_shown(first).is_empty()
+  for number in 2..=52 {
+    type_in(first, symbols_for(morning(number)))
+    for button in ["Print", "Next story"] { first.click(button) }
+  }
+
+  first.visit("/?edition=morning&story=1")
+  first.click("Pencil")
+  first.reload()
+  expect notes_shown(first) == both and first.attribute("Pencil", "aria-pressed") == "false"
+}
+
+test "a printed story's notes go when its pieces do, and not before" with test_tabs {
+  (is_touched, pieces, notes) = each((true, 1, 1), (false, 0, 0))
+  tab = open_tab("/")
+  type_in(tab, "l.o.")
+  tab.click("Later story")
+  print_50_elsewhere(tab, 2)
+  printed = List.filled_by(51, at => morning(at + 1))
+  tab.store(:local, "clippings", json.encode(printed.map(id => Clipping { id, headline: "NEWS" })))
+  tab.store(:local, "places", json.encode(printed))
+  if is_touched { tab.visit("/?edition=morning&story=1") }
+  tab.visit("/?edition=morning&story=99")
+  take_turn(tab, :hint)
+  tab.visit("/?edition=morning&story=1")
+  expect set_count(tab) == pieces and notes_shown(tab).size == notes
+}
+
+test "a move in a tab that's running an earlier release keeps the notes" with test_tabs {
+  tab = open_tab("/")
+  note(tab, 1, 7, "b")
+  tab.store(:local, "drafts", json.encode([Draft { id: morning(2), moves: one_move }][..]))
+  tab.reload()
+  expect notes_shown(tab) == ["Note in line 1, column 7: B"]
+}
+
+test "a tab that slept reads the saved notes, but for faces that aren't offered" with test_tabs {
+  tab = open_tab("/")
+  tab.hide()
+  notes = [
+    `{"at":{"row":0,"column":6},"faces":["O","Z","B","O"]}`,
+    `{"at":{"row":0,"column":0},"faces":["L"]}`,
+    `{"at":{"row":9,"column":6},"faces":["B"]}`,
+    `{"at":{"row":1,"column":6},"faces":[]}`,
+  ].join(",")
+  text = `[{"id":{"edition":"morning","number":1},"notes":[` + notes + `]}]`
+  tab.store(:local, "notes", text, is_heard: false)
+  tab.show()
+  expect notes_shown(tab) == ["Note in line 1, column 7: B or O"]
+}
+
+test "notes that couldn't be saved stay on the bench, and are saved with the next" with test_tabs {
+  tab = open_tab("/")
+  tab.set_storage_full(true)
+  note(tab, 1, 7, "b")
+  for button in ["Later story", "Earlier story"] { tab.click(button) }
+  tab.set_storage_full(false)
+  type_in(tab, "l")
+  tab.reload()
+  expect notes_shown(tab) == ["Note in line 1, column 7: B"]
+}
+
+// Saving finds the other tab's work between the pieces' slot and the notes'.
+test "a note keeps itself, and work on another story that this tab hasn't heard of" with test_tabs {
+  tab = open_tab("/")
+  other = open_tab("/?edition=morning&story=2", browser: "other")
+  type_in(other, "2.")
+  for key in ["down", "p"] { other.press(key) }
+  for key in ["drafts", "notes"] {
+    tab.store(:local, key, other.stored(:local, key), is_heard: false)
+  }
+
+  note(tab, 1, 7, "b")
+  expect notes_shown(tab) == ["Note in line 1, column 7: B"] and tab.is_enabled("Undo")
+  tab.click("Later story")
+  expect set_count(tab) == 1 and notes_shown(tab) == notes_shown(other)
+  expect notes_shown(tab).size == 1
 }

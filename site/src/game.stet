@@ -26,8 +26,8 @@ pub live is_solved = play.is_solved(@puzzle, @frame)
 // The proofs about tickets, hints and the press take this as given.
 tested claim play.belong_together(@puzzle, @frame)
 
-// A move saves the whole frame, so one that lagged behind its draft would erase some work.
-tested claim @frame == saved_work().frame
+// A change saves the whole of the work, so work that lagged behind its draft would erase some.
+tested claim @work == saved_work()
 
 pub fn open(next: StoryId) {
   @id = next
@@ -46,7 +46,10 @@ pub fn catch_up() {
 }
 
 fn saved_work() -> Work {
-  Work { frame: Frame.restored(@puzzle.lines, @puzzle.width, drafts.moves_in(@id)), notes: Notes() }
+  Work {
+    frame: Frame.restored(@puzzle.lines, @puzzle.width, drafts.moves_in(@id)),
+    notes: Notes.restored(@puzzle, drafts.notes_in(@id)),
+  }
 }
 
 pub fn set(move: Move) { change(it => it.frame.set(move)) }
@@ -79,5 +82,5 @@ fn change(make_change: fn(edit Work)) {
 fn keep_change() {
   @revision += 1
   places.mark(@id)
-  drafts.save(@id, @frame.moves(), places.trail)
+  drafts.save(@id, @frame.moves(), @notes.list(), places.trail)
 }

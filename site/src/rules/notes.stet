@@ -1,10 +1,14 @@
 // Pencil notes, each of which says "the probe meets one of these faces here".
+import json { Json }
 import ./answers { crossings }
 import ./puzzle { Puzzle }
 import ./reports { faces_named, is_in_order }
 
 // Where a probe passes through a line.
 pub data Crossing { row: Int, column: Int }
+pub data Note { at: Crossing, faces: List<Char> }
+Crossing is Json
+Note is Json
 
 pub type Notes { written: Map<Crossing, List<Char>> }
   // A note that loses its last face is gone.
@@ -55,6 +59,18 @@ pub spec fn are_in_ticket_order(faces: [Char]) -> Bool {
 }
 
 pub fn Notes.new() -> Notes { Notes { written: Map() } }
+
+// Saved notes are written again, so even damaged ones have only faces that are offered.
+pub fn Notes.restored(puzzle: Puzzle, saved: [Note]) -> Notes {
+  var notes = Notes()
+  for note in saved {
+    notes.write(note.at, faces_offered(puzzle, note.at).filter(face => note.faces.has(face)))
+  }
+
+  notes
+}
+
+pub fn Notes.list(self) -> List<Note> { @in_order().map(at => Note { at, faces: @faces_at(at) }) }
 
 pub fn Notes.is_empty(self) -> Bool { @written.is_empty() }
 

@@ -42,3 +42,15 @@ test "notes come leftmost first, and then topmost" {
   notes = pencilled(lobster(), [(1, 12, "E"), (3, 7, "O"), (2, 7, "U")])
   expect notes.in_order() == [crossing(2, 7), crossing(3, 7), crossing(1, 12)]
 }
+
+test "any notes come back just as they were saved" (strokes: List<(u8, u8, u8)>) {
+  puzzle = lobster()
+  var notes = Notes()
+  for (row, probe, choice) in strokes {
+    at = Crossing { row: row % 3, column: puzzle.probes[probe % 7] }
+    offered = faces_offered(puzzle, at)
+    notes.toggle(puzzle, at, offered[choice % offered.size])
+  }
+
+  expect Notes.restored(puzzle, json.decode<List<Note>>(json.encode(notes.list()))) == notes
+}
