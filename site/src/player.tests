@@ -82,3 +82,11 @@ pub fn note(tab: BrowserTab, line: Int, column: Int, symbols: Str) {
   type_in(tab, symbols)
   tab.press(".")
 }
+
+// The names of the faces that the pencil offers.
+pub fn faces_on_offer(tab: BrowserTab) -> List<Text> {
+  List.filled_by(
+    tab.count(css(".offer")),
+    at => tab.name_of(css(".offer:nth-of-type({at + 1}) input")),
+  )
+}

@@ -8,6 +8,8 @@
   --rim: 12px;
   --leading: 4px;
   --foot: 22px;
+  --picker-height: 44px;
+  --picker-gap: 12px;
   --line-pitch: calc(var(--frame-unit) * 3.5 + var(--leading));
   display: flex;
   align-items: end;

@@ -2,7 +2,9 @@
 import ../carry
 import ../game
 import ../hand
+import ../pencil
 import ./chase { Chase }
+import ./face_picker { FacePicker, PencilStatus }
 import ./glyphs { Metal }
 import ./probes { Probes }
 import ./trays { Trays }
@@ -15,7 +17,11 @@ pub view Bench() {
     style.--lines={game.puzzle.lines.size}
   >
     <div class="stone"><Probes reports={game.reports}/><Chase/></div>
-    <Trays/>
+    <div>
+      if pencil.chosen is some(at) { <FacePicker at={at}/> }
+      <Trays/>
+    </div>
+    <PencilStatus/>
     if carry.drag.is_lifted and hand.piece is some(piece) {
       <div
         class="carried"

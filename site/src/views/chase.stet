@@ -29,7 +29,9 @@ view FrameLine(at: Int) {
 
   fn choose_place(event: PointerEvent) {
     aim(event)
-    if @is_target {
+    if pencil.is_on {
+      pencil.choose(at, columns_across(event))
+    } else if @is_target {
       hand.set_down()
     } else if hand.held is none {
       cursor.move_to(at, columns_across(event).floor().to_int_clamped(0, game.puzzle.width - 1))
@@ -39,6 +41,7 @@ view FrameLine(at: Int) {
   <div
     class="line"
     class.target={@is_target}
+    class.pencilling={pencil.is_on}
     id="line-{at}"
     role="presentation"
     on.pointermove={aim(event)}
@@ -80,16 +83,15 @@ view SetPiece(move: Move) {
   )
 
   fn choose(event: PointerEvent) {
-    // A click with another of this line's pieces in hand goes on to the line, which sets it here.
-    if hand.held is some(held)
-        and held.row == move.id.row
-        and held != move.id
-        and event.click_count > 0 {
-      return
-    }
-
+    // A click with the pencil, or with another of this line's pieces in hand, goes on to the line.
+    holds_neighbor = hand.held?.row == move.id.row and hand.held != move.id
+    if (pencil.is_on or holds_neighbor) and event.click_count > 0 { return }
     event.stop_propagation()
-    hand.toggle(move.id)
+    if pencil.is_on {
+      pencil.choose(move.id.row, F64(move.start) + F64(@piece.width) / 2.0)
+    } else {
+      hand.toggle(move.id)
+    }
   }
 
   <button
@@ -100,7 +102,7 @@ view SetPiece(move: Move) {
     aria-label="{@piece.name()} in line {move.id.row + 1}, {@piece.span(move.start)}"
     aria-pressed={hand.held == move.id}
     on.click={choose(event)}
-    on.pointerdown={carry.begin(move.id, event)}
+    on.pointerdown={if not pencil.is_on { carry.begin(move.id, event) }}
     class.lifted={carry.drag.is_lifted and hand.held == move.id}
   >
     <Metal piece={@piece}/>
