@@ -4,6 +4,7 @@ import ./drafts
 import ./links
 import ./news/story { StoryId, write_story }
 import ./places
+import ./rules/clashes
 import ./rules/frame { Frame, Move, PieceId }
 import ./rules/notes { Crossing, Notes }
 import ./rules/play
@@ -22,6 +23,7 @@ pub var revision = 0
 
 pub live reports = play.tickets(@puzzle, @frame)
 pub live is_solved = play.is_solved(@puzzle, @frame)
+pub live shown_notes = clashes.shown_notes(@puzzle, @frame, @notes)
 
 // The proofs about tickets, hints and the press take this as given.
 tested claim play.belong_together(@puzzle, @frame)

@@ -72,13 +72,11 @@ pub fn notes_shown(tab: BrowserTab) -> List<Text> {
 pub fn note(tab: BrowserTab, line: Int, column: Int, symbols: Str) {
   tab.press(".")
   probes = tab.texts(css(".ruler .probed"))
-  go_to = (line - 1, probes.find("{column}") else panic("no probe is there"))
-  for key in ["up", "left"] {
-    for _ in probes { tab.press(key) }
-  }
-
-  for _ in 0..go_to.0 { tab.press("down") }
-  for _ in 0..go_to.1 { tab.press("right") }
+  probe = probes.find("{column}") else panic("no probe is there")
+  for _ in 1..tab.count(css(".line")) { tab.press("up") }
+  for _ in 1..probes.size { tab.press("left") }
+  for _ in 1..line { tab.press("down") }
+  for _ in 0..probe { tab.press("right") }
   type_in(tab, symbols)
   tab.press(".")
 }
@@ -89,4 +87,13 @@ pub fn faces_on_offer(tab: BrowserTab) -> List<Text> {
     tab.count(css(".offer")),
     at => tab.name_of(css(".offer:nth-of-type({at + 1}) input")),
   )
+}
+
+// Sets pieces side by side from this line and column.
+pub fn set_at(tab: BrowserTab, line: Int, column: Int, symbols: Str) {
+  for _ in 0..2 { tab.press("up") }
+  for _ in 0..16 { tab.press("left") }
+  for _ in 1..line { tab.press("down") }
+  for _ in 1..column { tab.press("right") }
+  type_in(tab, symbols)
 }

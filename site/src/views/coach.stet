@@ -21,6 +21,10 @@ fn advice() -> Text {
     return complaint(report)
   }
 
+  for note in game.shown_notes {
+    if note.clash is some(clash) { return clash.explain(note.at) }
+  }
+
   if game.frame.is_empty() and game.id.edition == :cipher {
     return "This story came in code, so only the probes and the widths can help. The press will decode it."
   }

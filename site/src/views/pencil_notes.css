@@ -9,9 +9,25 @@
   translate: 0 -50%;
   border-radius: 3px;
   background: #1c1830;
+  box-shadow: inset 0 0 0 1px #cdbcff44;
   color: var(--pencil);
   font: italic 600 min(var(--pitch) * 1.1, var(--unit) * 0.9, 1.5rem) / var(--pitch) var(--font-sans);
   text-align: center;
+}
+
+/* A clash has a broken edge and a cross, as well as its color. */
+.clash { z-index: 4; outline: 2px dashed var(--bad); outline-offset: -1px; background: #4a0f08; color: #fff }
+
+.clash::after {
+  content: "✕" / "";
+  position: absolute;
+  bottom: calc(100% - 0.15em);
+  left: calc(50% - 0.6em);
+  width: 1.2em;
+  border-radius: 50%;
+  background: var(--bad);
+  color: var(--ink);
+  font: 700 clamp(9px, var(--unit) * 0.4, 14px) / 1.2 var(--font-sans);
 }
 
 .face { position: relative; display: block; height: var(--pitch) }

@@ -1,30 +1,33 @@
 // The notes that are pencilled in the frame.
 import ../game
 import ../pencil
-import ../rules/notes { Crossing }
+import ../rules/clashes { ShownNote }
 import ../rules/pieces { blank, face_name }
 
 pub view LineNotes(row: Int) {
   if pencil.chosen is some(at) and at.row == row {
     <div class="chosen" style.--column={at.column}></div>
   }
-  for at in game.notes.in_order()
-      if at.row == row and game.frame.rows[row].index_at(at.column) is none
-      key at.column {
-    <PencilNote at={at} faces={game.notes.faces_at(at)}/>
-  }
+  for note in game.shown_notes if note.at.row == row { <PencilNote note={note}/> }
 }
 
-view PencilNote(at: Crossing, faces: [Char]) {
+view PencilNote(note: ShownNote) {
   <span
     class="note"
-    style.--column={at.column}
-    style.--faces={faces.size}
+    class.clash={note.clash is not none}
+    style.--column={note.at.column}
+    style.--faces={note.faces.size}
     role="img"
-    aria-label="Note in {at.name()}: {faces.map(face_name).join(" or ")}"
+    aria-label={describe(note)}
   >
-    for face in faces {
+    for face in note.faces {
       <span class="face" class.blank={face == blank}>"{face}"</span>
     }
   </span>
+}
+
+fn describe(note: ShownNote) -> Text {
+  noted = "Note in {note.at.name()}: {note.faces.map(face_name).join(" or ")}"
+  clash = note.clash else return noted
+  "{noted}. It clashes. {clash.explain(note.at)}"
 }

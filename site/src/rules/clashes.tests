@@ -1,0 +1,72 @@
+import ./frame { Move, PieceId }
+import ./notes { faces_offered }
+import ./samples { lobster }
+
+// Sets pieces and notes faces anywhere in the first story. A drop is a line, a place in its tray
+// and a column. A stroke is a line, a probe and one of the faces on offer.
+fn scribbled(drops: [(u8, u8, u8)], strokes: [(u8, u8, u8)]) -> (Frame, Notes) {
+  puzzle = lobster()
+  moves = drops.map(((row, index, start)) => Move {
+    id: PieceId { row: row % 3, index: index % 7 },
+    start: start % 16,
+  })
+
+  var notes = Notes()
+  for (row, probe, choice) in strokes {
+    at = Crossing { row: row % 3, column: puzzle.probes[probe % 7] }
+    offered = faces_offered(puzzle, at)
+    notes.toggle(puzzle, at, offered[choice % offered.size])
+  }
+
+  (Frame.restored(puzzle.lines, puzzle.width, moves), notes)
+}
+
+const answer = ["LLOOOBBSSTTEERRR", "SSNNNUUUBBSS AAA", " CCCOOOMMMMEETT "]
+
+// The frame as a grid of faces, with a dot in each empty place.
+fn grid(frame: Frame) -> List<List<Char>> {
+  var faces = List.filled(3, List.filled(16, Char('.')))
+  for move in frame.moves() {
+    piece = frame.piece(move.id)
+    for column in move.start..move.start + piece.width { faces[move.id.row][column] = piece.face }
+  }
+
+  faces
+}
+
+test "notes show and clash as the ticket's words say" (
+  drops: List<(u8, u8, u8)>,
+  strokes: List<(u8, u8, u8)>,
+) {
+  (frame, notes) = scribbled(drops, strokes)
+  set = grid(frame)
+  var expected = List<ShownNote>()
+  for column in 0..16 {
+    noted = [0, 1, 2].map(row => notes.faces_at(Crossing { row, column }))
+    ticket = answer.map(line => Char(line[column]))
+    claims = [0, 1, 2].map(row => {
+      if set[row][column] == '.' and noted[row].size == 1 {
+        noted[row][0]
+      } else {
+        set[row][column]
+      }
+    })
+
+    for row, faces in noted {
+      if faces.is_empty() { continue }
+      (at, piece) = (Crossing { row, column }, set[row][column])
+      if piece != '.' {
+        if not faces.has(piece) {
+          expected.push(ShownNote { at, faces, clash: :forbids(piece) })
+        }
+      } else if faces.size == 1
+          and claims.count(face => face == faces[0]) > ticket.count(face => face == faces[0]) {
+        expected.push(ShownNote { at, faces, clash: :overclaims(faces[0]) })
+      } else {
+        expected.push(ShownNote { at, faces, clash: none })
+      }
+    }
+  }
+
+  expect shown_notes(lobster(), frame, notes) == expected
+}
