@@ -5,6 +5,7 @@ import ./notes { Crossing, Notes }
 import ./pieces { blank, face_at, face_name }
 import ./play { is_solved }
 import ./puzzle { Puzzle }
+import ./reports { Report }
 
 // The first has the face of the piece that covers the note, and the second the note's own.
 pub type Clash = forbids(Char) | overclaims(Char)
@@ -51,6 +52,22 @@ pub fn shown_notes(puzzle: Puzzle, frame: Frame, notes: Notes) -> List<ShownNote
   }
 
   shown
+}
+
+// Whether each of a ticket's marks is underlined.
+pub fn underlines(ticket: Report, shown: [ShownNote]) -> List<Bool> {
+  var lined = List<Bool>()
+  for at, mark in ticket.marks {
+    noted = shown.count(note => note.vouches_for(ticket.column, mark.face))
+    lined.push(not mark.is_met and ticket.marks[..at].count(other => other == mark) < noted)
+  }
+
+  lined
+}
+
+// A note that shows and doesn't clash has no piece over it.
+fn ShownNote.vouches_for(self, column: Int, face: Char) -> Bool {
+  @at.column == column and @clash is none and @faces == [face]
 }
 
 pub fn Clash.explain(self, at: Crossing) -> Text {

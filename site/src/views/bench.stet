@@ -16,7 +16,7 @@ pub view Bench() {
     style.--columns={game.puzzle.width}
     style.--lines={game.puzzle.lines.size}
   >
-    <div class="stone"><Probes reports={game.reports}/><Chase/></div>
+    <div class="stone"><Probes reports={game.reports} notes={game.shown_notes}/><Chase/></div>
     <div>
       if pencil.chosen is some(at) { <FacePicker at={at}/> }
       <Trays/>

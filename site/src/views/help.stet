@@ -46,7 +46,7 @@ pub view Help(on.close) {
 view Example() {
   <figure>
     <div class="sample" style.--columns={sample_width} style.--lines={sample.size}>
-      <Probes reports={sample_reports}/>
+      <Probes reports={sample_reports} notes={[]}/>
       for row, line in sample key row {
         <div class="sample-line">
           for at, piece in line key at { <Metal piece={piece}/> }

@@ -1,4 +1,4 @@
-import test_tabs { css, open_tab }
+import test_tabs { css, open_tab, role }
 import ../player { coach, headline, note, notes_shown, set_at, solve_first_story, type_in }
 
 with test_tabs
@@ -12,8 +12,32 @@ test "two notes that claim a ticket's one B both clash, until one has a second f
     == [1, 2].map(line => "Note in line {line}, column 7: B. It clashes. {too_many_bs}")
   expect coach(tab) == too_many_bs
   expect tab.count(css(".clash")) == 2 and tab.count(css(".probe.broken")) == 0
+  expect tab.count(css(".mark.noted")) == 0
   note(tab, 2, 7, "u")
   expect tab.count(css(".clash")) == 0 and coach(tab).starts_with("Drag each tray’s pieces")
+  expect tab.texts(css(".mark.noted")) == ["B"]
+  expect tab.is_visible(role(:img, "Column 7 names B (noted), O, U"))
+}
+
+test "each one-face note underlines one of its face, and crosses nothing off" {
+  tab = open_tab("/")
+  for line in [1, 3] { note(tab, line, 12, "e") }
+  expect tab.texts(css(".mark.noted")) == ["E", "E"] and tab.count(css(".found, .clash")) == 0
+  note(tab, 1, 12, "s")
+  expect tab.texts(css(".mark.noted")) == ["E"]
+  expect tab.is_visible(role(:img, "Column 12 names E (noted), E, S"))
+  tab.click("Hint")
+  expect coach(tab).starts_with("Line 3’s M must go in columns 8–11.")
+}
+
+test "a note underlines a face that isn't crossed off, until a piece covers it" {
+  tab = open_tab("/")
+  note(tab, 3, 12, "e")
+  set_at(tab, 1, 12, "e")
+  expect tab.is_visible(role(:img, "Column 12 names E (set), E (noted), S"))
+  tab.click("Clear")
+  set_at(tab, 3, 12, "e")
+  expect tab.is_visible(role(:img, "Column 12 names E (set), E, S"))
 }
 
 test "a note shows through a piece that it doesn't allow" {

@@ -52,3 +52,8 @@
 .mark.blank::before { content: ""; position: absolute; inset: 0.55em calc(50% - 0.33em) 0.27em; border: 0.12em solid; border-top: 0 }
 .mark.found::after { content: ""; position: absolute; inset: 48% 12% auto; border-top: 1.5px solid #000a; rotate: -24deg }
 .mark.sought { background: var(--molten) }
+
+/* Like the notes themselves, their underlines never go on paper. */
+@media screen {
+  .mark.noted::after { content: ""; position: absolute; inset: auto 6% 0; border-top: max(2px, 0.14em) solid #5b34d6 }
+}
