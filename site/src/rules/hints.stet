@@ -1,11 +1,12 @@
 // Picks a hint, and puts its reasoning into words.
 import ./deduction { Deduction, deductions }
 import ./frame { Frame, Move, right_moves_make_a_part }
+import ./notes { Crossing }
 import ./pieces { Line, face_name, stands_in, total_width }
 import ./reasons { is_on_track }
 import ./reports { Report }
 
-pub type Hint = misplaced(Move) | forced(Deduction)
+pub type Hint = misplaced(Move) | wrong_note(Crossing) | forced(Deduction)
 
 // Deductions from a wrong piece would be wrong too, so such a piece is pointed out first.
 pub fn next_hint(lines: [Line], frame: Frame, reports: [Report]) -> Hint? {
@@ -44,15 +45,17 @@ fn probes_crossed(move: Move, frame: Frame, reports: [Report]) -> Int {
   reports.count(report => frame.piece(move.id).covers(move.start, report.column))
 }
 
-pub fn Hint.move(self) -> Move {
+pub fn Hint.move(self) -> Move? {
   match self {
     :misplaced(move) => move
+    :wrong_note(_) => none
     :forced(step) => step.move
   }
 }
 
 pub fn Hint.explain(self, frame: Frame) -> Text {
-  move = @move()
+  if self is :wrong_note(at) { return "Your note in {at.name()} is wrong." }
+  move = @move() else panic("any other hint is about a piece")
   piece = frame.piece(move.id)
   (name, line, span) = (piece.name(), move.id.row + 1, piece.span(move.start))
   :forced(step) = self else return "Line {line}’s {name} doesn’t belong in {span}."

@@ -1,6 +1,7 @@
 // Pencil notes, each of which says "the probe meets one of these faces here".
 import json { Json }
 import ./answers { crossings }
+import ./pieces { face_at }
 import ./puzzle { Puzzle }
 import ./reports { faces_named, is_in_order }
 
@@ -91,6 +92,13 @@ pub fn Notes.in_order(self) -> List<Crossing> {
 
 pub spec fn is_no_later(at: Crossing, other: Crossing) -> Bool {
   at.column < other.column or (at.column == other.column and at.row <= other.row)
+}
+
+// A note is wrong if it lacks the answer's face.
+pub fn Notes.first_wrong(self, puzzle: Puzzle) -> Crossing? {
+  @in_order().first_where(at => {
+    not @faces_at(at).any(face => face_at(puzzle.lines[at.row], at.column) == face)
+  })
 }
 
 // Adds the face to the note or removes it, unless it isn't offered there.

@@ -30,7 +30,7 @@ test "hints still lead to the answer after a right piece is set early" {
       rescues.push(given.explain(frame))
     }
 
-    frame.set(given.move())
+    frame.set(given.move() else panic("there are no notes"))
   }
 
   expect is_solved(puzzle, frame)

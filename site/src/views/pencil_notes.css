@@ -30,6 +30,8 @@
   font: 700 clamp(9px, var(--unit) * 0.4, 14px) / 1.2 var(--font-sans);
 }
 
+.hinted { z-index: 4; background: var(--hint); color: var(--ink); box-shadow: 0 0 10px 3px var(--hint) }
+
 .face { position: relative; display: block; height: var(--pitch) }
 .blank::before { content: ""; position: absolute; inset: 40% calc(50% - 0.35em) 22%; border: 0.13em solid; border-top: 0 }
 

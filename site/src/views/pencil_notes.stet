@@ -1,5 +1,6 @@
 // The notes that are pencilled in the frame.
 import ../game
+import ../hinting
 import ../pencil
 import ../rules/clashes { ShownNote }
 import ../rules/pieces { blank, face_name }
@@ -15,6 +16,7 @@ view PencilNote(note: ShownNote) {
   <span
     class="note"
     class.clash={note.clash is not none}
+    class.hinted={hinting.hint is some(:wrong_note(at)) and at == note.at}
     style.--column={note.at.column}
     style.--faces={note.faces.size}
     role="img"

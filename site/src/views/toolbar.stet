@@ -24,6 +24,7 @@ pub view Toolbar() {
       match hinting.hint {
         none => "Hint"
         some(:misplaced(_)) => "Lift it"
+        some(:wrong_note(_)) => "Rub it out"
         some(:forced(_)) => "Set it"
       }
     </button>
