@@ -26,6 +26,10 @@
 .shop > main { display: grid; flex: 1; align-content: center; padding: 1rem 0.5rem }
 .shop [role="tabpanel"] { padding: 0 }
 
+@media (width < 900px) {
+  .shop > main { padding-bottom: 0.25rem }
+}
+
 @media (prefers-reduced-motion: reduce) {
   *, ::before, ::after { animation: none !important; transition: none !important }
 }

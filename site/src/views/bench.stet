@@ -12,12 +12,13 @@ import ./trays { Trays }
 pub view Bench() {
   <div
     class="bench"
+    class.pencilling={pencil.is_on}
     id="bench"
     style.--columns={game.puzzle.width}
     style.--lines={game.puzzle.lines.size}
   >
     <div class="stone"><Probes reports={game.reports} notes={game.shown_notes}/><Chase/></div>
-    <div>
+    <div class="case">
       if pencil.chosen is some(at) { <FacePicker at={at}/> }
       <Trays/>
     </div>

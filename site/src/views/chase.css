@@ -19,7 +19,6 @@
 
 .set, .preview, .outline, .cursor { position: absolute; top: 0; left: calc(var(--unit) * var(--start)) }
 .set { min-width: 0; min-height: 0; padding: 0; cursor: grab; touch-action: none }
-.pencilling, .pencilling .set { cursor: crosshair }
 .set.lifted { opacity: 0.15 }
 .set.stray { --alloy: #e58a7a }
 .set.hinted { --alloy: var(--hint) }

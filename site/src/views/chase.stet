@@ -41,7 +41,6 @@ view FrameLine(at: Int) {
   <div
     class="line"
     class.target={@is_target}
-    class.pencilling={pencil.is_on}
     id="line-{at}"
     role="presentation"
     on.pointermove={aim(event)}

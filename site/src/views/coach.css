@@ -14,3 +14,7 @@
 @media (width < 900px) {
   .coach { min-height: 5.4rem; font-size: 0.95rem }
 }
+
+@media (width < 600px) {
+  .coach { min-height: 3.6rem; font-size: 0.875rem; line-height: 1.15 }
+}

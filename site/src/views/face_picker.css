@@ -17,7 +17,7 @@
 }
 
 .offer:has(:checked) { background: #cdbcff40 }
-.offer input { flex: none; margin: 0 }
+.offer input { flex: none; width: 1.1rem; height: 1.1rem; margin: 0 }
 .blank { width: 0.7em; height: 0.35em; margin-top: 0.4em; border: 0.12em solid; border-top: 0 }
 
 @media print {

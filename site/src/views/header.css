@@ -17,8 +17,11 @@ h1 { max-width: 16rem; margin: 0; color: var(--molten); filter: drop-shadow(0 0 
 .editions small { font-size: 0.72rem }
 
 @media (width < 900px) {
-  header { grid-template-columns: 1fr auto; padding-top: 0.25rem }
+  header { grid-template-columns: 1fr auto; padding-top: 2px }
   .editions { grid-area: 2 / 1 / 3 / 3; min-width: 0 }
-  .editions :global([role="tab"]) { padding-block: 0.3rem }
+  .editions :global([role="tab"]) { min-height: 0; padding-block: 0.15rem }
   .tools button { width: 2rem; min-width: 0; padding: 0 }
+
+  /* The look makes these taller on a touch screen, where the bench needs the room. */
+  .tools button, .tools :global(input) { height: 2.25rem; min-height: 0; padding-block: 0 }
 }

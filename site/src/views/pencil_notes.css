@@ -30,6 +30,9 @@
   font: 700 clamp(9px, var(--unit) * 0.4, 14px) / 1.2 var(--font-sans);
 }
 
+/* Over a note that fills its line, the cross would hide a face of the note above. */
+.clash:has(:nth-child(4))::after { bottom: calc(100% - 0.5em); left: -0.6em }
+
 .hinted { z-index: 4; background: var(--hint); color: var(--ink); box-shadow: 0 0 10px 3px var(--hint) }
 
 .face { position: relative; display: block; height: var(--pitch) }

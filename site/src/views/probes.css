@@ -53,6 +53,11 @@
 .mark.found::after { content: ""; position: absolute; inset: 48% 12% auto; border-top: 1.5px solid #000a; rotate: -24deg }
 .mark.sought { background: var(--molten) }
 
+@media (width < 900px) {
+  .ticket { line-height: 1.1 }
+  .mark { height: 1.1em }
+}
+
 /* Like the notes themselves, their underlines never go on paper. */
 @media screen {
   .mark.noted::after { content: ""; position: absolute; inset: auto 6% 0; border-top: max(2px, 0.14em) solid #5b34d6 }

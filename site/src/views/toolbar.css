@@ -1,13 +1,15 @@
 .toolbar { display: flex; flex-wrap: wrap; justify-content: center; gap: 0.5rem }
 button { min-height: 2.6rem }
 [aria-pressed="true"] { background: var(--pencil); color: var(--ink) }
-.hint { min-width: 5.6rem }
+.hint { min-width: 7rem }
 .ready { box-shadow: 0 0 22px 2px #ff8a2099; animation: beckon 0.9s ease-in-out infinite alternate }
 
 @keyframes beckon { to { transform: scale(1.06) } }
 
 /* A phone only has room for these buttons' icons, but a screen reader still needs their words. */
 @media (width < 600px) {
-  .toolbar { gap: 0.25rem }
+  .toolbar { flex-wrap: nowrap; gap: 0.25rem }
+  .ghost { flex: 0 1 2.6rem; min-width: 2rem; padding: 0 }
+  .hint, .primary { align-items: center; padding: 0 0.5rem; font-size: 0.9rem }
   .ghost span { position: absolute; width: 1px; overflow: hidden; clip-path: inset(50%) }
 }

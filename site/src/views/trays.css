@@ -27,7 +27,8 @@
 
 @media (width < 900px) {
   .trays { padding-bottom: calc(var(--rim) - var(--leading)) }
-  .tray { flex-wrap: wrap; row-gap: 4px; height: auto; padding: 4px 0 4px 1.4rem }
+  .tray { flex-wrap: wrap; row-gap: 4px; height: auto; min-height: calc(var(--tray-pitch) - var(--leading)); padding: 2px 0 2px 1.4rem }
   .tray-number { margin-left: -1.4rem }
+  .tray :global(.metal text) { font-size: 27px }
   .loose, .gone { display: grid; justify-content: center; min-width: 20px }
 }
