@@ -30,6 +30,17 @@ test "the help opens and closes, and keys pressed in it set no type" {
   expect tab.count(css("dialog")) == 0 and tab.count(css(".set")) == 0
 }
 
+test "the help explains notes, and the pencil's key does nothing in it or in the story's number" {
+  tab = open_tab("/")
+  tab.press_in("Story number", ".")
+  tab.click("How to play")
+  tab.click("Pencil notes")
+  expect tab.has_text(css(".help"), "the probe meets one of these here")
+  tab.press(".")
+  tab.click("To work")
+  expect tab.attribute("Pencil", "aria-pressed") == "false"
+}
+
 test "every edition fits the width of a phone, a tablet and a laptop" {
   set_time_limit(120s)
   tab = open_tab("/")

@@ -33,14 +33,50 @@ pub view Help(on.close) {
       <p>
         "Drag a piece into the frame, or choose it and then its place. When the frame is full, print it."
       </p>
+      <AboutNotes/>
       <details>
         <summary>"With a keyboard"</summary>
         <p>"Type a letter to set it at the cursor, or 1 to 4 for a space of that width."</p>
+        <p>
+          "With the pencil on, the arrows go from crossing to crossing. Typing a face adds or removes it, with any of 1 to 4 for a space. Backspace or Delete rubs out the note."
+        </p>
         <shortcuts.Sheet commands={keys.commands}/>
       </details>
       <button class="primary" on.click={on.close()}>"To work"</button>
     </div>
   </dialog.Dialog>
+}
+
+view AboutNotes() {
+  <details>
+    <summary>"Pencil notes"</summary>
+    <ul>
+      <li>
+        "A note goes at a crossing, where a probe passes through a line, and means “the probe meets one of these here”. It can list any faces (letters, “!” or a space) that both the ticket and the line’s pieces have."
+      </li>
+      <li>
+        "Press Pencil or the “.” key, choose a crossing in the frame, and tick its faces. To stop, press it again, press Escape, take a piece from a tray or change story."
+      </li>
+      <li>
+        "A piece hides the notes that it covers, unless they clash, until it’s lifted. A solved frame shows none, and they’re never printed."
+      </li>
+      <li>
+        "At each probe, a line claims its piece’s face, or else its note’s if it has only one. A note clashes, and gets a ✕, if it lacks the face of a piece that covers it, or claims a face that more lines claim than the ticket names. A clash blocks nothing."
+      </li>
+      <li>
+        "An uncovered note with one face underlines that face on its ticket, unless it clashes."
+      </li>
+      <li>
+        "A note is wrong if it lacks the answer’s face. Only Hint tells you so, once no piece is wrong, and offers to rub it out."
+      </li>
+      <li>
+        "Undo and Redo take in each change to a note. Clear lifts the pieces, or with none set, rubs out all the notes."
+      </li>
+      <li>
+        "Notes are kept with their story and shared between tabs, but a link doesn’t carry them."
+      </li>
+    </ul>
+  </details>
 }
 
 view Example() {
