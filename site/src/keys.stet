@@ -42,7 +42,9 @@ var listener = shortcuts.Listener()
 pub fn press(event: KeyEvent) {
   if event.in_text_field { return }
   if @listener.press(event, commands) is some(order) {
-    // Left on the editions, the focus would keep the arrows from the pencil.
+    if order == :pencil and event.repeat { return }
+
+    // If the focus stayed on the editions, they would take the arrows from the pencil.
     if order == :pencil { Window.focus("chase") }
     run(order)
   } else if typed_piece(event) is some(piece) {

@@ -1,5 +1,7 @@
+import random
 import test_tabs { BrowserTab, css, open_tab }
-import ./player { choose_edition, note, notes_shown, pieces_set, set_count, type_in }
+import ./news/story { pick }
+import ./player { choose_edition, headline, note, notes_shown, pieces_set, set_count, type_in }
 
 with test_tabs
 
@@ -97,4 +99,35 @@ test "a piece hides a note, and Clear takes the pieces before the notes" {
   expect tab.is_disabled("Undo") and tab.is_disabled("Clear")
   tab.click("Redo")
   expect set_count(tab) == 0 and notes_shown(tab) == noted
+}
+
+// What's set, each ticket's color, and whether it's solved.
+fn standing(tab: BrowserTab) -> (List<Text>, List<Text?>, Int) {
+  colors = List.filled_by(7, at => tab.attribute(css(".probe:nth-child({at + 1})"), "class"))
+  (pieces_set(tab), colors, tab.count(css(".solved")))
+}
+
+test "no writing moves a piece, or changes a ticket's color, the verdict or what prints" {
+  set_time_limit(3m)
+  (symbols, printed) = each(
+    ("lobstern", ""),
+    ("bolstersnubs1a1comet1", "BOLSTER SNUBS A COMET"),
+    ("lobstersnubs1a1comet1", "LOBSTER SNUBS A COMET"),
+  )
+  tab = open_tab("/")
+  type_in(tab, "{symbols}.")
+  earlier = standing(tab)
+  var rng = random.new(1)
+  keys = "left left right up down backspace delete b e m o s t u 1".split(' ').list()
+  for _ in 0..150 { tab.press(pick(keys, edit rng)) }
+  expect standing(tab) == earlier and (tab.stored(:local, "notes") else "").contains("faces")
+  if tab.is_enabled("Print") { tab.click("Print") }
+  expect headline(tab).join(" ") == printed
+}
+
+test "holding the pencil's key down turns it on just once" {
+  tab = open_tab("/")
+  tab.key_down(".")
+  tab.key_repeat(".")
+  expect has_pencil_on(tab)
 }

@@ -90,3 +90,13 @@ test "every edition fits a phone through its first hints, and the pencil doesn't
     }
   }
 }
+
+// The trays grow under the finger as the pencil goes off.
+test "a finger can drag a piece from its tray while the pencil is on" {
+  tab = open_on_phone("/")
+  tab.tap("Pencil")
+  tab.finger_down("L in tray 1", 10.0, 10.0)
+  for y in [40.0, 10.0] { tab.finger_move(css("#line-0"), 10.0, y) }
+  tab.finger_up()
+  expect tab.is_visible("L in line 1, columns 1–2") and faces_on_offer(tab).is_empty()
+}
