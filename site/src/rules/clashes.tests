@@ -1,5 +1,6 @@
 import ./frame { Move, PieceId }
 import ./notes { faces_offered }
+import ./play { tickets }
 import ./samples { lobster }
 
 // Sets pieces and notes faces anywhere in the first story. A drop is a line, a place in its tray
@@ -69,4 +70,26 @@ test "notes show and clash as the ticket's words say" (
   }
 
   expect shown_notes(lobster(), frame, notes) == expected
+}
+
+test "each lone face that doesn't clash underlines one of its ticket's marks" (
+  drops: List<(u8, u8, u8)>,
+  strokes: List<(u8, u8, u8)>,
+) {
+  (puzzle, (frame, notes)) = (lobster(), scribbled(drops, strokes))
+  set = grid(frame)
+  for ticket in tickets(puzzle, frame) {
+    var noted = List<Char>(), underlined = List<Char>()
+    for row in 0..3 {
+      at = Crossing { row, column: ticket.column }
+      is_bare = set[row][at.column] == '.' and clash_at(puzzle, frame, notes, at) is none
+      if is_bare and notes.faces_at(at) is [face] { noted.push(face) }
+    }
+
+    for at, is_lined in underlines(ticket, shown_notes(puzzle, frame, notes)) {
+      if is_lined { underlined.push(ticket.marks[at].face) }
+    }
+
+    expect underlined.sorted() == noted.sorted()
+  }
 }

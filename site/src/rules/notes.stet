@@ -1,7 +1,7 @@
 // Pencil notes, each of which says "the probe meets one of these faces here".
 import json { Json }
 import ./answers { crossings }
-import ./pieces { face_at }
+import ./pieces { face_at, face_under }
 import ./puzzle { Puzzle }
 import ./reports { faces_named, is_in_order }
 
@@ -37,7 +37,15 @@ pub fn faces_offered(puzzle: Puzzle, at: Crossing) -> List<Char> {
   var offered = List<Char>()
   if not is_crossing(puzzle, at) { return offered }
   line = puzzle.lines[at.row]
-  for face in faces_named(puzzle.lines, at.column) {
+  named = faces_named(puzzle.lines, at.column)
+  for done, face in named {
+    invariant every other: Char {
+      offered.has(other) == (named[..done].has(other) and any piece in line { piece.face == other })
+    }
+
+    invariant are_in_ticket_order(offered)
+    invariant done == 0 or every other in offered { is_in_order(other, named[done - 1]) }
+
     if line.any(piece => piece.face == face) and not offered.has(face) { offered.push(face) }
   }
 
@@ -63,6 +71,10 @@ pub fn Notes.new() -> Notes { Notes { written: Map() } }
 
 // Saved notes are written again, so even damaged ones have only faces that are offered.
 pub fn Notes.restored(puzzle: Puzzle, saved: [Note]) -> Notes {
+  claim every at: Crossing {
+    every face in result.faces_at(at) { may_note(puzzle, at, face) }
+  }
+
   var notes = Notes()
   for note in saved {
     notes.write(note.at, faces_offered(puzzle, note.at).filter(face => note.faces.has(face)))
@@ -94,11 +106,27 @@ pub spec fn is_no_later(at: Crossing, other: Crossing) -> Bool {
   at.column < other.column or (at.column == other.column and at.row <= other.row)
 }
 
-// A note is wrong if it lacks the answer's face.
 pub fn Notes.first_wrong(self, puzzle: Puzzle) -> Crossing? {
+  claim (result is none) == @are_right(puzzle)
+  claim if result is some(first) {
+    @is_wrong_at(puzzle, first) and every at: Crossing {
+      if @is_wrong_at(puzzle, at) { is_no_later(first, at) }
+    }
+  }
+
   @in_order().first_where(at => {
     not @faces_at(at).any(face => face_at(puzzle.lines[at.row], at.column) == face)
   })
+}
+
+// There's a note here, and it lacks the answer's face.
+pub spec fn Notes.is_wrong_at(self, puzzle: Puzzle, at: Crossing) -> Bool {
+  line = puzzle.lines.get(at.row) else return @has(at)
+  @has(at) and not (face_under(line, at.column) is some(face) and @faces_at(at).has(face))
+}
+
+pub spec fn Notes.are_right(self, puzzle: Puzzle) -> Bool {
+  every at: Crossing { not @is_wrong_at(puzzle, at) }
 }
 
 // Adds the face to the note or removes it, unless it isn't offered there.

@@ -88,6 +88,9 @@ pub proof fn tickets_agree_with_the_press(puzzle: Puzzle, frame: Frame) {
 pub fn hint(puzzle: Puzzle, frame: Frame) -> Hint? {
   spec lines = puzzle.lines
 
+  // It goes by the pieces alone.
+  claim result is not some(:wrong_note(_))
+
   // A wrong piece is pointed out whenever there is one, and a right piece never is.
   claim if frame.is_for(lines) {
     (result is some(:misplaced(_))) == not frame.is_part_of(lines)

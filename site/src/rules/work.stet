@@ -1,9 +1,11 @@
 // All that the player has done to a story, which Undo and Redo go through as one.
+import ./clashes { shown_notes, wrong_notes_show }
 import ./frame { Frame }
 import ./hints { Hint }
-import ./notes { Notes }
+import ./notes { Crossing, Notes, is_no_later }
 import ./play
 import ./puzzle { Puzzle }
+import ./solution { can_be_deduced }
 
 pub data Work { frame: Frame, notes: Notes }
 
@@ -19,7 +21,35 @@ pub fn Work.clear(edit self) {
 
 // A wrong note comes after any wrong piece, and before a forced move. A solved frame has no hint.
 pub fn Work.hint(self, puzzle: Puzzle) -> Hint? {
+  // No note that has the answer's face is ever called wrong.
+  claim if result is some(:wrong_note(first)) {
+    @notes.is_wrong_at(puzzle, first) and every at: Crossing {
+      if @notes.is_wrong_at(puzzle, at) { is_no_later(first, at) }
+    }
+  }
+
+  claim if @frame.is_for(puzzle.lines)
+      and can_be_deduced(puzzle.lines, puzzle.width, puzzle.probes)
+      and not play.is_finished(puzzle, @frame) {
+    (result is some(:wrong_note(_)))
+      == (@frame.is_part_of(puzzle.lines) and not @notes.are_right(puzzle))
+  }
+
+  claim result is some(:wrong_note(_)) or result == play.hint(puzzle, @frame)
+
   plain = play.hint(puzzle, @frame)
   if plain is some(:forced(_)) and @notes.first_wrong(puzzle) is some(at) { return :wrong_note(at) }
   plain
+}
+
+// So the page has nothing to uncover when a hint points at a note.
+pub proof fn a_hinted_note_shows(work: Work, puzzle: Puzzle, at: Crossing) {
+  require work.frame.is_for(puzzle.lines) and work.hint(puzzle) == some(:wrong_note(at))
+  claim any note in shown_notes(puzzle, work.frame, work.notes) { note.at == at }
+
+  prove play.hint(puzzle, work.frame) is some(:forced(_))
+  prove work.frame.is_part_of(puzzle.lines) and not play.is_finished(puzzle, work.frame)
+  prove work.notes.is_wrong_at(puzzle, at)
+
+  wrong_notes_show(puzzle, work.frame, work.notes, at)
 }
