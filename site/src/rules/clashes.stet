@@ -141,8 +141,6 @@ proof fn right_notes_never_clash(puzzle: Puzzle, frame: Frame, notes: Notes, at:
   require frame.is_part_of(puzzle.lines) and notes.are_right(puzzle)
   claim clash_at(puzzle, frame, notes, at) is none
 
-  prove not notes.is_wrong_at(puzzle, at)
-
   if 0 <= at.row < frame.rows.size {
     set_faces_are_the_lines(frame.rows[at.row], puzzle.lines[at.row], at.column)
   }
@@ -182,8 +180,6 @@ pub proof fn wrong_notes_show(puzzle: Puzzle, frame: Frame, notes: Notes, at: Cr
   require frame.is_part_of(puzzle.lines) and not is_finished(puzzle, frame)
   require notes.is_wrong_at(puzzle, at)
   claim any note in shown_notes(puzzle, frame, notes) { note.at == at }
-
-  prove not is_solved(puzzle, frame)
 
   if face_set(frame, at) is some(face) {
     set_faces_are_the_lines(frame.rows[at.row], puzzle.lines[at.row], at.column)

@@ -43,7 +43,6 @@ pub fn faces_offered(puzzle: Puzzle, at: Crossing) -> List<Char> {
       offered.has(other) == (named[..done].has(other) and any piece in line { piece.face == other })
     }
 
-    invariant are_in_ticket_order(offered)
     invariant done == 0 or every other in offered { is_in_order(other, named[done - 1]) }
 
     if line.any(piece => piece.face == face) and not offered.has(face) { offered.push(face) }

@@ -47,9 +47,5 @@ pub proof fn a_hinted_note_shows(work: Work, puzzle: Puzzle, at: Crossing) {
   require work.frame.is_for(puzzle.lines) and work.hint(puzzle) == some(:wrong_note(at))
   claim any note in shown_notes(puzzle, work.frame, work.notes) { note.at == at }
 
-  prove play.hint(puzzle, work.frame) is some(:forced(_))
-  prove work.frame.is_part_of(puzzle.lines) and not play.is_finished(puzzle, work.frame)
-  prove work.notes.is_wrong_at(puzzle, at)
-
   wrong_notes_show(puzzle, work.frame, work.notes, at)
 }
