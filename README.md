@@ -26,6 +26,7 @@ It's written in Stet, whose pages are experimental. It has only been tried in Ch
 A note belongs to a crossing, where a probe passes through a line. It lists faces (letters, "!" or a space), and means "the probe meets one of these here". It may have any that both the ticket and that line's pieces have, set or not, and shows them in the ticket's order.
 
 - **Writing.** The Pencil button, or the "." key, turns the pencil on and off. Escape, taking a piece from a tray, or changing story turns it off. While it's on, a click or a tap on a line chooses its nearest crossing, and offers its faces to tick and untick. The arrows go from crossing to crossing. Typing a face adds or removes it, with any of 1 to 4 for a space, and Backspace or Delete rubs out the note.
+- **The pencil** starts at the crossing that's nearest to the typing cursor, and leaves the cursor where it was. Turning it on lets go of a held piece. While it's on, a set piece can't be picked up, and a click on one writes under it. Hint, Undo, Redo and Clear leave it on.
 - **Pieces** hide the notes that they cover, unless those clash, and the notes are back when they're lifted. A solved frame shows no notes or clashes, and notes are never printed.
 - **Clashes.** At each probe, a line claims the face of its piece there, or else its note's face if it has only one. A note clashes if a piece covers it whose face it lacks, or if it's uncovered and claims a face that more lines claim than the ticket names. A clash has a ✕, and blocks nothing. The sentence under the frame gives the first, leftmost and then topmost, unless it has a hint, a held piece or a red ticket to tell of.
 - **Tickets.** Each uncovered one-face note that doesn't clash underlines one of that face on its ticket, among those that aren't crossed off.
@@ -38,7 +39,7 @@ A note belongs to a crossing, where a probe passes through a line. It lists face
 
 - **A headline may come twice,** since stories never change. Morning Nos. 68 and 85 have the same words.
 - **A hint that falls back on the solver,** as described under Hints, is worded like any other, though its reason may take more thought.
-- **The browser's storage holds about 5 MB,** which is some 3,000 full frames. Past that the page says that it can't save, and drops no unprinted work to make room. Near it, a move takes about 0.2 s.
+- **The browser's storage holds about 5 MB,** which is some 3,000 full frames, or fewer with notes. Past that the page says that it can't save, and drops no unprinted work to make room. Near it, a move takes about 0.2 s.
 
 ## The rules
 
@@ -72,8 +73,8 @@ A note belongs to a crossing, where a probe passes through a line. It lists face
 
 **Drafts and places**
 
-- Saving a draft never drops the work on another story that hasn't been printed. It only drops a printed one of the same edition, once 50 of that edition's printed stories have been touched since. Finding which stories have been printed, and keeping them in the order that they were touched, are only tested.
-- A draft is only saved by way of a change to the frame, Undo or Redo. That opening a story does none of those is only tested.
+- Saving a draft never drops the pieces or the notes of another story that hasn't been printed. It only drops a printed one of the same edition, once 50 of that edition's printed stories have been touched since. Finding which stories have been printed, and keeping them in the order that they were touched, are only tested.
+- A draft is only saved by way of a change to the frame or the notes, Undo or Redo. That opening a story does none of those is only tested.
 - Marking a story as your place makes it the latest, and leaves every other edition's place as it was. That opening, working and printing each mark it is only tested.
 
 **Tickets**
@@ -82,28 +83,41 @@ A note belongs to a crossing, where a probe passes through a line. It lists face
 - A frame that has only right pieces never turns a ticket red.
 - With the trays empty, every ticket is green if the frame is solved, and otherwise at least one is red.
 
+**Notes**
+
+- A crossing offers just the faces that both its ticket and its line have, once each, in the ticket's order. Ticking one adds or removes just that face, and neither that nor rubbing out touches another note. Even damaged saved notes have only faces that are offered. That saved notes come back as they were is only tested.
+- A note clashes in exactly the two cases under Notes, above. It shows exactly when the frame isn't solved, and it's uncovered or clashes. Those that show are listed leftmost first and then topmost. That the sentence gives the first clash of that list is only tested.
+- While the pieces are right and no note is wrong, no note clashes.
+- A face that's crossed off is never underlined. Which of the others are underlined is only tested.
+- Clear lifts every piece and leaves the notes, or with no piece set, rubs them all out.
+
 **Hints**
 
-- A hint points out a wrong piece whenever there is one, and never calls a right piece wrong. Any other hint takes a piece from its tray to empty columns where the answer has it.
+- A hint points out a wrong piece whenever there is one, and never calls a right piece wrong.
+- With the pieces right and the story unsolved, it points out a wrong note whenever there is one. That's the first, and it's showing. It never calls a note wrong that has the answer's face.
+- Any other hint is what it would be without notes, and takes a piece from its tray to empty columns where the answer has it.
 - Whatever you've set, there's a hint until the story is solved.
 - While the pieces that are set are right, a forced move is the answer's move.
 - A forced move's reason is true. The piece has too few other places, or nothing else can cover the column that's named, or there's a probe in that column which can't do without it. Rarely, right pieces that were set early leave deduction with no move, and the hint is the solver's next step instead. Its reason is then proved of the solver's frame, and not of yours.
 
-Rules 1 and 5 are kept by the type of a piece, which is only a face and a width from 1 to 4.
+Rules 1 and 5 are kept by the type of a piece, which is only a face and a width from 1 to 4. Rule 11 is kept by types too, since writing is given only the notes, and the tickets' colors, the verdict and the press are given only the pieces. That the pencil's keys and clicks do nothing but write is only tested.
 
-**Where the proofs stop.** They're about calls that return, so they don't rule out a panic or an endless search. They reach the functions that the page calls, and not its vars, handlers or views. Those about tickets, hints and printing suppose that the frame has the open puzzle's pieces. Restoring, setting, lifting and clearing are proved to keep that true. That the page never pairs a frame with another story's puzzle, that the frame is always its story's draft, and that the address names that story, are only tested, after each event of the page tests.
+**Where the proofs stop.** They're about calls that return, so they don't rule out a panic or an endless search. They reach the functions that the page calls, and not its vars, handlers or views. Those about tickets, hints and printing suppose that the frame has the open puzzle's pieces. Restoring, setting, lifting and clearing are proved to keep that true. That the page never pairs a frame with another story's puzzle, that the frame and the notes are always its story's draft, that the pencil is never on with a piece in hand, and that the address names that story, are only tested, after each event of the page tests.
 
 ## What's only tested
 
 - That a puzzle is found for every story, within a limit on the work, and has its edition's size. The tests write a few hundred.
 - That stories don't change. The tests record all of the first 25 of each edition, the answer to the last of each, the word lists, and a draft and a back issue as they're saved.
 - The order of a tray, the cipher, and the wording of complaints, hints, headlines and articles.
+- That the page fits a 390 by 800 phone. The tests try a story of each edition, and the longest kind of hint, in Chromium's emulation. What screen readers hear is tested by its labels, and not with one.
 - All that's drawn, and the mouse, touch, keys, undo, saving, back issues, links, places and the story number. The print styles are tested on a screen, and their PDF has only been checked by eye.
 
 ## The code
 
-In site/src, rules/ has the puzzle, the frame and the deduction, and news/ makes stories. Neither has vars or views. The main claims about tickets and hints are in rules/play.stet, and the longer proofs are in rules/proofs/. The page's state is at the top, and views/ draws it.
+In site/src, rules/ has the puzzle, the frame, the notes and the deduction, and news/ makes stories. Neither has vars or views. The main claims about tickets and hints are in rules/play.stet, those about notes are in rules/notes.stet, clashes.stet and work.stet, and the longer proofs are in rules/proofs/. The page's state is at the top, and views/ draws it.
+
+Notes are saved apart from the pieces, under "notes", so that a tab that's still running an earlier release can't drop them.
 
 A story comes from its edition and number alone. So a change to the words or the generator would change what old links, drafts and back issues open, which news/published.tests is there to catch.
 
-The page uses Stet's look, icons, dialog, tabs, toasts, tooltips, shortcuts, extra/undo, and the dragging from extra/sortable. It leaves out `Sortable` itself, since a sortable list closes up its gaps, and here a piece has to stand at a column before its neighbors are known. The story number says what's wanted just under itself, since a phone's keyboard would cover a toast.
+The page uses Stet's look, icons, dialog, tabs, toasts, tooltips, shortcuts, extra/undo, and the dragging from extra/sortable. It leaves out `Sortable` itself, since a sortable list closes up its gaps, and here a piece has to stand at a column before its neighbors are known. The story number says what's wanted just under itself, since a phone's keyboard would cover a toast. The pencil's faces are plain checkboxes in a row of their own. A menu or a floating panel would cover the crossings that are tapped next, and a menu or a MultiSelect would take the arrows and the letters that the pencil needs.
