@@ -9,6 +9,7 @@ Someone has dropped the headline. Put its metal letters back in the frame, going
 - **There are four editions.** Morning, Evening and Late Final grow from three lines to five. Cipher swaps each letter for another of the same width, so that words are no help.
 - **Your work and your back issues are kept in the browser.** Work on a story is never dropped until that story is in Back issues, which a misprint isn't. Each edition also keeps the drafts of the 50 printed stories that you last opened, worked on or printed. An older one's pieces and notes may go, and it stays in Back issues.
 - **The address names the open story,** so it gives a friend the same puzzle, and changing story adds no step to Back. An address that names none opens the story that was last opened or worked on in any tab, or Morning No. 1 for a newcomer, and says so if it had an edition or a story. Anything else in the address is dropped.
+- **Copy my work** gives a link with your pieces and notes in it, to carry on in another browser or to show a friend. See Links with work, below.
 - **Go to any story** of the edition by typing over its number in the header, and pressing Enter. Escape or leaving the field cancels, and keys pressed there never reach the frame. Enter and Escape hand the keys back to the frame.
 - **Each edition remembers your place,** which is its story that you last opened or worked on, however you got there.
 - Two tabs on one story show the same pieces and notes. A change in one empties the other's Undo.
@@ -32,8 +33,16 @@ A note belongs to a crossing, where a probe passes through a line. It lists face
 - **Tickets.** Each uncovered one-face note that doesn't clash underlines one of that face on its ticket, among those that aren't crossed off.
 - **Hints.** A note is wrong if it lacks the answer's face, and only Hint says so. Wrong pieces come first, and then the first wrong note, in the order of clashes, which "Rub it out" removes. Otherwise the hint is what it would be without notes.
 - **Undo and Clear.** Each change to a note is one step, in the same Undo and Redo as the pieces. Clear lifts the pieces and leaves the notes. With no pieces set, it rubs out all the notes.
-- **Notes are work.** They're kept with their story and shared between tabs, just as its pieces are, even if no piece is set. Links don't carry them.
+- **Notes are work.** They're kept with their story and shared between tabs, just as its pieces are, even if no piece is set. A link from Copy my work carries them, and a puzzle link doesn't.
 - **Screen readers** hear each note that shows, its clash, and which of a ticket's faces are noted.
+
+## Links with work
+
+- **Copying.** Copy my work copies a link to the open story, with its pieces where they're set, right or wrong, and all its notes, even hidden ones. If the browser won't copy, the page shows the link. The button is disabled while there's no piece set and no note. Copying changes nothing, and later moves don't alter a link. Past the page's own address, a link has at most 400 characters. "Copy puzzle link" on the front page gives only the puzzle.
+- **Following.** The link opens its story as this browser has it, and asks whether to carry on from the link's work. It always asks, since opening a story never changes it (rule 9), unless you already have just that work. If you have other work on the story, it says how much would be replaced.
+- **Carrying on** puts the link's pieces and notes in place of yours, as one step that Undo takes back. They're then kept and shared between tabs like any others. None of the sender's Undo steps come with them, and nothing is printed.
+- **Declining,** by its button or Escape, changes nothing. The work is dropped from the address as the story opens, so a reload or Back never brings it again, even if you hadn't answered. Follow the link again for that.
+- **A damaged link,** whose work is cut short, altered or another story's, opens its story with none of that work, and says "The work in that link is damaged." Your own work stays. If a link names no story, its work is ignored.
 
 ## Limits
 
@@ -54,6 +63,8 @@ A note belongs to a crossing, where a probe passes through a line. It lists face
 9. The address always names the story that's showing, and opening a story never changes its pieces or notes.
 10. While the pieces are right and no note is wrong, no note clashes, and no hint calls one wrong.
 11. Writing notes never moves a piece, or changes a ticket's color, whether the story is solved, or what prints.
+12. A link brings exactly the pieces and notes that it was copied from.
+13. No link, however mangled, breaks the page, or gives a piece or a note that you couldn't have put there yourself.
 
 ## What's proved
 
