@@ -26,8 +26,19 @@
 .shop > main { display: grid; flex: 1; align-content: center; padding: 1rem 0.5rem }
 .shop [role="tabpanel"] { padding: 0 }
 
+/* A link that couldn't be copied has no spaces to break at. */
+.toast { overflow-wrap: anywhere }
+
+/* At the bottom, a toast would cover Print on a laptop. */
+@media (width >= 900px) {
+  .toasts { --toasts-inset: 4rem 1rem auto auto }
+}
+
 @media (width < 900px) {
   .shop > main { padding-bottom: 0.25rem }
+
+  /* At the bottom, "Copied" would cover the hint. */
+  .toasts:has([data-kind="success"]) { --toasts-inset: 0.25rem 1rem auto auto }
 }
 
 @media (prefers-reduced-motion: reduce) {

@@ -4,12 +4,15 @@ import widgets/tooltips
 import ./game
 import ./drafts  // This comes after game, so that game starts last in their cycle.
 import ./keys
+import ./links { BrowserCopier, Copier }
 import ./press
 import ./views/bench { Bench }
 import ./views/coach { Coach }
 import ./views/front_page { FrontPage }
 import ./views/header { Header }
 import ./views/toolbar { Toolbar }
+
+with Copier = BrowserCopier {}
 
 // Only a move or a note writes the drafts. A browser has no lock on its storage, so anything that a
 // tab did by itself, as it opened or woke, could save over the player's latest move in another.

@@ -97,3 +97,14 @@ pub fn set_at(tab: BrowserTab, line: Int, column: Int, symbols: Str) {
   for _ in 1..column { tab.press("right") }
   type_in(tab, symbols)
 }
+
+// The link that Copy my work gives, without the site's name.
+pub fn copy_my_work(tab: BrowserTab) -> Text {
+  tab.click("Copy my work")
+  copied_link(tab)
+}
+
+pub fn copied_link(tab: BrowserTab) -> Text {
+  link = tab.copied() else panic("nothing was copied")
+  link.strip_prefix("https://page.test") else panic("the link leads to another site")
+}

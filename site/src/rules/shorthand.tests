@@ -1,4 +1,3 @@
-import random
 import ../news/story { Edition, StoryId, write_story }
 import ./samples { lobster, pencilled, set_text }
 

@@ -1,4 +1,4 @@
-import test_tabs { BrowserTab, css, open_blank_tab, role }
+import test_tabs { BrowserTab, css, open_blank_tab, open_tab, role, wait }
 import ../player { coach, faces_on_offer }
 
 with test_tabs
@@ -99,4 +99,35 @@ test "a finger can drag a piece from its tray while the pencil is on" {
   for y in [40.0, 10.0] { tab.finger_move(css("#line-0"), 10.0, y) }
   tab.finger_up()
   expect tab.is_visible("L in line 1, columns 1–2") and faces_on_offer(tab).is_empty()
+}
+
+test "on a phone, Copy my work shows, and leaves the pencil on and the hint in sight" {
+  set_time_limit(120s)
+  tab = open_on_phone("/?edition=late&story=7")
+  tab.press("4")
+  for button in ["Pencil", "Hint"] { tab.tap(button) }
+  expect_all_to_show(tab)
+  buttons = tab.bounding_boxes(css(".toolbar button"))
+  expect buttons.size == 7
+  for box in buttons {
+    expect box.width >= 40.0 and box.x >= 0.0 and box.x + box.width <= 390.0
+  }
+
+  hint = coach(tab)
+  tab.tap("Copy my work")
+  wait(1s)
+  expect tab.is_visible("Copied. The link has your pieces and notes.")
+  expect tab.attribute("Pencil", "aria-pressed") == "true"
+  expect coach(tab) == hint and tab.is_visible("Set it")
+  expect_all_to_show(tab)
+  toast = tab.bounding_box(css(".toast"))
+  expect toast.y >= 0.0 and not toast.overlaps(tab.bounding_box(css("main")))
+}
+
+test "on a laptop, a toast covers none of the buttons" {
+  tab = open_tab("/")
+  tab.resize(1280, 800)
+  tab.press("z")
+  wait(1s)
+  expect not tab.bounding_box(css(".toast")).overlaps(tab.bounding_box(css(".toolbar")))
 }

@@ -2,6 +2,7 @@ import icons { Icon }
 import ../game
 import ../hinting
 import ../keys
+import ../links
 import ../pencil
 import ../press
 
@@ -18,6 +19,13 @@ pub view Toolbar() {
     </button>
     <button class="ghost" aria-pressed={pencil.is_on} on.click={keys.run(:pencil)}>
       <Icon name={icons.pencil}/><span>"Pencil"</span>
+    </button>
+    <button
+      class="ghost"
+      disabled={game.work.is_untouched()}
+      on.click={await links.copy_work(game.id, game.puzzle, game.work)}
+    >
+      <Icon name={icons.link}/><span>"Copy my work"</span>
     </button>
     <button class="hint" disabled={game.is_solved} on.click={hinting.press()}>
       <Icon name={icons.lightbulb}/>

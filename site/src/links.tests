@@ -1,0 +1,65 @@
+import test_tabs { BrowserTab, css, open_tab, wait }
+import ./player { coach, copy_my_work, note, notes_shown, pieces_set, solve_first_story, type_in }
+
+with test_tabs
+
+const copied = "Copied. The link has your pieces and notes."
+
+test "Copy my work is disabled until there's a piece or a note" {
+  tab = open_tab("/")
+  expect tab.is_disabled("Copy my work")
+  type_in(tab, each("l", ".o."))
+  expect tab.is_enabled("Copy my work")
+  tab.click("Clear")
+  expect tab.is_disabled("Copy my work")
+}
+
+// Links that have been sent depend on this. If it fails, mend the code and not the record.
+test "the link names the story, and then has its work" {
+  tab = open_tab("/")
+  type_in(tab, "lob")
+  note(tab, 2, 9, "bs")
+  expect copy_my_work(tab)
+    == "/?edition=morning&story=1&work=60130000000000000000000000000003000000000028eb024e"
+  expect tab.is_visible(copied)
+}
+
+fn all_that_is_kept(tab: BrowserTab) -> List<Text?> {
+  tab.stored_keys(:local).map(key => tab.stored(:local, key))
+}
+
+test "copying changes nothing, not even Redo or a held piece" {
+  tab = open_tab("/")
+  type_in(tab, "lob")
+  for button in ["Undo", "R in tray 1"] { tab.click(button) }
+  (kept, pieces, sentence) = (all_that_is_kept(tab), pieces_set(tab), coach(tab))
+  _ = copy_my_work(tab)
+  expect all_that_is_kept(tab) == kept and pieces_set(tab) == pieces and coach(tab) == sentence
+  expect tab.is_enabled("Redo") and tab.address() == "/?edition=morning&story=1"
+}
+
+test "Copy puzzle link gives only the puzzle" {
+  tab = open_tab("/")
+  solve_first_story(tab)
+  for button in ["Print", "Copy puzzle link"] { tab.click(button) }
+  expect tab.copied() == "https://page.test/?edition=morning&story=1"
+  expect tab.is_visible("Copied. The link gives the puzzle, and not its answer.")
+}
+
+type Refusing {}
+
+Refusing is Copier {
+  fn write(self, _text: Str) -> Copier.write { :refused }
+}
+
+test "if the browser won't copy, the page shows the link" with Copier = Refusing {} {
+  tab = open_tab("/")
+  tab.resize(390, 800)
+  type_in(tab, "lob")
+  note(tab, 2, 9, "bs")
+  tab.click("Copy my work")
+  wait(1m)
+  expect not tab.overflows_horizontally(css(".toast"))
+  expect not tab.is_visible(copied)
+  expect tab.has_text(css(".toast"), "work=60130000000000000000000000000003000000000028eb024e")
+}
