@@ -3,6 +3,7 @@ import widgets/toasts
 import widgets/tooltips
 import ./game
 import ./drafts  // This comes after game, so that game starts last in their cycle.
+import ./handover
 import ./keys
 import ./links { BrowserCopier, Copier }
 import ./press
@@ -10,6 +11,7 @@ import ./views/bench { Bench }
 import ./views/coach { Coach }
 import ./views/front_page { FrontPage }
 import ./views/header { Header }
+import ./views/offer { Offer }
 import ./views/toolbar { Toolbar }
 
 with Copier = BrowserCopier {}
@@ -23,6 +25,7 @@ view Page() {
     <Header/>
     <main><tabs.Panel id="editions"><Bench key={game.id}/><Coach/><Toolbar/></tabs.Panel></main>
     if press.printout is some(printout) { <FrontPage printout={printout}/> }
+    if handover.offered is some(work) { <Offer work={work}/> }
     <toasts.ToastList/>
     <tooltips.Tooltips/>
   </div>

@@ -6,6 +6,7 @@ import ./carry
 import ./cursor
 import ./drafts
 import ./game
+import ./handover
 import ./links
 import ./news/story { StoryId }
 import ./pencil
@@ -24,7 +25,10 @@ task follow_address {
     toasts.show("That link doesn't name a story.", kind: :warning, duration: 10s)
   }
 
+  // Opening the story drops the work from the address, so a reload doesn't bring it again.
+  shorthand = links.shorthand_in_address()
   open(links.story_in_address() else game.id)
+  if shorthand is some(text) { handover.offer(text) }
 }
 
 // A tab that the browser has put to sleep doesn't hear what others save.
@@ -45,6 +49,7 @@ pub fn open(id: StoryId) {
   read_again()
   places.mark(id)
   links.show_in_address(id)
+  handover.decline()
   if id == game.id { return }
   carry.abandon()
   cursor.reset()

@@ -64,6 +64,9 @@ pub fn rub_out(at: Crossing) { change(it => it.notes.rub_out(at)) }
 
 pub fn clear() { change(it => it.clear()) }
 
+// Puts other work on this story in place of the player's, as one step.
+pub fn take_up(other: Work) { change(it => it = other) }
+
 pub fn undo_step() {
   if @history.undo(edit @work) { keep_change() }
 }

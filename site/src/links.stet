@@ -4,12 +4,17 @@ import router
 import widgets/toasts
 import ./news/story { Edition, StoryId, read_story_number }
 import ./rules/puzzle { Puzzle }
-import ./rules/shorthand { write_work }
+import ./rules/shorthand { read_work, write_work }
 import ./rules/work { Work }
 
 pub fn story_in_address() -> StoryId? {
   edition = try Edition.from_name(try router.query("edition"))
   StoryId { edition, number: try read_story_number(try router.query("story")) }
+}
+
+// Work means nothing without its story.
+pub fn shorthand_in_address() -> Text? {
+  if story_in_address() is none { none } else { router.query("work") }
 }
 
 // The address has an edition or a story, and yet names none.
@@ -26,6 +31,10 @@ fn puzzle_query(id: StoryId) -> Text { "?edition={id.edition.name}&story={id.num
 // The work comes last, so that a link that's cut short still names its story.
 fn work_query(id: StoryId, puzzle: Puzzle, work: Work) -> Text {
   "{puzzle_query(id)}&work={write_work(puzzle, story_name(id), work)}"
+}
+
+pub fn work_from(id: StoryId, puzzle: Puzzle, shorthand: Str) -> Work? {
+  read_work(puzzle, story_name(id), shorthand)
 }
 
 fn story_name(id: StoryId) -> Text { "{id.edition.name} {id.number}" }

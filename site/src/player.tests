@@ -98,7 +98,7 @@ pub fn set_at(tab: BrowserTab, line: Int, column: Int, symbols: Str) {
   type_in(tab, symbols)
 }
 
-// The link that Copy my work gives, without the site's name.
+// The link that Copy my work gives, without the host, which is different in each test browser.
 pub fn copy_my_work(tab: BrowserTab) -> Text {
   tab.click("Copy my work")
   copied_link(tab)
@@ -106,5 +106,5 @@ pub fn copy_my_work(tab: BrowserTab) -> Text {
 
 pub fn copied_link(tab: BrowserTab) -> Text {
   link = tab.copied() else panic("nothing was copied")
-  link.strip_prefix("https://page.test") else panic("the link leads to another site")
+  link.cut_text("page.test").1 else panic("the link leads to another site")
 }
