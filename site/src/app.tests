@@ -41,6 +41,15 @@ test "the help explains notes, and the pencil's key does nothing in it or in the
   expect tab.attribute("Pencil", "aria-pressed") == "false"
 }
 
+test "the help explains links with work" {
+  tab = open_tab("/")
+  for button in ["How to play", "Carrying on in another browser"] { tab.click(button) }
+  expect tab.has_text(
+    css(".help"),
+    "copies a link to this story with your pieces and all your notes",
+  )
+}
+
 test "every edition fits the width of a phone, a tablet and a laptop" {
   set_time_limit(120s)
   tab = open_tab("/")

@@ -34,6 +34,7 @@ pub view Help(on.close) {
         "Drag a piece into the frame, or choose it and then its place. When the frame is full, print it."
       </p>
       <AboutNotes/>
+      <AboutLinks/>
       <details>
         <summary>"With a keyboard"</summary>
         <p>"Type a letter to set it at the cursor, or 1 to 4 for a space of that width."</p>
@@ -72,9 +73,22 @@ view AboutNotes() {
       <li>
         "Undo and Redo take in each change to a note. Clear lifts the pieces, or with none set, rubs out all the notes."
       </li>
+      <li>"Notes are kept with their story and shared between tabs."</li>
+    </ul>
+  </details>
+}
+
+view AboutLinks() {
+  <details>
+    <summary>"Carrying on in another browser"</summary>
+    <ul>
       <li>
-        "Notes are kept with their story and shared between tabs, but a link doesn’t carry them."
+        "Copy my work, the button with the chain link, copies a link to this story with your pieces and all your notes. Later moves don’t alter it."
       </li>
+      <li>
+        "Open the link in any browser, and choose Carry on. That replaces any work on the story there, as one step that Undo takes back. It doesn’t bring your Undo steps, and prints nothing."
+      </li>
+      <li>"The page’s address, and Copy puzzle link on the front page, give only the puzzle."</li>
     </ul>
   </details>
 }
