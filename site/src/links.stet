@@ -30,6 +30,8 @@ fn puzzle_query(id: StoryId) -> Text { "?edition={id.edition.name}&story={id.num
 
 // The work comes last, so that a link that's cut short still names its story.
 fn work_query(id: StoryId, puzzle: Puzzle, work: Work) -> Text {
+  claim result.size <= 400
+
   "{puzzle_query(id)}&work={write_work(puzzle, story_name(id), work)}"
 }
 

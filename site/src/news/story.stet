@@ -4,6 +4,7 @@ import random { Rng }
 import ../rules/pieces { Line }
 import ../rules/probing { choose_probes }
 import ../rules/puzzle { Puzzle }
+import ../rules/shorthand { is_story_sized }
 import ../rules/solution { can_be_deduced }
 import ./cipher { encipher }
 import ./typesetting { typeset }
@@ -38,6 +39,9 @@ pub fn write_story(id: StoryId) -> Story {
   // Nobody is given a puzzle that needs a guess.
   claim can_be_deduced(result.puzzle.lines, result.puzzle.width, result.puzzle.probes)
   claim id.edition == :cipher or result.headline == result.puzzle.lines
+
+  // So any work on it can go in a link.
+  claim is_story_sized(result.puzzle)
 
   var rng = id.rng()
   loop {

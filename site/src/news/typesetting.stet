@@ -6,6 +6,8 @@ const widest_space = 4
 
 // Gives none if the sentence doesn't make exactly this many lines.
 pub fn typeset(sentence: Str, line_count: Int, width: Int, edit rng: Rng) -> List<Line>? {
+  claim if result is some(lines) { lines.size == line_count }
+
   groups = wrap(sentence.upper_ascii().split(' ').list().map(spell), width)
   if groups.size != line_count { return none }
   var lines = List<Line>()

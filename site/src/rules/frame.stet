@@ -22,6 +22,7 @@ pub fn Frame.spilled(lines: [Line], width: Int) -> Frame {
 // Saved moves are played again, so even damaged ones can't break the frame's rules.
 pub fn Frame.restored(lines: [Line], width: Int, moves: [Move]) -> Frame {
   claim if every line in lines { total_width(line) == width } { result.is_for(lines) }
+  claim result.has_same_pieces(Frame.spilled(lines, width))
 
   // A frame's own moves bring back just that frame.
   claim every saved: Frame {

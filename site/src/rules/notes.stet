@@ -32,7 +32,7 @@ pub fn nearest_crossing(puzzle: Puzzle, row: Int, across: F64) -> Crossing? {
 // The faces that a note may have here, once each, in the ticket's order.
 pub fn faces_offered(puzzle: Puzzle, at: Crossing) -> List<Char> {
   claim every face: Char { result.has(face) == may_note(puzzle, at, face) }
-  claim are_in_ticket_order(result)
+  claim are_in_ticket_order(result) and result.size <= puzzle.lines.size
 
   var offered = List<Char>()
   if not is_crossing(puzzle, at) { return offered }
@@ -72,6 +72,17 @@ pub fn Notes.new() -> Notes { Notes { written: Map() } }
 pub fn Notes.restored(puzzle: Puzzle, saved: [Note]) -> Notes {
   claim every at: Crossing {
     every face in result.faces_at(at) { may_note(puzzle, at, face) }
+  }
+
+  // A crossing gets the offered faces of its saved note, if it has just one, and otherwise no
+  // others.
+  claim every at: Crossing {
+    result.faces_at(at).is_empty() and (every note in saved { note.at != at })
+      or any note in saved {
+        note.at == at and every face: Char {
+          result.faces_at(at).has(face) == (note.faces.has(face) and may_note(puzzle, at, face))
+        }
+      }
   }
 
   var notes = Notes()

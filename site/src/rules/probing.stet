@@ -7,6 +7,7 @@ import ./solution { can_be_deduced }
 // while there are more than `fewest`. Gives none if even all of them aren't enough.
 pub fn choose_probes(lines: [Line], width: Int, fewest: Int, edit rng: Rng) -> List<Int>? {
   claim if result is some(chosen) { can_be_deduced(lines, width, chosen) }
+  claim if result is some(chosen) { chosen.size <= width }
 
   var probes = List.filled_by(width, column => column)
   if not can_be_deduced(lines, width, probes) { return none }

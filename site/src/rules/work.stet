@@ -2,7 +2,7 @@
 import ./clashes { shown_notes, wrong_notes_show }
 import ./frame { Frame }
 import ./hints { Hint }
-import ./notes { Crossing, Notes, is_no_later }
+import ./notes { Crossing, Notes, is_no_later, may_note }
 import ./play
 import ./puzzle { Puzzle }
 import ./solution { can_be_deduced }
@@ -10,6 +10,22 @@ import ./solution { can_be_deduced }
 pub data Work { frame: Frame, notes: Notes }
 
 pub fn Work.is_untouched(self) -> Bool { @frame.is_empty() and @notes.is_empty() }
+
+// It has just this puzzle's pieces, and only faces that are offered.
+pub spec fn Work.is_on(self, puzzle: Puzzle) -> Bool {
+  @frame.has_same_pieces(Frame.spilled(puzzle.lines, puzzle.width)) and every at: Crossing {
+    every face in @notes.faces_at(at) { may_note(puzzle, at, face) }
+  }
+}
+
+// Each piece is in the same place, and each crossing has the same faces.
+pub spec fn Work.is_same_as(self, other: Work) -> Bool {
+  @frame == other.frame and every at: Crossing {
+    every face: Char {
+      @notes.faces_at(at).has(face) == other.notes.faces_at(at).has(face)
+    }
+  }
+}
 
 // Lifts the pieces, or if none is set, rubs out the notes.
 pub fn Work.clear(edit self) {
