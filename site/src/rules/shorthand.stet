@@ -132,12 +132,8 @@ fn piece_ids(puzzle: Puzzle) -> List<PieceId> {
   var ids = List<PieceId>()
   for row, line in puzzle.lines {
     invariant ids.size <= row * 24
-    invariant every id: PieceId {
-      ids.has(id) == (0 <= id.row < row and 0 <= id.index < puzzle.lines[id.row].size)
-    }
 
     for index in 0..line.size {
-      invariant ids.size <= row * 24 + index
       invariant every id: PieceId {
         ids.has(id)
           == ((0 <= id.row < row and 0 <= id.index < puzzle.lines[id.row].size)

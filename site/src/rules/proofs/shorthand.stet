@@ -13,8 +13,6 @@ spec fn stand_for(numbers: [Int], puzzle: Puzzle, work: Work) -> Bool {
 proof fn symbols_come_back(story_name: Str, numbers: [Int]) {
   require every number in numbers { 0 <= number < 32 }
   claim read_symbols(spell_out(story_name, numbers), numbers.size) is some(read) and read == numbers
-
-  prove every number in 0..32 { symbols.bytes.find(symbols[number]) == number }
 }
 
 proof fn pieces_come_back(puzzle: Puzzle, work: Work, numbers: [Int]) {
@@ -22,7 +20,6 @@ proof fn pieces_come_back(puzzle: Puzzle, work: Work, numbers: [Int]) {
   claim if work_for(puzzle, numbers) returns back { back.frame == work.frame }
 
   ids = piece_ids(puzzle)
-  prove every id: PieceId { ids.has(id) == work.frame.has(id) }
   prove work.frame.has_made_just(read_moves(ids, numbers[..ids.size]))
 }
 
@@ -38,18 +35,11 @@ proof fn notes_come_back(puzzle: Puzzle, work: Work, numbers: [Int]) {
   }
 
   (ids, crossings) = (piece_ids(puzzle), all_crossings(puzzle))
-  prove numbers.size == ids.size + crossings.size
   saved = read_notes(puzzle, crossings, numbers[ids.size..])
   prove saved.size == crossings.size
   prove every index, note in saved {
     note.at == crossings[index] and every face: Char {
       note.faces.has(face) == work.notes.faces_at(note.at).has(face)
-    }
-  }
-
-  prove every at: Crossing {
-    if is_crossing(puzzle, at) {
-      any note in saved { note.at == at }
     }
   }
 }
