@@ -231,3 +231,8 @@ test "a link's work can be carried on from when nothing can be saved" {
   tab.click("Carry on")
   expect_lob_and_its_note(tab)
 }
+
+test "clicking, typing and reloading at random after a link breaks nothing" {
+  set_time_limit(5m)
+  open_over_own_work().run_random_steps(40)
+}

@@ -1,5 +1,7 @@
 import test_tabs { BrowserTab, css, open_tab, wait }
-import ./player { coach, copy_my_work, note, notes_shown, pieces_set, solve_first_story, type_in }
+import ./player {
+  coach, copy_my_work, note, notes_shown, pieces_set, solve_first_story, symbols_for, type_in,
+}
 
 with test_tabs
 
@@ -62,4 +64,16 @@ test "if the browser won't copy, the page shows the link" with Copier = Refusing
   expect not tab.overflows_horizontally(css(".toast"))
   expect not tab.is_visible(copied)
   expect tab.has_text(css(".toast"), "work=60130000000000000000000000000003000000000028eb024e")
+}
+
+test "the longest story number and the largest frame fit in a link, and come back" {
+  set_time_limit(120s)
+  id = StoryId { edition: Edition.all[each(0..Edition.all.size)], number: Int.max_value() }
+  tab = open_tab("/{puzzle_query(id)}")
+  type_in(tab, symbols_for(id))
+  link = copy_my_work(tab)
+  friend = open_tab(link, browser: "friend")
+  friend.click("Carry on")
+  expect link.size <= 400 and pieces_set(friend) == pieces_set(tab)
+  expect coach(friend) == "Every probe agrees. Roll the press!"
 }
