@@ -8,7 +8,7 @@ Someone has dropped the headline. Put its metal letters back in the frame, going
 - **Hint** points out a wrong piece, or else a wrong note, or else explains a piece that's forced. **Print** prints whatever fills the frame, even a misprint, which names the columns of the probes that disagree.
 - **There are four editions.** Morning, Evening and Late Final grow from three lines to five. Cipher swaps each letter for another of the same width, so that words are no help.
 - **Your work and your back issues are kept in the browser.** Work on a story is never dropped until that story is in Back issues, which a misprint isn't. Each edition also keeps the drafts of the 50 printed stories that you last opened, worked on or printed. An older one's pieces and notes may go, and it stays in Back issues.
-- **The address names the open story,** so it gives a friend the same puzzle, and changing story adds no step to Back. An address that names none opens the story that was last opened or worked on in any tab, or Morning No. 1 for a newcomer, and says so if it had an edition or a story. Anything else in the address is dropped.
+- **The address names the open story,** so it gives a friend the same puzzle, and changing story adds no step to Back. An address that names none opens the story that was last opened or worked on in any tab, or Morning No. 1 for a newcomer, and says so if it had an edition or a story. Anything else in the address is dropped, once any work in it has been read.
 - **Copy my work** gives a link with your pieces and notes in it, to carry on in another browser or to show a friend. See Links with work, below.
 - **Go to any story** of the edition by typing over its number in the header, and pressing Enter. Escape or leaving the field cancels, and keys pressed there never reach the frame. Enter and Escape hand the keys back to the frame.
 - **Each edition remembers your place,** which is its story that you last opened or worked on, however you got there.
@@ -102,6 +102,13 @@ A note belongs to a crossing, where a probe passes through a line. It lists face
 - A face that's crossed off is never underlined. Which of the others are underlined is only tested.
 - Clear lifts every piece and leaves the notes, or with no piece set, rubs them all out.
 
+**Links with work**
+
+- Work that's written for a link is read back with every piece in the same place, and the same faces at every crossing. That the page copies the work that's showing, and puts what it read on the bench, is only tested.
+- Reading a link's work never panics, whatever the text. What it gives has just the story's pieces, with none overlapping or sticking out, and only faces that are offered.
+- It gives work only if the text is just what copying that work would write. That's checked on every call. So work that's cut short or added to is refused. That the checksum catches a changed character, or another story's work, is only tested.
+- A link has at most 400 characters past the page's address, for any work on any story.
+
 **Hints**
 
 - A hint points out a wrong piece whenever there is one, and never calls a right piece wrong.
@@ -113,22 +120,24 @@ A note belongs to a crossing, where a probe passes through a line. It lists face
 
 Rules 1 and 5 are kept by the type of a piece, which is only a face and a width from 1 to 4. Rule 11 is kept by types too, since writing is given only the notes, and the tickets' colors, the verdict and the press are given only the pieces. That the pencil's keys and clicks do nothing but write is only tested.
 
-**Where the proofs stop.** They're about calls that return, so they don't rule out a panic or an endless search. They reach the functions that the page calls, and not its vars, handlers or views. Those about tickets, hints and printing suppose that the frame has the open puzzle's pieces. Restoring, setting, lifting and clearing are proved to keep that true. That the page never pairs a frame with another story's puzzle, that the frame and the notes are always its story's draft, that the pencil is never on with a piece in hand, and that the address names that story, are only tested, after each event of the page tests.
+**Where the proofs stop.** They're about calls that return, so they don't rule out an endless search, or a panic except where that's said. They reach the functions that the page calls, and not its vars, handlers or views. Those about tickets, hints, printing and copying suppose that the frame has the open puzzle's pieces, and copying supposes that the notes have only offered faces. Restoring, noting, setting, lifting and clearing are proved to keep that true. That the page never pairs a frame with another story's puzzle, that the frame and the notes are always its story's draft, that the pencil is never on with a piece in hand, and that the address names that story, are only tested, after each event of the page tests.
 
 ## What's only tested
 
 - That a puzzle is found for every story, within a limit on the work, and has its edition's size. The tests write a few hundred.
-- That stories don't change. The tests record all of the first 25 of each edition, the answer to the last of each, the word lists, and a draft and a back issue as they're saved.
+- That stories don't change. The tests record all of the first 25 of each edition, the answer to the last of each, the word lists, a draft and a back issue as they're saved, and a link with work.
 - The order of a tray, the cipher, and the wording of complaints, hints, headlines and articles.
 - That the page fits a 390 by 800 phone. The tests try a story of each edition, and the longest kind of hint, in Chromium's emulation. What screen readers hear is tested by its labels, and not with one.
-- All that's drawn, and the mouse, touch, keys, undo, saving, back issues, links, places and the story number. The print styles are tested on a screen, and their PDF has only been checked by eye.
+- All that's drawn, and the mouse, touch, keys, undo, saving, back issues, the clipboard, following links, places and the story number. The print styles are tested on a screen, and their PDF has only been checked by eye.
 
 ## The code
 
-In site/src, rules/ has the puzzle, the frame, the notes and the deduction, and news/ makes stories. Neither has vars or views. The main claims about tickets and hints are in rules/play.stet, those about notes are in rules/notes.stet, clashes.stet and work.stet, and the longer proofs are in rules/proofs/. The page's state is at the top, and views/ draws it.
+In site/src, rules/ has the puzzle, the frame, the notes and the deduction, and news/ makes stories. Neither has vars or views. The main claims about tickets and hints are in rules/play.stet, those about notes are in rules/notes.stet, clashes.stet and work.stet, those about links are in rules/shorthand.stet, and the longer proofs are in rules/proofs/. The page's state is at the top, and views/ draws it.
 
 Notes are saved apart from the pieces, under "notes", so that a tab that's still running an earlier release can't drop them.
 
+A link's work follows `&work=`. It has a letter or a digit for each piece and each crossing, and then a CRC-32 of those and the story's name. That catches accidents, and anyone can forge one. Links that have been sent depend on this format, so a new one needs a new name in the address.
+
 A story comes from its edition and number alone. So a change to the words or the generator would change what old links, drafts and back issues open, which news/published.tests is there to catch.
 
-The page uses Stet's look, icons, dialog, tabs, toasts, tooltips, shortcuts, extra/undo, and the dragging from extra/sortable. It leaves out `Sortable` itself, since a sortable list closes up its gaps, and here a piece has to stand at a column before its neighbors are known. The story number says what's wanted just under itself, since a phone's keyboard would cover a toast. The pencil's faces are plain checkboxes in a row of their own. A menu or a floating panel would cover the crossings that are tapped next, and a menu or a MultiSelect would take the arrows and the letters that the pencil needs.
+The page uses Stet's look, icons, dialog, tabs, toasts, tooltips, shortcuts, extra/undo, and the dragging from extra/sortable. It leaves out `Sortable` itself, since a sortable list closes up its gaps, and here a piece has to stand at a column before its neighbors are known. A link's question is a dialog of the page's own and not `dialog.confirm`, since what it would replace can change in another tab while it waits. The story number says what's wanted just under itself, since a phone's keyboard would cover a toast. The pencil's faces are plain checkboxes in a row of their own. A menu or a floating panel would cover the crossings that are tapped next, and a menu or a MultiSelect would take the arrows and the letters that the pencil needs.
