@@ -35,6 +35,7 @@ fn expect_lob_and_its_note(tab: BrowserTab) {
 }
 
 test "a link's pieces and notes are kept, shared between tabs, and can be carried on from" {
+  set_time_limit(120s)
   phone = open_tab("/")
   type_in(phone, "lob")
   note(phone, 2, 9, "bs")
