@@ -68,29 +68,33 @@ A note belongs to a crossing, where a probe passes through a line. It lists face
 
 ## What's proved
 
+The proofs are about the game's rules. That the page's keys, buttons and drawing use those rules correctly is only tested. See Where the proofs stop, below.
+
 **Puzzles**
 
-- Every line of every puzzle fills the frame, and no other order of the lines' pieces satisfies the probes. This is checked each time that a puzzle is made, and one that fails is thrown away. The check is proved to pass exactly the puzzles that keep these rules and have their probes inside the frame.
-- Every story can be solved from an empty frame by moves that are each forced by the ones before. This too is checked as it's made, by a solver that's proved never to guess. What it solves has no second answer, so a story needs no search for one.
+- Every line of every puzzle fills the frame, and no other order of the lines' pieces satisfies the probes. Each puzzle is checked for this as it's made, and thrown away if it fails. The check is proved to pass every fair puzzle, and no other.
+- Every story can be solved from an empty frame by moves that are each forced by the ones before. This too is checked as it's made, by a solver that's proved never to guess.
 - Lines are accepted exactly when each uses its own pieces once and every probe agrees.
 
 **The frame**
 
 - A tray starts with just its line's pieces. Setting, lifting and clearing never lose or add one, and setting one disturbs only those that it lands on. Pieces never overlap or stick out.
-- A typed piece is one that it would land on, or one from the tray. Only if there's neither is it taken from elsewhere in the line, and then it's the rightmost.
+- Typing a letter or a space uses a copy that's in the tray, or already in the way at the cursor. Only if there's neither does it move one from elsewhere in the line, and then it's the rightmost.
 - The frame can be read for printing exactly when its trays are empty. Each line then fills the frame, uses all its pieces once, and has each where it was set.
 - It counts as solved exactly when every piece is where the answer has such a piece.
-- Playing a draft's moves again brings back just the frame that they came from. Damaged moves still give a frame that keeps these rules.
+- A frame that's rebuilt from its saved moves has every piece where it was. Even wrong moves give a frame that keeps these rules.
 
 **Drafts and places**
 
+A draft is your saved work on one story.
+
 - Saving a draft never drops the pieces or the notes of another story that hasn't been printed. It only drops a printed one of the same edition, once 50 of that edition's printed stories have been touched since. Finding which stories have been printed, and keeping them in the order that they were touched, are only tested.
-- A draft is only saved by way of a change to the frame or the notes, Undo or Redo. That opening a story does none of those is only tested.
+- A draft is only saved by a change to the frame or the notes, Undo or Redo. That opening a story or a link does none of those is only tested.
 - Marking a story as your place makes it the latest, and leaves every other edition's place as it was. That opening, working and printing each mark it is only tested.
 
 **Tickets**
 
-- Each probe has a ticket, which lists just what it crosses, as many times, in sorted order. Each piece that's set there crosses off one mark for its face, or is a stray if none is left.
+- Each probe has a ticket, which lists just what it crosses, as many times, in sorted order. Each piece that's set there crosses off its face once, or turns the ticket red if there's none left to cross off.
 - A frame that has only right pieces never turns a ticket red.
 - With the trays empty, every ticket is green if the frame is solved, and otherwise at least one is red.
 
@@ -104,23 +108,31 @@ A note belongs to a crossing, where a probe passes through a line. It lists face
 
 **Links with work**
 
-- Work that's written for a link is read back with every piece in the same place, and the same faces at every crossing. That the page copies the work that's showing, and puts what it read on the bench, is only tested.
-- Reading a link's work never panics, whatever the text. What it gives has just the story's pieces, with none overlapping or sticking out, and only faces that are offered.
-- It gives work only if the text is just what copying that work would write. That's checked on every call. So work that's cut short or added to is refused. That the checksum catches a changed character, or another story's work, is only tested.
+- Work that's written for a link is read back with every piece in the same place, and the same faces at every crossing. That the link names the open story and has the work that's showing, and that Carry on puts it in your frame, is only tested.
+- Reading a link's work never crashes, whatever the text. What it gives has just the story's pieces, with none overlapping or sticking out, and only faces that are offered. That the rest of a mangled address can't break the page is only tested.
+- Work that's cut short or added to is refused. Each time that work is read, it's checked to be just what copying would have written. That the checksum catches a changed character, or another story's work, is only tested.
 - A link has at most 400 characters past the page's address, for any work on any story.
+
+Nothing is proved about your own work on the link's story. That the page asks before replacing it, and that Undo brings it back, are only tested.
 
 **Hints**
 
 - A hint points out a wrong piece whenever there is one, and never calls a right piece wrong.
-- With the pieces right and the story unsolved, it points out a wrong note whenever there is one. That's the first, and it's showing. It never calls a note wrong that has the answer's face.
+- With the pieces right and the story unsolved, it points out a wrong note whenever there is one. It picks the leftmost and then topmost, and that note is showing. It never calls a note wrong that has the answer's face.
 - Any other hint is what it would be without notes, and takes a piece from its tray to empty columns where the answer has it.
 - Whatever you've set, there's a hint until the story is solved.
 - While the pieces that are set are right, a forced move is the answer's move.
-- A forced move's reason is true. The piece has too few other places, or nothing else can cover the column that's named, or there's a probe in that column which can't do without it. Rarely, right pieces that were set early leave deduction with no move, and the hint is the solver's next step instead. Its reason is then proved of the solver's frame, and not of yours.
+- A forced move's reason is true. The piece has too few other places, or nothing else can cover the column that's named, or there's a probe in that column which can't do without it.
+- Rarely, right pieces that were set early hide every forced move, and the hint falls back on the solver's next step from an empty frame. That move is proved right, but its reason isn't proved true of your frame.
 
 Rules 1 and 5 are kept by the type of a piece, which is only a face and a width from 1 to 4. Rule 11 is kept by types too, since writing is given only the notes, and the tickets' colors, the verdict and the press are given only the pieces. That the pencil's keys and clicks do nothing but write is only tested.
 
-**Where the proofs stop.** They're about calls that return, so they don't rule out an endless search, or a panic except where that's said. They reach the functions that the page calls, and not its vars, handlers or views. Those about tickets, hints, printing and copying suppose that the frame has the open puzzle's pieces, and copying supposes that the notes have only offered faces. Restoring, noting, setting, lifting and clearing are proved to keep that true. That the page never pairs a frame with another story's puzzle, that the frame and the notes are always its story's draft, that the pencil is never on with a piece in hand, and that the address names that story, are only tested, after each event of the page tests.
+**Where the proofs stop**
+
+- They don't rule out an endless search, or a crash except where that's said.
+- They don't cover the browser's storage. It can be full or damaged, and two tabs that save in the same instant can lose a change.
+- They suppose that the frame has the open puzzle's pieces, and that the notes have only offered faces. Restoring, noting, setting, lifting and clearing are proved to keep that true, but changing story isn't.
+- Four things are only tested, after each event of the page tests: the frame belongs to the open story, the frame and the notes match its draft, the address names it, and the pencil is never on with a piece in hand.
 
 ## What's only tested
 
