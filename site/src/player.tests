@@ -1,6 +1,14 @@
 // What page tests do as a player, and read back. The first story is LOBSTER / SNUBS A / COMET.
-import test_tabs { BrowserTab, css }
+import test_tabs { BrowserTab, css, open_blank_tab }
 import ./news/story { StoryId, write_story }
+
+pub fn open_on_phone(address: Str, browser: Str = "tab") -> BrowserTab {
+  tab = open_blank_tab(browser: browser)
+  tab.add_touch_screen()
+  tab.resize(390, 800)
+  tab.visit(address)
+  tab
+}
 
 pub fn coach(tab: BrowserTab) -> Text { tab.texts(css(".coach")).join("") }
 

@@ -1,15 +1,7 @@
-import test_tabs { BrowserTab, css, open_blank_tab, open_tab, role, wait }
-import ../player { coach, faces_on_offer }
+import test_tabs { BrowserTab, css, open_tab, role, wait }
+import ../player { coach, faces_on_offer, open_on_phone }
 
 with test_tabs
-
-fn open_on_phone(address: Str) -> BrowserTab {
-  tab = open_blank_tab()
-  tab.add_touch_screen()
-  tab.resize(390, 800)
-  tab.visit(address)
-  tab
-}
 
 // The page doesn't scroll, and each part is under the one before, so none covers another.
 fn expect_all_to_show(tab: BrowserTab) {
