@@ -1,8 +1,10 @@
 // The workbench: the probes and the frame, with the trays beside them.
+import browser
 import ../carry
 import ../game
 import ../hand
 import ../pencil
+import ../pointing
 import ./chase { Chase }
 import ./face_picker { FacePicker, PencilStatus }
 import ./glyphs { Metal }
@@ -16,6 +18,7 @@ pub view Bench() {
     id="bench"
     style.--columns={game.puzzle.width}
     style.--lines={game.puzzle.lines.size}
+    on.mount={pointing.listen(element)}
   >
     <div class="stone"><Probes reports={game.reports} notes={game.shown_notes}/><Chase/></div>
     <div class="case">

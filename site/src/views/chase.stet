@@ -5,6 +5,7 @@ import ../game
 import ../hand
 import ../hinting
 import ../pencil
+import ../pointing
 import ../rules/frame { Move, PieceId }
 import ./glyphs { Metal }
 import ./pencil_notes { LineNotes }
@@ -27,15 +28,8 @@ view FrameLine(at: Int) {
     if @is_target and not carry.drag.is_lifted { hand.aim(columns_across(event)) }
   }
 
-  fn choose_place(event: PointerEvent) {
-    aim(event)
-    if pencil.is_on {
-      pencil.choose(at, columns_across(event))
-    } else if @is_target {
-      hand.set_down()
-    } else if hand.held is none {
-      cursor.move_to(at, columns_across(event).floor().to_int_clamped(0, game.puzzle.width - 1))
-    }
+  fn move_cursor(event: PointerEvent) {
+    cursor.move_to(at, columns_across(event).floor().to_int_clamped(0, game.puzzle.width - 1))
   }
 
   <div
@@ -45,7 +39,7 @@ view FrameLine(at: Int) {
     role="presentation"
     on.pointermove={aim(event)}
     on.pointerleave={if not carry.drag.is_lifted { hand.aim(none) }}
-    on.click={choose_place(event)}
+    on.click={if not pointing.is_aiming { move_cursor(event) }}
   >
     for move in game.frame.moves().sorted_by(move => move.start)
         if move.id.row == at
@@ -81,10 +75,8 @@ view SetPiece(move: Move) {
     report => @piece.covers(move.start, report.column) and report.strays.has(@piece.face)
   )
 
+  // With a piece in hand or the pencil on, a pointer's click goes to pointing.stet instead.
   fn choose(event: PointerEvent) {
-    // A click with the pencil, or with another of this line's pieces in hand, goes on to the line.
-    holds_neighbor = hand.held?.row == move.id.row and hand.held != move.id
-    if (pencil.is_on or holds_neighbor) and event.click_count > 0 { return }
     event.stop_propagation()
     if pencil.is_on {
       pencil.choose(move.id.row, F64(move.start) + F64(@piece.width) / 2.0)

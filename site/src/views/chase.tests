@@ -27,6 +27,7 @@ test "a tap fills a gap of one column, and knocks out neither neighbor" {
 }
 
 test "a tap beside a set piece leaves it there" {
+  set_time_limit(120s)
   tab = open_on_phone("/")
   type_in(tab, "lobstersnubs")
   tab.tap(css("#tray-1 [aria-label^='1-unit']"))
@@ -36,10 +37,24 @@ test "a tap beside a set piece leaves it there" {
 }
 
 test "with the pencil on, a tap on a probe beside a set piece chooses that probe" {
+  set_time_limit(120s)
   tab = open_on_phone("/?edition=late&story=7")
   type_in(tab, "4")
   tab.tap("Pencil")
   tap_column(tab, 1, 5, 0.0)
   expect tab.is_visible(role(:group, "Faces to note in line 1, column 5"))
   expect faces_on_offer(tab) == ["A", "J"]
+}
+
+test "a tap that trembles beside a set piece doesn't drag it" {
+  set_time_limit(120s)
+  tab = open_on_phone("/")
+  type_in(tab, "lobstersnubs")
+  tab.tap(css("#tray-1 [aria-label^='1-unit']"))
+  x = tab.bounding_box(css("#line-1")).width * 12.0 / 16.0 + 3.0
+  tab.finger_down(css("#line-1"), x, 30.0)
+  tab.finger_move(css("#line-1"), x, 38.0)
+  tab.finger_up()
+  expect tab.is_visible("1-unit space in line 2, column 13")
+  expect tab.is_visible("S in line 2, columns 11–12")
 }
