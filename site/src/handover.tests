@@ -237,3 +237,45 @@ test "clicking, typing and reloading at random after a link breaks nothing" {
   set_time_limit(5m)
   open_over_own_work().run_random_steps(40)
 }
+
+fn press_until_disabled(tab: BrowserTab, button: Str) {
+  while tab.is_enabled(button) { tab.click(button) }
+}
+
+test "Undo reaches the replaced work after another tab's move, and Redo returns that move" {
+  first = open_tab("/")
+  type_in(first, "lobstersnubs1a1")
+  own = pieces_set(first)
+  second = open_tab(lob_link)
+  second.click("Carry on")
+  type_in(first, "c")
+  press_until_disabled(second, "Undo")
+  for tab in [first, second] {
+    expect own.size == 15 and pieces_set(tab) == own and notes_shown(tab).is_empty()
+  }
+
+  expect first.is_disabled("Undo")
+  press_until_disabled(second, "Redo")
+  for tab in [first, second] {
+    expect pieces_set(tab) == lob + ["C in line 3, columns 2–4"]
+    expect notes_shown(tab) == ["Note in line 2, column 9: B or S"]
+  }
+}
+
+test "Undo reaches the replaced work after 1,100 changes" {
+  set_time_limit(5m)
+  tab = open_tab("/")
+  note(tab, 1, 4, "o")
+  tab.visit("{first_story}&work=6c13e8a000100000000000000000000000000000000a7ca288")
+  expect tab.has_text(css("dialog"), "That would replace your own 1 note.")
+  tab.click("Carry on")
+  expect set_count(tab) == 8
+  tab.click("Clear")
+  expect is_blank(tab)
+  for _ in 0..550 {
+    for key in ["l", "backspace"] { tab.press(key) }
+  }
+
+  press_until_disabled(tab, "Undo")
+  expect set_count(tab) == 0 and notes_shown(tab) == ["Note in line 1, column 4: O"]
+}
