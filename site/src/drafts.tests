@@ -2,7 +2,8 @@ import test_tabs { BrowserTab, css, open_blank_tab, open_tab }
 import ./archive { Clipping }
 import ./news/story { StoryNumber }
 import ./player {
-  coach, note, notes_shown, pieces_set, set_count, solve_first_story, symbols_for, type_in,
+  Turn, coach, note, notes_shown, pieces_set, set_count, solve_first_story, symbols_for, take_turn,
+  type_in,
 }
 import ./rules/frame { PieceId }
 
@@ -87,20 +88,6 @@ test "a move in an older tab keeps the work that another did on the same story" 
   for key in ["down", "down", "1"] { older.press(key) }
   newer.reload()
   expect set_count(newer) == 15
-}
-
-type Turn = hint | note | undo | redo | clear | leaf | reload
-
-fn take_turn(tab: BrowserTab, turn: Turn) {
-  match turn {
-    :hint => for button in ["Hint", "Set it"] { tab.click(button) }
-    :note => type_in(tab, ".o.")
-    :undo => tab.press("ctrl+z")
-    :redo => tab.press("ctrl+shift+z")
-    :clear => if tab.is_enabled("Clear") { tab.click("Clear") }
-    :leaf => for button in ["Later story", "Earlier story"] { tab.click(button) }
-    :reload => tab.reload()
-  }
 }
 
 test "two tabs on one story show the same pieces and notes, whatever is done in each"

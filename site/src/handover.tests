@@ -1,7 +1,9 @@
+import random
 import test_tabs { BrowserTab, css, open_blank_tab, open_tab, role }
+import ./news/story { pick }
 import ./player {
-  coach, copied_link, copy_my_work, faces_on_offer, headline, note, notes_shown, pieces_set, set_at,
-  set_count, story_number, type_in,
+  Turn, coach, copied_link, copy_my_work, faces_on_offer, headline, note, notes_shown, pieces_set,
+  set_at, set_count, story_number, take_turn, type_in, work_shown,
 }
 
 with test_tabs
@@ -278,4 +280,41 @@ test "Undo reaches the replaced work after 1,100 changes" {
 
   press_until_disabled(tab, "Undo")
   expect set_count(tab) == 0 and notes_shown(tab) == ["Note in line 1, column 4: O"]
+}
+
+test "whatever two tabs do after Carry on, Undo reaches the replaced work and Redo comes back" {
+  set_time_limit(10m)
+  var rng = random.new(each(1, 2, 3, 4))
+  tab = open_over_own_work()
+  replaced = work_shown(tab)
+  tab.click("Carry on")
+  other = open_tab(first_story)
+  for _ in 0..4 {
+    for _ in 0..5 {
+      turn = pick(Turn.all, edit rng)
+      ends_promise = turn is :leaf | :reload
+      take_turn(if ends_promise or rng.below(2) == 0 { other } else { tab }, turn)
+    }
+
+    var undone = List<List<Text>>()
+    while tab.is_enabled("Undo") {
+      undone.push(work_shown(tab))
+      tab.click("Undo")
+    }
+
+    expect work_shown(tab) == replaced and work_shown(other) == replaced
+    for work in reverse undone {
+      tab.click("Redo")
+      expect work_shown(tab) == work and work_shown(other) == work
+    }
+  }
+}
+
+test "once the player has left the story, another tab's move empties Undo again" {
+  tab = open_over_own_work()
+  tab.click("Carry on")
+  for turn in [Turn.leaf, :hint] { take_turn(tab, turn) }
+  expect tab.is_enabled("Undo")
+  take_turn(open_tab(first_story), :hint)
+  expect tab.is_disabled("Undo")
 }

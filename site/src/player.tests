@@ -116,3 +116,19 @@ pub fn copied_link(tab: BrowserTab) -> Text {
   link = tab.copied() else panic("nothing was copied")
   link.cut_text("page.test").1 else panic("the link leads to another site")
 }
+
+pub fn work_shown(tab: BrowserTab) -> List<Text> { pieces_set(tab) + notes_shown(tab) }
+
+pub type Turn = hint | note | undo | redo | clear | leaf | reload
+
+pub fn take_turn(tab: BrowserTab, turn: Turn) {
+  match turn {
+    :hint => for button in ["Hint", "Set it"] { tab.click(button) }
+    :note => type_in(tab, ".o.")
+    :undo => tab.press("ctrl+z")
+    :redo => tab.press("ctrl+shift+z")
+    :clear => if tab.is_enabled("Clear") { tab.click("Clear") }
+    :leaf => for button in ["Later story", "Earlier story"] { tab.click(button) }
+    :reload => tab.reload()
+  }
+}
