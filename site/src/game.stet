@@ -18,6 +18,9 @@ pub live frame = @work.frame
 pub live notes = @work.notes
 pub var history = undo.History<Work>.new()
 
+// Only the history has the work that Carry on replaced, so from then on it forgets nothing.
+var has_carried_on = false
+
 // This counts the changes to the work.
 pub var revision = 0
 
@@ -34,16 +37,18 @@ tested claim @work == saved_work()
 pub fn open(next: StoryId) {
   @id = next
   @work = saved_work()
-  @history.clear()
+  @history = undo.History<Work>.new()
+  @has_carried_on = false
   @revision += 1
 }
 
 // Takes up what another tab has done to this story. Undo starts afresh, or it would erase that.
+// After Carry on it's a step instead, which Redo can return.
 pub fn catch_up() {
   saved = saved_work()
   if saved == @work { return }
+  if @has_carried_on { @history.record(@work) } else { @history.clear() }
   @work = saved
-  @history.clear()
   @revision += 1
 }
 
@@ -65,7 +70,11 @@ pub fn rub_out(at: Crossing) { change(it => it.notes.rub_out(at)) }
 pub fn clear() { change(it => it.clear()) }
 
 // Puts other work on this story in place of the player's, as one step.
-pub fn take_up(other: Work) { change(it => it = other) }
+pub fn take_up(other: Work) {
+  if not @has_carried_on { @history = undo.History<Work>.new(max_steps: Size.largest()) }
+  @has_carried_on = true
+  change(it => it = other)
+}
 
 pub fn undo_step() {
   if @history.undo(edit @work) { keep_change() }

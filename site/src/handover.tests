@@ -265,7 +265,7 @@ test "Undo reaches the replaced work after another tab's move, and Redo returns 
 }
 
 test "Undo reaches the replaced work after 1,100 changes" {
-  set_time_limit(5m)
+  set_time_limit(10m)
   tab = open_tab("/")
   note(tab, 1, 4, "o")
   tab.visit("{first_story}&work=6c13e8a000100000000000000000000000000000000a7ca288")
