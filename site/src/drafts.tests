@@ -303,3 +303,25 @@ test "a note keeps itself, and work on another story that this tab hasn't heard 
   expect set_count(tab) == 1 and notes_shown(tab) == notes_shown(other)
   expect notes_shown(tab).size == 1
 }
+
+const not_saved = "Your changes couldn't be saved on this device."
+
+test "once another tab has made room, the next change saves all that's showing" with test_tabs {
+  set_time_limit(5m)
+  other = open_tab("/?edition=late&story=7")
+  type_in(other, "4joy4as34frozen4squid1hugsthe1alps1on4a4dare2")
+  for button in ["Print", "Put it down"] { other.click(button) }
+  tab = open_tab("/?edition=morning&story=1")
+  type_in(tab, "lob")
+  tab.set_storage_full(true)
+  type_in(tab, "s")
+  expect tab.is_visible(not_saved)
+  tab.click("Dismiss")
+  tab.set_storage_full(false)
+  other.click("Clear")
+  type_in(tab, "tersnubs1a1")
+  for each_tab in [tab, other] { each_tab.reload() }
+  expect set_count(tab) == 15 and set_count(other) == 0
+  other.click("Back issues")
+  expect other.has_text(css(".clipping"), "Late Final edition, No. 7")
+}
