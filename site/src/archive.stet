@@ -2,18 +2,29 @@
 import json { Json }
 import storage
 import ./news/story { StoryId }
+import ./saving { Filed }
 
 pub data Clipping { key id: StoryId, headline: Text }
 Clipping is Json
 
-live saved = storage.slot("clippings", List<Clipping>())
+Clipping is Filed {
+  fn story(self) -> StoryId { @id }
+  fn is_blank(self) -> Bool { false }
+}
+
+const key = "clippings"
+
+live slot = storage.slot(key, List<Clipping>())
+live saved = saving.list(@slot, key, [])
 pub live newest_first = @saved.value.reversed()
 pub live printed = Set.of(@saved.value.map(clipping => clipping.id))
 
 pub fn read_again() { @saved.read_again() }
 
+pub fn save_again() { @saved.save_again() }
+
 pub fn add(clipping: Clipping) {
-  @saved.change(clippings => {
+  @saved.save(clipping, clippings => {
     if clippings.all(other => other.id != clipping.id) { clippings.push(clipping) }
   })
 }

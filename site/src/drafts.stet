@@ -6,8 +6,11 @@ import ./game
 import ./news/story { StoryId }
 import ./rules/frame { Move }
 import ./rules/notes { Note }
+import ./saving { Filed }
 
 const printed_per_edition = 50
+const pieces_key = "drafts"
+const notes_key = "notes"
 
 data Draft { id: StoryId, moves: List<Move> }
 data NoteDraft { id: StoryId, notes: List<Note> }
@@ -15,11 +18,6 @@ Draft is Json
 NoteDraft is Json
 
 // Pieces and notes are kept and dropped by the same rule.
-trait Filed {
-  story(self) -> StoryId
-  is_blank(self) -> Bool
-}
-
 Draft is Filed {
   fn story(self) -> StoryId { @id }
   fn is_blank(self) -> Bool { @moves.is_empty() }
@@ -30,11 +28,13 @@ NoteDraft is Filed {
   fn is_blank(self) -> Bool { @notes.is_empty() }
 }
 
-live saved = storage.slot("drafts", List<Draft>(), on.outside_change: hear_other_tab())
+live pieces_slot = storage.slot(pieces_key, List<Draft>(), on.outside_change: hear_other_tab())
+live saved = saving.list(@pieces_slot, pieces_key, [], on.outside_change: hear_other_tab())
 
 // A tab that's still running an earlier release writes "drafts" anew at each move, and would drop
 // any notes that were in it.
-live saved_notes = storage.slot("notes", List<NoteDraft>(), on.outside_change: hear_other_tab())
+live notes_slot = storage.slot(notes_key, List<NoteDraft>(), on.outside_change: hear_other_tab())
+live saved_notes = saving.list(@notes_slot, notes_key, [], on.outside_change: hear_other_tab())
 pub live stories = @saved.value.map(draft => draft.id)
 
 var is_saving = false
@@ -60,10 +60,11 @@ pub fn notes_in(id: StoryId) -> List<Note> {
 
 // The trail has stories in the order that they were last touched.
 pub fn save(id: StoryId, moves: List<Move>, notes: List<Note>, trail: List<StoryId>) {
+  (draft, note_draft) = (Draft { id, moves }, NoteDraft { id, notes })
   printed = archive.printed
   @is_saving = true
-  @saved.change(drafts => file(edit drafts, Draft { id, moves }, printed, trail))
-  @saved_notes.change(drafts => file(edit drafts, NoteDraft { id, notes }, printed, trail))
+  @saved.save(draft, drafts => file(edit drafts, draft, printed, trail))
+  @saved_notes.save(note_draft, drafts => file(edit drafts, note_draft, printed, trail))
   @is_saving = false
 }
 

@@ -1,5 +1,6 @@
 // The story that's on the bench, and how far the player has got with it.
 import extra/undo
+import ./archive
 import ./drafts
 import ./links
 import ./news/story { StoryId, write_story }
@@ -97,4 +98,5 @@ fn keep_change() {
   @revision += 1
   places.mark(@id)
   drafts.save(@id, @frame.moves(), @notes.list(), places.trail)
+  archive.save_again()
 }

@@ -3,9 +3,13 @@ import storage
 import ./archive
 import ./drafts
 import ./news/story { Edition, StoryId }
+import ./saving
+
+const key = "places"
 
 // The story that was touched last is at the end. Earlier releases kept the drafts in that order.
-live saved = storage.slot("places", drafts.stories)
+live slot = storage.slot(key, drafts.stories)
+live saved = saving.list(@slot, key, drafts.stories)
 pub live trail = @saved.value
 
 pub fn read_again() { @saved.read_again() }
@@ -20,7 +24,7 @@ fn place_in(trail: [StoryId], edition: Edition) -> StoryId {
 
 pub fn mark(id: StoryId) {
   printed = archive.printed
-  @saved.change(trail => extend(edit trail, id, printed))
+  @saved.save(id, trail => extend(edit trail, id, printed))
 }
 
 // An edition needs only its place, and the order of its printed stories, so leafing uses no room.

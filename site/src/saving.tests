@@ -49,7 +49,14 @@ test "with room, a change saves all that its tab couldn't, and keeps what anothe
     for number in 0..3 {
       for part in 0..2 {
         edit half = record[number][part]
-        if number == story { half.unsaved[at] = (shown[part], half.saved) }
+        if number == story {
+          half.unsaved[at] = if shown[part] == half.saved {
+            none
+          } else {
+            (shown[part], half.saved)
+          }
+        }
+
         if half.unsaved[at] is some((_, over)) and over != half.saved { half.unsaved[at] = none }
         if not is_full and half.unsaved[at].take() is some((work, _)) { half.saved = work }
       }

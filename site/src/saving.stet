@@ -1,0 +1,95 @@
+// Keeps a list in the browser that has an entry for each story, and that every tab may change.
+import json { Json }
+import storage
+import ./news/story { StoryId }
+
+pub trait Filed {
+  story(self) -> StoryId uses nothing
+  is_blank(self) -> Bool uses nothing
+}
+
+StoryId is Filed {
+  fn story(self) -> StoryId { self }
+  fn is_blank(self) -> Bool { false }
+}
+
+// `over` is what was saved for the entry's story when this tab made the change.
+data Change<T: Filed + Copy + Equal + Owned> { entry: T, over: T? }
+
+fn Change.alters(self) -> Bool {
+  if @over is some(earlier) { earlier != @entry } else { not @entry.is_blank() }
+}
+
+// Nothing else has been saved on its story since.
+fn Change.is_current(self, entries: [T]) -> Bool { @over == entry_for(entries, @entry.story()) }
+
+// The slot has this key and default. Its owner makes it, so that `stet check` guards what it holds.
+pub helper list<T: Filed + Json + Copy + Equal + Owned>(
+  slot: storage.slot<List<T>>,
+  key: Str,
+  default: List<T>,
+  on.outside_change,
+) {
+  // Once a save has failed, a slot neither hears other tabs nor changes what they've saved. So
+  // until one succeeds, this reads storage itself, and lays its own changes over that.
+  var unsaved = List<Change<T>>()
+  var stored = List<T>()
+  live other_tabs = storage.watch(key, on.outside_change: if slot.has_failed { read_again() })
+
+  pub live value = if slot.has_failed { with_changes(@stored, @unsaved) } else { slot.value }
+
+  pub fn read_again() {
+    if not slot.has_failed { return slot.read_again() }
+    newest = read()
+
+    // A move saves the notes too, unaltered. That's no reason to hide another tab's.
+    @unsaved.retain(change => change.alters() or change.is_current(newest))
+    @stored = newest
+    on.outside_change()
+  }
+
+  // `file` puts the entry in the list, and may drop others.
+  pub fn save(entry: T, file: pure fn(edit List<T>)) {
+    if slot.has_failed {
+      // An earlier change gives way to work that another tab has saved on its story since.
+      newest = read()
+      @unsaved.retain(change => change.is_current(newest))
+      var entries = with_changes(newest, @unsaved)
+      file(edit entries)
+      slot.set(entries)
+    } else {
+      slot.change(file)
+    }
+
+    if not slot.has_failed { return @unsaved.clear() }
+    @stored = read()
+    @unsaved.retain(change => change.entry.story() != entry.story())
+    @unsaved.push(Change { entry, over: entry_for(@stored, entry.story()) })
+  }
+
+  pub fn save_again() {
+    if @unsaved.last() is some(change) {
+      save(change.entry, _ => {})
+    }
+  }
+
+  fn read() -> List<T> {
+    json.try_decode<List<T>>(Storage.get(:local, key) else return default) else default
+  }
+}
+
+fn entry_for<T: Filed + Copy + Owned>(entries: [T], id: StoryId) -> T? {
+  entries.first_where(entry => entry.story() == id and not entry.is_blank())
+}
+
+fn with_changes<T: Filed + Copy + Equal + Owned>(entries: [T], changes: [Change<T>]) -> List<T> {
+  claim every change in changes { result.has(change.entry) }
+
+  // What's saved on any other story is kept.
+  claim every entry in entries {
+    result.has(entry) or any change in changes { change.entry.story() == entry.story() }
+  }
+
+  untouched = entries.filter(entry => changes.all(change => change.entry.story() != entry.story()))
+  untouched + changes.map(change => change.entry)
+}
