@@ -1,0 +1,105 @@
+import random
+import test_tabs { BrowserTab, css, open_blank_tab, open_tab, wait }
+import ./news/story { StoryId, pick }
+import ./player {
+  Turn, choose_edition, notes_shown, set_count, symbols_for, take_turn, type_in, work_shown,
+}
+
+with test_tabs
+
+fn texts_stored(tab: BrowserTab) -> Map<Text, Text?> {
+  Map.of(tab.stored_keys(:local), key => (key, tab.stored(:local, key)))
+}
+
+// A crash takes the browser's texts back to how they stood at some earlier time.
+fn crash_and_open(tab: BrowserTab, on_disk: Map<Text, Text?>, address: Str) -> BrowserTab {
+  wait(5s)
+  tab.close()
+  next = open_blank_tab()
+  for key in next.stored_keys(:local) { next.store(:local, key, none) }
+  for key, text in on_disk { next.store(:local, key, text) }
+  next.visit(address)
+  wait(1s)
+  next
+}
+
+// The work on each of the first three stories, and then the back issues.
+fn everything(tab: BrowserTab) -> List<List<Text>> {
+  var found = List<List<Text>>()
+  for number in 1..=3 {
+    tab.type("Story number", "{number}")
+    tab.press("enter")
+    found.push(work_shown(tab))
+  }
+
+  tab.click("Back issues")
+  found.push(tab.texts(css(".clipping")))
+  tab.click("Close")
+  found
+}
+
+test "however far back a crash takes the browser's storage, all the work and back issues return" {
+  set_time_limit(10m)
+  var rng = random.new(each(1, 2, 3))
+  var tab = open_tab("/")
+  for number in 1..=3 {
+    var moments = [texts_stored(tab)].list()
+    for _ in 0..5 {
+      tab.visit("/?edition=morning&story={number + rng.below(4 - number)}")
+      for _ in 0..2 {
+        take_turn(tab, pick([Turn.hint, :hint, :note, :undo, :clear], edit rng))
+      }
+
+      moments.push(texts_stored(tab))
+    }
+
+    tab.visit("/?edition=morning&story={number}")
+    take_turn(tab, :clear)
+    type_in(tab, symbols_for(StoryId { edition: :morning, number }))
+    for button in ["Print", "Put it down"] { tab.click(button) }
+    take_turn(tab, pick([Turn.undo, :clear], edit rng))
+    earlier = everything(tab)
+    tab = crash_and_open(tab, moments[rng.below(moments.size)], "/")
+    expect everything(tab) == earlier and earlier[3].size == number
+  }
+}
+
+test "what an earlier release saved is all there, and stays gone once it's cleared" {
+  set_time_limit(120s)
+  tab = open_blank_tab()
+  (first, second) = (`{"edition":"morning","number":1}`, `{"edition":"morning","number":2}`)
+  moves = [
+    `{"id":{"row":0,"index":0},"start":6}`,
+    `{"id":{"row":0,"index":1},"start":3}`,
+    `{"id":{"row":0,"index":2},"start":12}`,
+    `{"id":{"row":0,"index":3},"start":8}`,
+    `{"id":{"row":0,"index":5},"start":0}`,
+  ].join(",")
+  notes = `[{"at":{"row":1,"column":14},"faces":["S"]}]`
+  tab.store(:local, "drafts", `[{"id":` + second + `,"moves":[` + moves + `]}]`)
+  tab.store(:local, "notes", `[{"id":` + second + `,"notes":` + notes + `}]`)
+  tab.store(:local, "clippings", `[{"id":` + first + `,"headline":"LOBSTER SNUBS A COMET"}]`)
+  tab.store(:local, "places", `[{"edition":"evening","number":4},` + "{first},{second}]")
+  tab.visit("/")
+  expect tab.address() == "/?edition=morning&story=2" and set_count(tab) == 5
+  expect notes_shown(tab) == ["Note in line 2, column 15: S"]
+  tab.click("Back issues")
+  expect tab.texts(css(".clipping")) == ["LOBSTER SNUBS A COMET Morning edition, No. 1"]
+  for button in ["Close", "Clear", "Clear"] { tab.click(button) }
+  tab.reload()
+  wait(1s)
+  expect tab.address() == "/?edition=morning&story=2" and work_shown(tab).is_empty()
+  choose_edition(tab, "Evening")
+  expect tab.address() == "/?edition=evening&story=4"
+}
+
+test "with no crash, a move in a tab that's running an earlier release is never taken back" {
+  tab = open_tab("/")
+  type_in(tab, "lob")
+  wait(5s)
+  moves = `[{"id":{"row":0,"index":2},"start":0}]`
+  tab.store(:local, "drafts", `[{"id":{"edition":"morning","number":1},"moves":` + moves + `}]`)
+  tab.reload()
+  wait(1s)
+  expect work_shown(tab) == ["L in line 1, columns 1–2"]
+}
