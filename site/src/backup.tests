@@ -12,12 +12,18 @@ fn texts_stored(tab: BrowserTab) -> Map<Text, Text?> {
 }
 
 // A crash takes the browser's texts back to how they stood at some earlier time.
-fn crash_and_open(tab: BrowserTab, on_disk: Map<Text, Text?>, address: Str) -> BrowserTab {
+fn crash_and_open(
+  tab: BrowserTab,
+  on_disk: Map<Text, Text?>,
+  address: Str,
+  is_full: Bool = false,
+) -> BrowserTab {
   wait(5s)
   tab.close()
   next = open_blank_tab()
   for key in next.stored_keys(:local) { next.store(:local, key, none) }
   for key, text in on_disk { next.store(:local, key, text) }
+  next.set_storage_full(is_full)
   next.visit(address)
   wait(1s)
   next
@@ -102,4 +108,20 @@ test "with no crash, a move in a tab that's running an earlier release is never 
   tab.reload()
   wait(1s)
   expect work_shown(tab) == ["L in line 1, columns 1–2"]
+}
+
+test "work that a crash took returns while storage is full, and is saved once there's room" {
+  set_time_limit(120s)
+  var tab = open_tab("/")
+  type_in(tab, "l")
+  on_disk = texts_stored(tab)
+  type_in(tab, "ob")
+  tab = crash_and_open(tab, on_disk, "/?edition=morning&story=2", is_full: true)
+  tab.click("Earlier story")
+  expect set_count(tab) == 3
+  tab.click("Later story")
+  tab.set_storage_full(false)
+  type_in(tab, "3")
+  tab.visit("/?edition=morning&story=1")
+  expect set_count(tab) == 3
 }

@@ -1,6 +1,7 @@
 // Keeps a list in the browser that has an entry for each story, and that every tab may change.
 import json { Json }
 import storage
+import ./backup
 import ./news/story { StoryId }
 
 pub trait Filed {
@@ -38,6 +39,36 @@ pub helper list<T: Filed + Json + Copy + Equal + Owned>(
 
   pub live value = if slot.has_failed { with_changes(@stored, @unsaved) } else { slot.value }
 
+  // The changes that were made before the backup had been checked, in order.
+  var early: List<Change<T>>? = some([])
+  var needs_backup = false
+
+  task keep_backup {
+    match await backup.check(key) {
+      :lost(text) => if json.try_decode<List<T>>(text) is some(entries) { restore(entries) }
+      :intact => @needs_backup = true
+      :unknown => {}
+    }
+
+    @early = none
+    loop {
+      await until @needs_backup
+      @needs_backup = false
+      await backup.write(key)
+    }
+  }
+
+  // An early change gives way to the work on its story that the crash had hidden.
+  fn restore(take entries: List<T>) {
+    for change in @early else [] {
+      if change.is_current(entries) { entries = with_changes(entries, [change]) }
+    }
+
+    slot.set(entries)
+    note_outcome(entries)
+    on.outside_change()
+  }
+
   pub fn read_again() {
     if not slot.has_failed { return slot.read_again() }
     newest = read()
@@ -50,6 +81,10 @@ pub helper list<T: Filed + Json + Copy + Equal + Owned>(
 
   // `file` puts the entry in the list, and may drop others.
   pub fn save(entry: T, file: pure fn(edit List<T>)) {
+    if edit @early is some(changes) {
+      changes.push(Change { entry, over: entry_for(@value, entry.story()) })
+    }
+
     if slot.has_failed {
       // An earlier change gives way to work that another tab has saved on its story since.
       newest = read()
@@ -61,10 +96,21 @@ pub helper list<T: Filed + Json + Copy + Equal + Owned>(
       slot.change(file)
     }
 
-    if not slot.has_failed { return @unsaved.clear() }
+    note_outcome([entry])
+  }
+
+  fn note_outcome(entries: [T]) {
+    if not slot.has_failed {
+      @unsaved.clear()
+      @needs_backup = true
+      return
+    }
+
     @stored = read()
-    @unsaved.retain(change => change.entry.story() != entry.story())
-    @unsaved.push(Change { entry, over: entry_for(@stored, entry.story()) })
+    for entry in entries {
+      @unsaved.retain(change => change.entry.story() != entry.story())
+      @unsaved.push(Change { entry, over: entry_for(@stored, entry.story()) })
+    }
   }
 
   pub fn save_again() {
