@@ -30,4 +30,30 @@ const shown = async () => [
 
 for (let tries = 0; tries < 100 && (await shown()).length < 7; tries++) await sleep(100);
 assert.deepEqual(await shown(), [...work, "LOBSTER SNUBS A COMET"]);
+
+// After a second crash, the player makes a move in another story before the backup has been read.
+await tab.visit("/?edition=morning&story=2");
+await sleep(7000);
+await tab.activate("Clear");
+await sleep(5000);
+await browser.kill();
+
+tab = await launch(profile).openTab();
+const holdFiles = () => {
+  const released = new Promise(resolve => { window.release = resolve });
+  for (const name of ["text", "arrayBuffer"]) {
+    const read = Blob.prototype[name];
+    Blob.prototype[name] = function () { return released.then(() => read.call(this)) };
+  }
+};
+
+await tab.send("Page.enable");
+await tab.send("Page.addScriptToEvaluateOnNewDocument", { source: `(${holdFiles})()` });
+await tab.visit("/?edition=morning&story=3");
+await tab.press("c");
+await tab.run(() => window.release());
+await sleep(3000);
+assert.deepEqual(await tab.labels(".set, .note"), ["C in line 1, columns 1–3"]);
+await tab.activate("Earlier story");
+assert.deepEqual(await tab.labels(".set, .note"), [work[5]]);
 process.exit();

@@ -4,7 +4,8 @@
 
 import browser
 
-pub type Finding = intact | lost(Text) | unknown
+// How a backup compares with the stored text.
+pub type Finding = same | behind | ahead(Text) | unknown
 
 fn backup_key(key: Str) -> Text { "backup/{key}" }
 
@@ -26,11 +27,12 @@ pub fn write(key: Str) {
 pub fn check(key: Str) -> Finding {
   file = match await Storage.get_file(backup_key(key)) {
     :found(file) => file
-    :missing => return :intact
+    :missing => return :behind
     :failed(_) => return :unknown
   }
 
   contents = await Files.read_text(file) else return :unknown
   (time, some(text)) = contents.cut('\n') else return :unknown
-  if (time.to_int() else return :unknown) > stored_time(key) { :lost(text) } else { :intact }
+  if (time.to_int() else return :unknown) > stored_time(key) { return :ahead(text) }
+  if Storage.get(:local, key) == text { :same } else { :behind }
 }

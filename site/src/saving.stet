@@ -34,7 +34,8 @@ pub helper list<T: Filed + Json + Copy + Equal + Owned>(
   // Once a save has failed, a slot neither hears other tabs nor changes what they've saved. So
   // until one succeeds, this reads storage itself, and lays its own changes over that.
   var unsaved = List<Change<T>>()
-  var stored = List<T>()
+  var stored_text: Text? = none
+  live stored = json.try_decode<List<T>>(@stored_text else "") else default
   live other_tabs = storage.watch(key, on.outside_change: if slot.has_failed { read_again() })
 
   pub live value = if slot.has_failed { with_changes(@stored, @unsaved) } else { slot.value }
@@ -45,9 +46,9 @@ pub helper list<T: Filed + Json + Copy + Equal + Owned>(
 
   task keep_backup {
     match await backup.check(key) {
-      :lost(text) => if json.try_decode<List<T>>(text) is some(entries) { restore(entries) }
-      :intact => @needs_backup = true
-      :unknown => {}
+      :ahead(text) => if json.try_decode<List<T>>(text) is some(entries) { restore(entries) }
+      :behind => @needs_backup = true
+      :same | :unknown => {}
     }
 
     @early = none
@@ -71,11 +72,11 @@ pub helper list<T: Filed + Json + Copy + Equal + Owned>(
 
   pub fn read_again() {
     if not slot.has_failed { return slot.read_again() }
-    newest = read()
+    read_storage()
+    newest = @stored
 
     // A move saves the notes too, unaltered. That's no reason to hide another tab's.
     @unsaved.retain(change => change.alters() or change.is_current(newest))
-    @stored = newest
     on.outside_change()
   }
 
@@ -86,8 +87,10 @@ pub helper list<T: Filed + Json + Copy + Equal + Owned>(
     }
 
     if slot.has_failed {
+      read_storage()
+      newest = @stored
+
       // An earlier change gives way to work that another tab has saved on its story since.
-      newest = read()
       @unsaved.retain(change => change.is_current(newest))
       var entries = with_changes(newest, @unsaved)
       file(edit entries)
@@ -106,7 +109,7 @@ pub helper list<T: Filed + Json + Copy + Equal + Owned>(
       return
     }
 
-    @stored = read()
+    read_storage()
     for entry in entries {
       @unsaved.retain(change => change.entry.story() != entry.story())
       @unsaved.push(Change { entry, over: entry_for(@stored, entry.story()) })
@@ -119,9 +122,7 @@ pub helper list<T: Filed + Json + Copy + Equal + Owned>(
     }
   }
 
-  fn read() -> List<T> {
-    json.try_decode<List<T>>(Storage.get(:local, key) else return default) else default
-  }
+  fn read_storage() { @stored_text = Storage.get(:local, key) }
 }
 
 fn entry_for<T: Filed + Copy + Owned>(entries: [T], id: StoryId) -> T? {
