@@ -45,6 +45,31 @@ async function checkEmptyFrame(tab, theme) {
   }
 }
 
+// Each state's class, on the first element that has it, has to make a difference that can be seen.
+// `.part.state` is compared with a plain part, and `.part` with nothing.
+async function checkShown(tab, theme, selectors) {
+  for (const selector of selectors) {
+    const [box] = await tab.boxes(selector);
+    assert(box, `there's no ${selector}`);
+    const shown = await photograph(tab, box);
+    await tab.run(selector => {
+      const element = document.querySelector(selector), state = selector.split(".")[2];
+      const attribute = state ? "class" : selector.includes("[") ? "aria-pressed" : "style";
+      const value = element.getAttribute(attribute);
+      window.putBack = () => attribute === "style" ? element.style.opacity = "" : element.setAttribute(attribute, value);
+      if (state) element.classList.remove(state);
+      else if (attribute === "style") element.style.opacity = 0;
+      else element.ariaPressed = "false";
+    }, selector);
+
+    const plain = await photograph(tab, box);
+    await tab.run(() => window.putBack());
+    const changed = shown.all.filter((pixel, at) => contrast(pixel, plain.all[at])).length;
+    if (changed < 20) unseen.push(`${selector} in the ${theme} theme`);
+  }
+}
+
+const unseen = [];
 await Promise.all(["light", "dark"].map(async theme => {
   const tab = await launch().openTab();
   const screen = { width: 1280, height: 800, deviceScaleFactor: 1, mobile: false };
@@ -54,6 +79,41 @@ await Promise.all(["light", "dark"].map(async theme => {
   await tab.send("Emulation.setEmulatedMedia", { features });
   await tab.visit("/");
   await checkEmptyFrame(tab, theme);
+  const check = (...selectors) => checkShown(tab, theme, selectors);
+
+  await tab.activate("Hint");
+  await check(".outline", ".loose.hinted");
+  await tab.press([..."lobs", "ArrowDown", "a", "ArrowRight"]);
+  await check(".cursor");
+  await tab.press(["ArrowLeft"]);
+  await check(".set", ".set.stray", ".probe.broken", ".mark.found");
+  assert.match((await tab.labels(".broken .ticket")).join(), /^Column 11 /);
+  await tab.activate("Hint");
+  assert.deepEqual(await tab.labels(".set.hinted"), ["A in line 2, columns 10–12"]);
+  await check(".set.hinted");
+  await tab.activate("Lift it");
+
+  await tab.press([".", "ArrowDown", "e"]);
+  await check(".chosen", ".note", ".mark.noted", ".ghost[aria-pressed=true]");
+  await tab.press(["ArrowUp", "ArrowUp", ...Array(4).fill("ArrowLeft"), ..."o."]);
+  await check(".note.clash");
+  await tab.activate("Hint");
+  await check(".note.hinted");
+
+  await tab.activate("M in tray 3");
+  await check(".loose[aria-pressed=true]", ".line.target", ".mark.sought");
+  const [line] = await tab.boxes("#line-2");
+  await tab.send("Input.dispatchMouseEvent", { type: "mouseMoved", x: line.x + 300, y: line.y + 30 });
+  await check(".preview");
+  await tab.activate("L in line 1, columns 1–2");
+  await check(".set[aria-pressed=true]");
+
+  await tab.activate("Clear");
+  await tab.press("lobstersnubs1a1comet1");
+  assert.equal((await tab.boxes(".met")).length, 7);
+  await check(".probe.met");
 }));
+
+assert.deepEqual(unseen, []);
 
 process.exit();
