@@ -51,3 +51,17 @@
 }
 
 .probed { color: var(--brass); font-weight: 700 }
+
+/* A contrast theme removes backgrounds and shadows, so edges and its own colors stand in for them. */
+@media (forced-colors: active) {
+  .chase { outline: 2px solid CanvasText; outline-offset: -2px }
+  .line { outline: 1px solid CanvasText }
+  .line.target { outline: 3px solid Highlight }
+  .line::before { content: ""; position: absolute; inset: 0; background: linear-gradient(90deg, GrayText 1px, #0000 0) 0 0 / var(--unit) 100%; forced-color-adjust: none }
+  .cursor { width: 5px; margin-left: -2px; outline: 1px solid Canvas; background: CanvasText; animation: none }
+  .set.stray { --edge: dashed CanvasText; --mount: Canvas }
+  .set.hinted { --edge: solid Highlight; --mount: Canvas }
+  .set[aria-pressed="true"], .preview { --edge: double CanvasText; --mount: Canvas }
+  .outline { --edge: dotted Highlight; --mount: Canvas }
+  .outline, .preview { opacity: 1 }
+}

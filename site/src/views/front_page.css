@@ -82,6 +82,11 @@ aside b { display: block; letter-spacing: 0.1em; text-transform: uppercase }
   .report { grid-area: 1 / 1 / 2 / 3; padding: 0; border: 0; text-align: left }
 }
 
+/* The picture is ink, which a dark contrast theme's page would swallow. */
+@media (forced-colors: active) {
+  .engraving { background: var(--paper); forced-color-adjust: none }
+}
+
 @media print {
   .printout { max-height: none }
   .printout::backdrop { background: white }

@@ -21,3 +21,14 @@
 .metal text { fill: #fffd; font: 700 19px var(--font-sans); text-anchor: middle }
 .shine { color: #fff9 }
 .inked { display: block; width: 100%; height: auto }
+
+/* In a contrast theme the tints are too close to tell apart, so a holder may also give its piece
+   an --edge, and a --mount to set that off from the metal. */
+@media (forced-colors: active) {
+  .metal, .metal.space {
+    --edge-width: clamp(2.5px, var(--unit) * 0.18, 6px);
+    outline: var(--edge-width) var(--edge, none);
+    outline-offset: calc(0px - var(--edge-width));
+    box-shadow: inset 0 0 0 calc(var(--edge-width) * 1.5) var(--mount, transparent);
+  }
+}

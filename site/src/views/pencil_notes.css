@@ -38,6 +38,15 @@
 .face { position: relative; display: block; height: var(--pitch) }
 .blank::before { content: ""; position: absolute; inset: 40% calc(50% - 0.35em) 22%; border: 0.13em solid; border-top: 0 }
 
+@media (forced-colors: active) {
+  .note, .chosen { forced-color-adjust: none }
+  .chosen { outline: 3px solid Highlight; background: none }
+  .note { background: Canvas; box-shadow: inset 0 0 0 1px CanvasText; color: CanvasText }
+  .clash { outline-color: CanvasText; box-shadow: none }
+  .clash::after { background: CanvasText; color: Canvas }
+  .hinted { background: linear-gradient(Highlight 0 0) Canvas; box-shadow: 0 0 0 3px Highlight; color: HighlightText }
+}
+
 @media print {
   .note, .chosen { display: none }
 }

@@ -62,3 +62,16 @@
 @media screen {
   .mark.noted::after { content: ""; position: absolute; inset: auto 6% 0; border-top: max(2px, 0.14em) solid #5b34d6 }
 }
+
+/* A satisfied ticket is filled in, and a wrong one has a broken edge. */
+@media (forced-colors: active) {
+  .probe { forced-color-adjust: none }
+  .probe, .probe.met, .probe.broken { --wire: CanvasText; --stock: Canvas; --ink: CanvasText }
+  .probe.met { --stock: CanvasText; --ink: Canvas }
+  .probe::after, .probe.met::after { left: calc(50% - 1.5px); width: 3px; opacity: 1; background: LinkText; box-shadow: 0 0 0 1px Canvas }
+  .ticket { clip-path: none; outline: 1px solid CanvasText; outline-offset: -1px }
+  .broken .ticket { outline: 3px dashed CanvasText; outline-offset: -2px }
+  .mark.found { color: inherit }
+  .mark.found::after, .mark.noted::after { border-top: 2px solid }
+  .mark.sought { background: Highlight; color: HighlightText }
+}

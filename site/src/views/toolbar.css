@@ -19,3 +19,7 @@ button { min-height: 2.6rem }
   .hint { min-width: 5.5rem }
   .hint :global(svg), .primary :global(svg) { display: none }
 }
+
+@media (forced-colors: active) {
+  .toolbar [aria-pressed="true"] { background: Highlight; color: HighlightText; forced-color-adjust: none }
+}

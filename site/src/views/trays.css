@@ -32,3 +32,9 @@
   .tray :global(.metal text) { font-size: 27px }
   .loose, .gone { display: grid; justify-content: center; min-width: 20px }
 }
+
+@media (forced-colors: active) {
+  .tray { outline: 1px solid CanvasText }
+  .loose.hinted { --edge: solid Highlight; --mount: Canvas }
+  .loose[aria-pressed="true"] { --edge: double CanvasText; --mount: Canvas }
+}
