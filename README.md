@@ -2,7 +2,7 @@
 
 Someone has dropped the headline. Put its metal letters back in the frame, going only by their widths and by probes that name what they cross, and then print the front page.
 
-- **Set a piece** by dragging it from its tray, or by choosing it and then its place. You can also type it, with 1 to 4 for the spaces.
+- **Set a piece** by dragging it from its tray, or by choosing it and then its place. You can also type it, with 1 to 4 for the spaces. With a piece in hand or the pencil on, a tap in the frame does just what a click at that point does.
 - **Watch the tickets.** Each names what its probe crosses, in alphabetical order. It crosses letters off as you set them, and turns red at one that doesn't belong.
 - **Pencil in notes** when you know which line gives a ticket its letter, but not where the piece stands. See Notes, below.
 - **Hint** points out a wrong piece, or else a wrong note, or else explains a piece that's forced. **Print** prints whatever fills the frame, even a misprint, which names the columns of the probes that disagree.
@@ -12,13 +12,16 @@ Someone has dropped the headline. Put its metal letters back in the frame, going
 - **Copy my work** gives a link with your pieces and notes in it, to carry on in another browser or to show a friend. See Links with work, below.
 - **Go to any story** of the edition by typing over its number in the header, and pressing Enter. Escape or leaving the field cancels, and keys pressed there never reach the frame. Enter and Escape hand the keys back to the frame.
 - **Each edition remembers your place,** which is its story that you last opened or worked on, however you got there.
-- Two tabs on one story show the same pieces and notes. A change in one empties the other's Undo.
-- On a 390 by 800 phone, every edition's tickets, frame, trays, sentence and buttons show without scrolling.
+- Two tabs on one story show the same pieces and notes. A change in one empties the other's Undo, unless you chose Carry on in that other.
+- On a 390 by 800 phone, every edition's tickets, frame, trays, sentence and buttons show without scrolling. No other screen is promised not to scroll.
+- In a light or a dark contrast theme, the frame, the probes, the cursor and the notes take the theme's colors. A satisfied ticket is filled in, a wrong one has a broken edge, and a piece that's hinted at, held or stray has a border.
+- While an edition's name has the focus, Left and Right change edition.
 
 It's written in Stet, whose pages are experimental. It has only been tried in Chromium.
 
     stet run --watch    # serves the page
     stet test           # runs the tests
+    stet test --scripts # also runs those in test/, which need Node and Chromium
     stet prove          # proves the claims
     stet release        # writes the site to site/dist
 
@@ -39,10 +42,18 @@ A note belongs to a crossing, where a probe passes through a line. It lists face
 ## Links with work
 
 - **Copying.** Copy my work copies a link to the open story, with its pieces where they're set, right or wrong, and all its notes, even hidden ones. If the browser won't copy, the page shows the link. The button is disabled while there's no piece set and no note. Copying changes nothing, and later moves don't alter a link. Past the page's own address, a link has at most 400 characters. "Copy puzzle link" on the front page gives only the puzzle.
-- **Following.** The link opens its story as this browser has it, and asks whether to carry on from the link's work. It always asks, since opening a story never changes it (rule 9), unless you already have just that work. If you have other work on the story, it says how much would be replaced.
+- **Following.** The link opens its story as this browser has it, and asks whether to carry on from the link's work. It always asks, since opening a story never changes it (rule 9), unless you already have just that work. It may ask about work that differs only in which of two identical pieces was used. If you have other work on the story, it says how much would be replaced.
 - **Carrying on** puts the link's pieces and notes in place of yours, as one step that Undo takes back. They're then kept and shared between tabs like any others. None of the sender's Undo steps come with them, and nothing is printed.
-- **Declining,** by its button or Escape, changes nothing. The work is dropped from the address as the story opens, so a reload or Back never brings it again, even if you hadn't answered. Follow the link again for that.
-- **A damaged link,** whose work is cut short, altered or another story's, opens its story with none of that work, and says "The work in that link is damaged." Your own work stays. If a link names no story, its work is ignored.
+- **Replaced work is kept only by Undo,** in the tab where you chose Carry on, until you reload or leave the story. Until then that tab's Undo forgets nothing, where it would otherwise keep 1,000 steps. Another tab's change to the story is a step there too, which Undo takes back and Redo returns. Like a change of your own, it ends what could be redone.
+- **Declining,** by its button or Escape, changes nothing. The work is dropped from the address as the story opens, so a reload never brings it again, even if you hadn't answered. Follow the link again for that. Back may show an unanswered question again.
+- **A damaged link,** whose work is cut short, altered or another story's, opens its story with none of that work, and says "The work in that link is damaged." Your own work stays. A stray last character, such as a full stop, damages a link too. If a link names no story, its work is ignored.
+
+## Saving
+
+- **When a save fails,** the page says so, and goes on showing your work. Once there's room, however it was made, your next change in that tab saves all the pieces and notes that it shows, and its other unsaved work and back issues.
+- **Other tabs' work is kept** by that save, on every other story. If you couldn't save a story's pieces or notes, and another tab has saved its own since, yours still show. They replace that tab's if your next change is on that story, and are given up if it's on another.
+- **After a crash of the browser,** saved pieces, notes and back issues that were five seconds old come back, a moment after the page opens. A move made in that moment is kept, unless the crash had hidden later work on the same story, which then takes its place. The page has chosen its story by then, so an address that names none may open one from a minute before the crash.
+- **Saved work that can't be read** is set aside without a word.
 
 ## Limits
 
@@ -59,12 +70,15 @@ A note belongs to a crossing, where a probe passes through a line. It lists face
 5. Swapping two identical pieces is the same answer.
 6. Every puzzle can be solved one forced piece at a time, and there's a right hint until it is.
 7. A story never changes, since links, drafts and back issues find it by its edition and number.
-8. The page never drops pieces or notes on a story that hasn't been printed, whatever is done in other stories or tabs.
+8. The page never drops pieces or notes on a story that hasn't been printed, whatever is done in other stories or tabs. If two tabs' work on one story differs because one couldn't save, Saving, above, says which is kept.
 9. The address always names the story that's showing, and opening a story never changes its pieces or notes.
 10. While the pieces are right and no note is wrong, no note clashes, and no hint calls one wrong.
 11. Writing notes never moves a piece, or changes a ticket's color, whether the story is solved, or what prints.
 12. A link brings exactly the pieces and notes that it was copied from.
 13. No link, however mangled, breaks the page, or gives a piece or a note that you couldn't have put there yourself.
+14. With a piece in hand or the pencil on, a tap and a click at the same point of the frame do the same thing.
+15. Until you reload or leave the story, Undo can bring back the work that Carry on replaced.
+16. All the work, back issues and places that an earlier release saved are still there.
 
 ## What's proved
 
@@ -89,7 +103,8 @@ The proofs are about the game's rules. That the page's keys, buttons and drawing
 A draft is your saved work on one story.
 
 - Saving a draft never drops the pieces or the notes of another story that hasn't been printed. It only drops a printed one of the same edition, once 50 of that edition's printed stories have been touched since. Finding which stories have been printed, and keeping them in the order that they were touched, are only tested.
-- A draft is only saved by a change to the frame or the notes, Undo or Redo. That opening a story or a link does none of those is only tested.
+- A new draft is only made by a change to the frame or the notes, Undo or Redo. That opening a story or a link does none of those is only tested, and so is putting drafts back after a crash.
+- Laying unsaved changes over what's stored adds each of them, and keeps what's stored for every other story. Which changes are laid over it, and when, is only tested.
 - Marking a story as your place makes it the latest, and leaves every other edition's place as it was. That opening, working and printing each mark it is only tested.
 
 **Tickets**
@@ -130,7 +145,7 @@ Rules 1 and 5 are kept by the type of a piece, which is only a face and a width 
 **Where the proofs stop**
 
 - They don't rule out an endless search, or a crash except where that's said.
-- They don't cover the browser's storage. It can be full or damaged, and two tabs that save in the same instant can lose a change.
+- They don't cover the browser's storage. It can be full or damaged, and two tabs that save in the same instant can lose a change. Nor do they cover its backup.
 - They suppose that the frame has the open puzzle's pieces, and that the notes have only offered faces. Restoring, noting, setting, lifting and clearing are proved to keep that true, but changing story isn't.
 - Four things are only tested, after each event of the page tests: the frame belongs to the open story, the frame and the notes match its draft, the address names it, and the pencil is never on with a piece in hand.
 
@@ -140,6 +155,10 @@ Rules 1 and 5 are kept by the type of a piece, which is only a face and a width 
 - That stories don't change. The tests record all of the first 25 of each edition, the answer to the last of each, the word lists, a draft and a back issue as they're saved, and a link with work.
 - The order of a tray, the cipher, and the wording of complaints, hints, headlines and articles.
 - That the page fits a 390 by 800 phone. The tests try a story of each edition, and the longest kind of hint, in Chromium's emulation. What screen readers hear is tested by its labels, and not with one.
+- That a tap does what a click does, at 135 drawn points, with emulated fingers of many sizes.
+- That Undo reaches replaced work, and that saving recovers from full storage, in random play in two tabs.
+- That work outlasts a crash, both by killing Chromium and by taking its storage back to drawn moments. A power cut hasn't been tried.
+- That the bench can be seen in contrast themes, by its pixels in Chromium's light and dark emulation.
 - All that's drawn, and the mouse, touch, keys, undo, saving, back issues, the clipboard, following links, places and the story number. The print styles are tested on a screen, and their PDF has only been checked by eye.
 
 ## The code
@@ -147,6 +166,10 @@ Rules 1 and 5 are kept by the type of a piece, which is only a face and a width 
 In site/src, rules/ has the puzzle, the frame, the notes and the deduction, and news/ makes stories. Neither has vars or views. The main claims about tickets and hints are in rules/play.stet, those about notes are in rules/notes.stet, clashes.stet and work.stet, those about links are in rules/shorthand.stet, and the longer proofs are in rules/proofs/. The page's state is at the top, and views/ draws it.
 
 Notes are saved apart from the pieces, under "notes", so that a tab that's still running an earlier release can't drop them.
+
+Drafts, notes, back issues and places are each a slot, which saving.stet writes even after a failure, and backup.stet copies to a file. They don't use Stet's `:unsent` area, which also outlasts a crash. Moving there would need a second copy of them in the same 5 MB, and would hide the work of a tab that's still running an earlier release.
+
+The scripts in test/ drive Chromium themselves, for what a page test can't do: size a finger, force colors, and kill the browser.
 
 A link's work follows `&work=`. It has a letter or a digit for each piece and each crossing, and then a CRC-32 of those and the story's name. That catches accidents, and anyone can forge one. Links that have been sent depend on this format, so a new one needs a new name in the address.
 

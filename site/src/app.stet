@@ -16,8 +16,9 @@ import ./views/toolbar { Toolbar }
 
 with Copier = BrowserCopier {}
 
-// Only a move or a note writes the drafts. A browser has no lock on its storage, so anything that a
-// tab did by itself, as it opened or woke, could save over the player's latest move in another.
+// Only a move or a note files a draft. A browser has no lock on its storage, so anything that a tab
+// did by itself, as it opened or woke, could save over the player's latest move in another. Putting
+// back what a crash took is the one write that this doesn't cover.
 claim never uses drafts.file except [game.change, game.undo_step, game.redo_step]
 
 view Page() {
