@@ -19,11 +19,11 @@ Someone has dropped the headline. Put its metal letters back in the frame, going
 
 It's written in Stet, whose pages are experimental. It has only been tried in Chromium.
 
-    stet run --watch    # serves the page
-    stet test           # runs the tests
-    stet test --scripts # also runs those in test/, which need Node and Chromium
-    stet prove          # proves the claims
-    stet release        # writes the site to site/dist
+    stet run --watch       # serves the page
+    stet test              # runs the tests
+    stet test --scripts    # also runs those in test/, which need Node and Chromium
+    stet prove             # proves the claims
+    stet release           # writes the site to site/dist
 
 ## Notes
 
@@ -60,6 +60,7 @@ A note belongs to a crossing, where a probe passes through a line. It lists face
 - **A headline may come twice,** since stories never change. Morning Nos. 68 and 85 have the same words.
 - **A hint that falls back on the solver,** as described under Hints, is worded like any other, though its reason may take more thought.
 - **The browser's storage holds about 5 MB,** which is some 3,000 full frames, or fewer with notes. Past that the page says that it can't save, and drops no unprinted work to make room. Near it, a move takes about 0.2 s.
+- **Outlasting a crash takes a backup** in the browser's files (IndexedDB). If the browser refuses that, or has no room, work is saved without one, and the page doesn't say so.
 
 ## The rules
 
