@@ -39,19 +39,10 @@ await sleep(5000);
 await browser.kill();
 
 tab = await launch(profile).openTab();
-const holdFiles = () => {
-  const released = new Promise(resolve => { window.release = resolve });
-  for (const name of ["text", "arrayBuffer"]) {
-    const read = Blob.prototype[name];
-    Blob.prototype[name] = function () { return released.then(() => read.call(this)) };
-  }
-};
-
-await tab.send("Page.enable");
-await tab.send("Page.addScriptToEvaluateOnNewDocument", { source: `(${holdFiles})()` });
+await tab.holdFiles();
 await tab.visit("/?edition=morning&story=3");
 await tab.press("c");
-await tab.run(() => window.release());
+await tab.releaseFiles();
 await sleep(3000);
 assert.deepEqual(await tab.labels(".set, .note"), ["C in line 1, columns 1–3"]);
 await tab.activate("Earlier story");

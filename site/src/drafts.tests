@@ -1,4 +1,4 @@
-import test_tabs { BrowserTab, css, open_blank_tab, open_tab }
+import test_tabs { BrowserTab, css, open_blank_tab, open_tab, wait }
 import ./archive { Clipping }
 import ./news/story { StoryNumber }
 import ./player {
@@ -53,6 +53,20 @@ test "saved moves that don't fit are left out" with test_tabs {
   tab.store(:local, "drafts", json.encode(drafts))
   tab.reload()
   expect set_count(tab) == 1 and tab.is_visible("L in line 1, columns 1–2")
+}
+
+test "pieces that can't be read are set aside without a word, and the notes stay" with test_tabs {
+  earlier = open_tab("/")
+  type_in(earlier, "lob")
+  note(earlier, 2, 8, "u")
+  earlier.close()
+  tab = open_blank_tab()
+  text = tab.stored(:local, "drafts") else panic("the pieces weren't saved")
+  tab.store(:local, "drafts", text[..text.size - 3])
+  tab.visit("/?edition=morning&story=1")
+  wait(1s)
+  expect set_count(tab) == 0 and notes_shown(tab) == ["Note in line 2, column 8: U"]
+  expect tab.texts(css("[role=alert], .toast")).all(shown => shown.is_empty())
 }
 
 test "the game can be played when nothing can be saved" with test_tabs {

@@ -1,5 +1,5 @@
 import test_tabs { css, open_tab }
-import ./player { click_column, coach, set_count, solve_first_story, type_in }
+import ./player { choose_edition, click_column, coach, set_count, solve_first_story, type_in }
 
 with test_tabs
 
@@ -80,4 +80,13 @@ test "typing over a line leaves what was just typed, though a letter comes twice
   tab.press("up")
   type_in(tab, "snubs1a")
   expect set_count(tab) == 7 and tab.is_visible("S in line 2, columns 1–2")
+}
+
+test "Right changes edition while an edition's name has the focus, and leaves the cursor alone" {
+  tab = open_tab("/")
+  choose_edition(tab, "Late Final")
+  tab.press("right")
+  expect tab.address() == "/?edition=cipher&story=1" and tab.count(css(".cursor")) == 0
+  expect coach(tab)
+    == "This story came in code, so only the probes and the widths can help. The press will decode it."
 }

@@ -78,6 +78,25 @@ class Tab {
     return result.value;
   }
 
+  // Calls a function in each page that's opened from now on, before the page's own code.
+  async runFirst(code) {
+    await this.send("Page.enable");
+    await this.send("Page.addScriptToEvaluateOnNewDocument", { source: `(${code})()` });
+  }
+
+  // The next page can't read its backups until `releaseFiles`.
+  holdFiles() {
+    return this.runFirst(() => {
+      const released = new Promise(resolve => { window.release = resolve });
+      for (const name of ["text", "arrayBuffer"]) {
+        const read = Blob.prototype[name];
+        Blob.prototype[name] = function () { return released.then(() => read.call(this)) };
+      }
+    });
+  }
+
+  releaseFiles() { return this.run(() => window.release()) }
+
   async visit(address) {
     await this.send("Page.navigate", { url: `http://127.0.0.1:${server.address().port}${address}` });
     while (!await this.run(() => document.querySelector("#chase") !== null)) await sleep(10);
