@@ -1,8 +1,9 @@
 // The headlines that the player has printed, which are kept in the browser.
 import json { Json }
 import storage
+import ./filed { Filed }
 import ./news/story { StoryId }
-import ./saving { Filed }
+import ./saving
 
 pub data Clipping { key id: StoryId, headline: Text }
 Clipping is Json
@@ -16,12 +17,12 @@ const key = "clippings"
 
 live slot = storage.slot(key, List<Clipping>())
 live saved = saving.list(@slot, key, [])
-pub live newest_first = @saved.value.reversed()
-pub live printed = Set.of(@saved.value.map(clipping => clipping.id))
+pub live newest_first = @saved.entries.reversed()
+pub live printed = Set.of(@saved.entries.map(clipping => clipping.id))
 
 pub fn read_again() { @saved.read_again() }
 
-pub fn save_again() { @saved.save_again() }
+pub fn save_backlog() { @saved.save_backlog() }
 
 pub fn add(clipping: Clipping) {
   @saved.save(clipping, clippings => {

@@ -2,11 +2,12 @@
 import json { Json }
 import storage
 import ./archive
+import ./filed { Filed }
 import ./game
 import ./news/story { StoryId }
 import ./rules/frame { Move }
 import ./rules/notes { Note }
-import ./saving { Filed }
+import ./saving
 
 const printed_per_edition = 50
 const pieces_key = "drafts"
@@ -35,7 +36,7 @@ live saved = saving.list(@pieces_slot, pieces_key, [], on.outside_change: hear_o
 // any notes that were in it.
 live notes_slot = storage.slot(notes_key, List<NoteDraft>(), on.outside_change: hear_other_tab())
 live saved_notes = saving.list(@notes_slot, notes_key, [], on.outside_change: hear_other_tab())
-pub live stories = @saved.value.map(draft => draft.id)
+pub live stories = @saved.entries.map(draft => draft.id)
 
 var is_saving = false
 
@@ -51,11 +52,11 @@ pub fn read_again() {
 }
 
 pub fn moves_in(id: StoryId) -> List<Move> {
-  @saved.value.first_where(draft => draft.id == id)?.moves else []
+  @saved.entries.first_where(draft => draft.id == id)?.moves else []
 }
 
 pub fn notes_in(id: StoryId) -> List<Note> {
-  @saved_notes.value.first_where(draft => draft.id == id)?.notes else []
+  @saved_notes.entries.first_where(draft => draft.id == id)?.notes else []
 }
 
 // The trail has stories in the order that they were last touched.

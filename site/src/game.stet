@@ -98,5 +98,7 @@ fn keep_change() {
   @revision += 1
   places.mark(@id)
   drafts.save(@id, @frame.moves(), @notes.list(), places.trail)
-  archive.save_again()
+
+  // A back issue is only saved as it's printed. If storage was full then, each change tries again.
+  archive.save_backlog()
 }

@@ -10,7 +10,7 @@ const key = "places"
 // The story that was touched last is at the end. Earlier releases kept the drafts in that order.
 live slot = storage.slot(key, drafts.stories)
 live saved = saving.list(@slot, key, drafts.stories)
-pub live trail = @saved.value
+pub live trail = @saved.entries
 
 pub fn read_again() { @saved.read_again() }
 
