@@ -1,8 +1,8 @@
 import widgets/tabs
 import widgets/toasts
 import widgets/tooltips
+import ./drafts
 import ./game
-import ./drafts  // This comes after game, so that game starts last in their cycle.
 import ./handover
 import ./keys
 import ./links { BrowserCopier, Copier }

@@ -16,11 +16,7 @@ fn Unsaved.alters(self) -> Bool {
 // Another tab has saved its own work on the story since.
 fn Unsaved.is_overtaken(self, stored: [T]) -> Bool { @over != entry_for(stored, @entry.story()) }
 
-pub helper of_list<T: Filed + Json + Copy + Equal + Owned>(
-  key: Str,
-  default: List<T>,
-  on.outside_change,
-) {
+pub helper of_list<T: Filed + Json + Copy + Equal + Owned>(key: Str, default: List<T>) {
   // It's open from a save that fails until one that succeeds, even if it has no entries left.
   pub var is_open = false
   var unsaved = List<Unsaved<T>>()
@@ -49,7 +45,6 @@ pub helper of_list<T: Filed + Json + Copy + Equal + Owned>(
 
     // A move saves the notes too, unaltered. That's no reason to hide another tab's.
     @unsaved.retain(it => it.alters() or not it.is_overtaken(newest))
-    on.outside_change()
   }
 
   // The list for the next save to start from, in which overtaken entries have given way.

@@ -43,6 +43,9 @@ fn read_again() {
   archive.read_again()
   drafts.read_again()
   places.read_again()
+
+  // The game would catch up after this event, but a link's work is compared with it before then.
+  game.catch_up()
 }
 
 pub fn open(id: StoryId) {

@@ -3,7 +3,6 @@ import json { Json }
 import storage
 import ./archive
 import ./filed { Filed }
-import ./game
 import ./news/story { StoryId }
 import ./rules/frame { Move }
 import ./rules/notes { Note }
@@ -29,22 +28,14 @@ NoteDraft is Filed {
   fn is_blank(self) -> Bool { @notes.is_empty() }
 }
 
-live pieces_slot = storage.slot(pieces_key, List<Draft>(), on.outside_change: hear_other_tab())
-live saved = saving.list(@pieces_slot, pieces_key, [], on.outside_change: hear_other_tab())
+live pieces_slot = storage.slot(pieces_key, List<Draft>())
+live saved = saving.list(@pieces_slot, pieces_key, [])
 
 // A tab that's still running an earlier release writes "drafts" anew at each move, and would drop
 // any notes that were in it.
-live notes_slot = storage.slot(notes_key, List<NoteDraft>(), on.outside_change: hear_other_tab())
-live saved_notes = saving.list(@notes_slot, notes_key, [], on.outside_change: hear_other_tab())
+live notes_slot = storage.slot(notes_key, List<NoteDraft>())
+live saved_notes = saving.list(@notes_slot, notes_key, [])
 pub live stories = @saved.entries.map(draft => draft.id)
-
-var is_saving = false
-
-// Saving may come upon another tab's work while only one slot has this tab's change. Catching up
-// then would take the other half of that change off the bench.
-fn hear_other_tab() {
-  if not @is_saving { game.catch_up() }
-}
 
 pub fn read_again() {
   @saved.read_again()
@@ -63,10 +54,8 @@ pub fn notes_in(id: StoryId) -> List<Note> {
 pub fn save(id: StoryId, moves: List<Move>, notes: List<Note>, trail: List<StoryId>) {
   (draft, note_draft) = (Draft { id, moves }, NoteDraft { id, notes })
   printed = archive.printed
-  @is_saving = true
   @saved.save(draft, drafts => file(edit drafts, draft, printed, trail))
   @saved_notes.save(note_draft, drafts => file(edit drafts, note_draft, printed, trail))
-  @is_saving = false
 }
 
 fn file<T: Filed + Copy + Equal + Owned>(

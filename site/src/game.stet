@@ -14,7 +14,13 @@ import ./rules/work { Work }
 pub var id = links.story_in_address() else places.latest()
 pub live story = write_story(@id)
 pub live puzzle = @story.puzzle
-pub var work = saved_work()
+
+live saved_work = Work {
+  frame: Frame.restored(@puzzle.lines, @puzzle.width, drafts.moves_in(@id)),
+  notes: Notes.restored(@puzzle, drafts.notes_in(@id)),
+}
+
+pub var work = @saved_work
 pub live frame = @work.frame
 pub live notes = @work.notes
 pub var history = undo.History<Work>.new()
@@ -33,31 +39,36 @@ pub live shown_notes = clashes.shown_notes(@puzzle, @frame, @notes)
 tested claim play.belong_together(@puzzle, @frame)
 
 // A change saves the whole of the work, so work that lagged behind its draft would erase some.
-tested claim @work == saved_work()
+tested claim @work == @saved_work
 
 pub fn open(next: StoryId) {
   @id = next
-  @work = saved_work()
+  @work = @saved_work
   @history = undo.History<Work>.new()
   @has_carried_on = false
   @revision += 1
 }
 
-// Takes up what another tab has done to this story. Undo starts afresh, or it would erase that.
-// After Carry on it's a step instead, which Redo can return.
-pub fn catch_up() {
-  saved = saved_work()
-  if saved == @work { return }
-  if @has_carried_on { @history.record(@work) } else { @history.clear() }
-  @work = saved
-  @revision += 1
+// Another tab may change this story's draft, and so may putting back what a crash took.
+task follow_draft {
+  restart on @saved_work
+
+  catch_up()
 }
 
-fn saved_work() -> Work {
-  Work {
-    frame: Frame.restored(@puzzle.lines, @puzzle.width, drafts.moves_in(@id)),
-    notes: Notes.restored(@puzzle, drafts.notes_in(@id)),
-  }
+// Pieces and notes are saved apart, so a change to each is taken in by itself.
+pub fn catch_up() {
+  take_in(Work { frame: @saved_work.frame, notes: @notes })
+  take_in(@saved_work)
+}
+
+// Undo starts afresh, or it would erase work that was done elsewhere. After Carry on that work is a
+// step instead, which Redo can return.
+fn take_in(newer: Work) {
+  if newer == @work { return }
+  if @has_carried_on { @history.record(@work) } else { @history.clear() }
+  @work = newer
+  @revision += 1
 }
 
 pub fn set(move: Move) { change(it => it.frame.set(move)) }

@@ -11,9 +11,8 @@ pub helper list<T: Filed + Json + Copy + Equal + Owned>(
   slot: storage.slot<List<T>>,
   key: Str,
   default: List<T>,
-  on.outside_change,
 ) {
-  live backlog = backlog.of_list(key, default, on.outside_change: on.outside_change())
+  live backlog = backlog.of_list(key, default)
   live backup = backup.of_list<T>(key, on.recover: restore(value))
 
   pub live entries = if @backlog.is_open { @backlog.entries } else { slot.value }
@@ -46,7 +45,6 @@ pub helper list<T: Filed + Json + Copy + Equal + Owned>(
   fn restore(recovered: List<T>) {
     slot.set(recovered)
     after_writing(recovered)
-    on.outside_change()
   }
 
   fn after_writing(changed: [T]) {
