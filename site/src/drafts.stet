@@ -1,24 +1,28 @@
 // The player's work on each story, which is kept in the browser.
+//
+// Pieces and notes are stored apart. A tab that's still running an earlier release writes "drafts"
+// anew at each move, and would drop any notes that were in it.
 import json { Json }
 import storage
 import ./archive
 import ./filed { Filed }
 import ./news/story { StoryId }
-import ./rules/frame { Move }
-import ./rules/notes { Note }
+import ./rules/frame { Frame, Move }
+import ./rules/notes { Note, Notes }
+import ./rules/puzzle { Puzzle }
+import ./rules/work { Work }
 import ./saving
 
 const printed_per_edition = 50
 const pieces_key = "drafts"
 const notes_key = "notes"
 
-data Draft { id: StoryId, moves: List<Move> }
+data PieceDraft { id: StoryId, moves: List<Move> }
 data NoteDraft { id: StoryId, notes: List<Note> }
-Draft is Json
+PieceDraft is Json
 NoteDraft is Json
 
-// Pieces and notes are kept and dropped by the same rule.
-Draft is Filed {
+PieceDraft is Filed {
   fn story(self) -> StoryId { @id }
   fn is_blank(self) -> Bool { @moves.is_empty() }
 }
@@ -28,34 +32,46 @@ NoteDraft is Filed {
   fn is_blank(self) -> Bool { @notes.is_empty() }
 }
 
-live pieces_slot = storage.slot(pieces_key, List<Draft>())
-live saved = saving.list(@pieces_slot, pieces_key, [])
-
-// A tab that's still running an earlier release writes "drafts" anew at each move, and would drop
-// any notes that were in it.
+// `stet check` only guards a slot whose type and key are written out, so a shelf can't make its
+// own.
+live pieces_slot = storage.slot(pieces_key, List<PieceDraft>())
 live notes_slot = storage.slot(notes_key, List<NoteDraft>())
-live saved_notes = saving.list(@notes_slot, notes_key, [])
-pub live stories = @saved.entries.map(draft => draft.id)
+live piece_drafts = shelf(@pieces_slot, pieces_key)
+live note_drafts = shelf(@notes_slot, notes_key)
 
-pub fn read_again() {
-  @saved.read_again()
-  @saved_notes.read_again()
-}
+pub live stories_in_piece_drafts = @piece_drafts.stories
 
-pub fn moves_in(id: StoryId) -> List<Move> {
-  @saved.entries.first_where(draft => draft.id == id)?.moves else []
-}
-
-pub fn notes_in(id: StoryId) -> List<Note> {
-  @saved_notes.entries.first_where(draft => draft.id == id)?.notes else []
+pub fn work_on(id: StoryId, puzzle: Puzzle) -> Work {
+  Work {
+    frame: Frame.restored(puzzle.lines, puzzle.width, @piece_drafts.find(id)?.moves else []),
+    notes: Notes.restored(puzzle, @note_drafts.find(id)?.notes else []),
+  }
 }
 
 // The trail has stories in the order that they were last touched.
-pub fn save(id: StoryId, moves: List<Move>, notes: List<Note>, trail: List<StoryId>) {
-  (draft, note_draft) = (Draft { id, moves }, NoteDraft { id, notes })
-  printed = archive.printed
-  @saved.save(draft, drafts => file(edit drafts, draft, printed, trail))
-  @saved_notes.save(note_draft, drafts => file(edit drafts, note_draft, printed, trail))
+pub fn save(id: StoryId, work: Work, trail: List<StoryId>) {
+  @piece_drafts.save(PieceDraft { id, moves: work.frame.moves() }, trail)
+  @note_drafts.save(NoteDraft { id, notes: work.notes.list() }, trail)
+}
+
+pub fn read_again() {
+  @piece_drafts.read_again()
+  @note_drafts.read_again()
+}
+
+// The drafts of one kind. Both kinds are kept and dropped by the same rule.
+helper shelf<T: Filed + Json + Copy + Equal + Owned>(slot: storage.slot<List<T>>, key: Str) {
+  live saved = saving.list(slot, key, [])
+  pub live stories = @saved.entries.map(draft => draft.story())
+
+  pub fn find(id: StoryId) -> T? { @saved.entries.first_where(draft => draft.story() == id) }
+
+  pub fn save(draft: T, trail: List<StoryId>) {
+    printed = archive.printed
+    @saved.save(draft, drafts => file(edit drafts, draft, printed, trail))
+  }
+
+  pub fn read_again() { @saved.read_again() }
 }
 
 fn file<T: Filed + Copy + Equal + Owned>(

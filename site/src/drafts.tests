@@ -13,9 +13,9 @@ const one_move: List<Move> = [Move { id: PieceId { row: 0, index: 0 }, start: 0 
 
 // The numbers of the drafts that are left, after a move in each of these stories in turn.
 fn left_after(trail: [StoryId], printed: Set<StoryId>) -> List<Int> {
-  var drafts = List<Draft>()
+  var drafts = List<PieceDraft>()
   for at, id in trail {
-    file(edit drafts, Draft { id, moves: one_move }, printed, trail[..at + 1])
+    file(edit drafts, PieceDraft { id, moves: one_move }, printed, trail[..at + 1])
   }
 
   drafts.map(draft => Int(draft.id.number))
@@ -49,7 +49,7 @@ test "saved moves that don't fit are left out" with test_tabs {
   moves = [(9, 0, 0), (0, 99, 0), (0, 0, 15), (0, 0, -1), (0, 2, 0)].map(
     ((row, index, start)) => Move { id: PieceId { row, index }, start }
   )
-  drafts: List<Draft> = [Draft { id: StoryId { edition: :morning, number: 1 }, moves }]
+  drafts: List<PieceDraft> = [PieceDraft { id: StoryId { edition: :morning, number: 1 }, moves }]
   tab.store(:local, "drafts", json.encode(drafts))
   tab.reload()
   expect set_count(tab) == 1 and tab.is_visible("L in line 1, columns 1–2")
@@ -153,8 +153,12 @@ test "work that couldn't be saved stays on the bench, whatever storage says" wit
 // Adds 50 printed drafts to what's saved, as another tab would.
 fn print_50_elsewhere(tab: BrowserTab, from: StoryNumber) {
   ids = List.filled_by(50, at => morning(from + at))
-  earlier = json.decode<List<Draft>>(tab.stored(:local, "drafts") else "[]")
-  tab.store(:local, "drafts", json.encode(earlier + ids.map(id => Draft { id, moves: one_move })))
+  earlier = json.decode<List<PieceDraft>>(tab.stored(:local, "drafts") else "[]")
+  tab.store(
+    :local,
+    "drafts",
+    json.encode(earlier + ids.map(id => PieceDraft { id, moves: one_move })),
+  )
   tab.store(:local, "clippings", json.encode(ids.map(id => Clipping { id, headline: "OLD NEWS" })))
   trail = json.decode<List<StoryId>>(tab.stored(:local, "places") else "[]")
   tab.store(:local, "places", json.encode(trail + ids))
@@ -270,7 +274,7 @@ test "a printed story's notes go when its pieces do, and not before" with test_t
 test "a move in a tab that's running an earlier release keeps the notes" with test_tabs {
   tab = open_tab("/")
   note(tab, 1, 7, "b")
-  tab.store(:local, "drafts", json.encode([Draft { id: morning(2), moves: one_move }][..]))
+  tab.store(:local, "drafts", json.encode([PieceDraft { id: morning(2), moves: one_move }][..]))
   tab.reload()
   expect notes_shown(tab) == ["Note in line 1, column 7: B"]
 }

@@ -6,8 +6,8 @@ import ./links
 import ./news/story { StoryId, write_story }
 import ./places
 import ./rules/clashes
-import ./rules/frame { Frame, Move, PieceId }
-import ./rules/notes { Crossing, Notes }
+import ./rules/frame { Move, PieceId }
+import ./rules/notes { Crossing }
 import ./rules/play
 import ./rules/work { Work }
 
@@ -15,11 +15,7 @@ pub var id = links.story_in_address() else places.latest()
 pub live story = write_story(@id)
 pub live puzzle = @story.puzzle
 
-live saved_work = Work {
-  frame: Frame.restored(@puzzle.lines, @puzzle.width, drafts.moves_in(@id)),
-  notes: Notes.restored(@puzzle, drafts.notes_in(@id)),
-}
-
+live saved_work = drafts.work_on(@id, @puzzle)
 pub var work = @saved_work
 pub live frame = @work.frame
 pub live notes = @work.notes
@@ -108,7 +104,7 @@ fn change(make_change: fn(edit Work)) {
 fn keep_change() {
   @revision += 1
   places.mark(@id)
-  drafts.save(@id, @frame.moves(), @notes.list(), places.trail)
+  drafts.save(@id, @work, places.trail)
 
   // A back issue is only saved as it's printed. If storage was full then, each change tries again.
   archive.save_backlog()

@@ -8,8 +8,8 @@ import ./saving
 const key = "places"
 
 // The story that was touched last is at the end. Earlier releases kept the drafts in that order.
-live slot = storage.slot(key, drafts.stories)
-live saved = saving.list(@slot, key, drafts.stories)
+live slot = storage.slot(key, drafts.stories_in_piece_drafts)
+live saved = saving.list(@slot, key, drafts.stories_in_piece_drafts)
 pub live trail = @saved.entries
 
 pub fn read_again() { @saved.read_again() }
