@@ -1,9 +1,12 @@
 // Carrying a piece by dragging it.
+//
+// This uses extra/sortable's dragging, and not `Sortable` itself. A sortable list closes up its
+// gaps, and here a piece has to stand at a column before its neighbors are known.
 import browser
-import page
 import extra/sortable/dragging
 import ./game
 import ./hand
+import ./measuring { columns_across, frame_box }
 import ./rules/frame { PieceId }
 
 pub live drag = dragging.drag<PieceId>(
@@ -32,11 +35,10 @@ fn lift(id: PieceId) {
 
 // A piece only has one line to go to, so the pointer may be anywhere over the frame.
 fn follow() {
-  chase = page.rect("#chase") else return
-  line = page.rect("#line-0") else return
+  chase = frame_box()
   (x, y) = (@drag.pointer.x, @drag.pointer.y)
   is_over = chase.x <= x <= chase.x + chase.width and chase.y <= y <= chase.y + chase.height
-  hand.aim(if is_over { (x - line.x) / line.width * F64(game.puzzle.width) + @grip } else { none })
+  hand.aim(if is_over { columns_across(x) + @grip } else { none })
 }
 
 fn drop() {

@@ -18,7 +18,7 @@ pub view Bench() {
     id="bench"
     style.--columns={game.puzzle.width}
     style.--lines={game.puzzle.lines.size}
-    on.mount={pointing.listen(element)}
+    on.mount={pointing.intercept_while_aiming(element)}
   >
     <div class="stone"><Probes reports={game.reports} notes={game.shown_notes}/><Chase/></div>
     <div class="case">

@@ -4,6 +4,7 @@ import ../cursor
 import ../game
 import ../hand
 import ../hinting
+import ../measuring { columns_across }
 import ../pencil
 import ../pointing
 import ../rules/frame { Move, PieceId }
@@ -25,11 +26,7 @@ view FrameLine(at: Int) {
   live is_target = hand.held?.row == at
 
   fn aim(event: PointerEvent) {
-    if @is_target and not carry.drag.is_lifted { hand.aim(columns_across(event)) }
-  }
-
-  fn move_cursor(event: PointerEvent) {
-    cursor.move_to(at, columns_across(event).floor().to_int_clamped(0, game.puzzle.width - 1))
+    if @is_target and not carry.drag.is_lifted { hand.aim(columns_across(event.client_x)) }
   }
 
   <div
@@ -39,7 +36,7 @@ view FrameLine(at: Int) {
     role="presentation"
     on.pointermove={aim(event)}
     on.pointerleave={if not carry.drag.is_lifted { hand.aim(none) }}
-    on.click={if not pointing.is_aiming { move_cursor(event) }}
+    on.click={pointing.click_line(at, event)}
   >
     for move in game.frame.moves().sorted_by(move => move.start)
         if move.id.row == at
@@ -67,23 +64,11 @@ view FrameLine(at: Int) {
   </div>
 }
 
-fn columns_across(event: PointerEvent) -> F64 { event.x / event.width * F64(game.puzzle.width) }
-
 view SetPiece(move: Move) {
   live piece = game.frame.piece(move.id)
   live is_stray = game.reports.any(
     report => @piece.covers(move.start, report.column) and report.strays.has(@piece.face)
   )
-
-  // With a piece in hand or the pencil on, a pointer's click goes to pointing.stet instead.
-  fn choose(event: PointerEvent) {
-    event.stop_propagation()
-    if pencil.is_on {
-      pencil.choose(move.id.row, F64(move.start) + F64(@piece.width) / 2.0)
-    } else {
-      hand.toggle(move.id)
-    }
-  }
 
   <button
     class="plain set"
@@ -92,7 +77,7 @@ view SetPiece(move: Move) {
     style.--start={move.start}
     aria-label="{@piece.name()} in line {move.id.row + 1}, {@piece.span(move.start)}"
     aria-pressed={hand.held == move.id}
-    on.click={choose(event)}
+    on.click={pointing.click_piece(move, event)}
     on.pointerdown={if not pencil.is_on { carry.begin(move.id, event) }}
     class.lifted={carry.drag.is_lifted and hand.held == move.id}
   >
