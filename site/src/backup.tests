@@ -2,14 +2,12 @@ import random
 import test_tabs { BrowserTab, css, open_blank_tab, open_tab, wait }
 import ./news/story { StoryId, pick }
 import ./player {
-  Turn, choose_edition, notes_shown, set_count, symbols_for, take_turn, type_in, work_shown,
+  Turn, WorkShown, choose_edition, enter_story_number, notes_shown, set_count, symbols_for,
+  take_turn, texts_stored, type_in, work_shown,
 }
+import ./samples { drafts_with_one_l }
 
 with test_tabs
-
-fn texts_stored(tab: BrowserTab) -> Map<Text, Text?> {
-  Map.of(tab.stored_keys(:local), key => (key, tab.stored(:local, key)))
-}
 
 // A crash takes the browser's texts back to how they stood at some earlier time.
 fn crash_and_open(
@@ -29,19 +27,20 @@ fn crash_and_open(
   next
 }
 
-// The work on each of the first three stories, and then the back issues.
-fn everything(tab: BrowserTab) -> List<List<Text>> {
-  var found = List<List<Text>>()
+// `work` is that of the first three stories.
+data Everything { work: List<WorkShown>, back_issues: List<Text> }
+
+fn everything(tab: BrowserTab) -> Everything {
+  var work = List<WorkShown>()
   for number in 1..=3 {
-    tab.type("Story number", "{number}")
-    tab.press("enter")
-    found.push(work_shown(tab))
+    enter_story_number(tab, "{number}")
+    work.push(work_shown(tab))
   }
 
   tab.click("Back issues")
-  found.push(tab.texts(css(".clipping")))
+  back_issues = tab.texts(css(".clipping"))
   tab.click("Close")
-  found
+  Everything { work, back_issues }
 }
 
 test "however far back a crash takes the browser's storage, all the work and back issues return" {
@@ -66,7 +65,7 @@ test "however far back a crash takes the browser's storage, all the work and bac
     take_turn(tab, pick([Turn.undo, :clear], edit rng))
     earlier = everything(tab)
     tab = crash_and_open(tab, moments[rng.below(moments.size)], "/")
-    expect everything(tab) == earlier and earlier[3].size == number
+    expect everything(tab) == earlier and earlier.back_issues.size == number
   }
 }
 
@@ -103,11 +102,10 @@ test "with no crash, a move in a tab that's running an earlier release is never 
   tab = open_tab("/")
   type_in(tab, "lob")
   wait(5s)
-  moves = `[{"id":{"row":0,"index":2},"start":0}]`
-  tab.store(:local, "drafts", `[{"id":{"edition":"morning","number":1},"moves":` + moves + `}]`)
+  tab.store(:local, "drafts", drafts_with_one_l)
   tab.reload()
   wait(1s)
-  expect work_shown(tab) == ["L in line 1, columns 1–2"]
+  expect work_shown(tab) == WorkShown { pieces: ["L in line 1, columns 1–2"], notes: [] }
 }
 
 test "work that a crash took returns while storage is full, and is saved once there's room" {

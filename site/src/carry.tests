@@ -1,5 +1,5 @@
-import test_tabs { BrowserTab, css, open_blank_tab, open_tab }
-import ./player { point_at_column, set_count }
+import test_tabs { BrowserTab, css, open_tab }
+import ./player { open_on_phone, point_at_column, set_count }
 
 with test_tabs
 
@@ -40,10 +40,7 @@ test "Escape abandons a drag, and leaves the piece where it was" {
 }
 
 test "a finger can drag a piece or tap it into place, and a canceled touch sets nothing" {
-  tab = open_blank_tab()
-  tab.add_touch_screen()
-  tab.resize(390, 800)
-  tab.visit("/")
+  tab = open_on_phone("/")
   tab.finger_down("L in tray 1", 10.0, 10.0)
   tab.finger_move(css("#line-0"), 10.0, 10.0)
   tab.cancel_touch()

@@ -2,6 +2,7 @@ import test_tabs { css, open_tab }
 import ./player {
   choose_edition, coach, headline, pieces_set, set_count, solve_first_story, story_number, type_in,
 }
+import ./samples { drafts_with_one_l }
 
 with test_tabs
 
@@ -143,9 +144,7 @@ test "a story that was only opened is the latest, even by a reload" {
 
 test "opening a story keeps the pieces that this tab hasn't heard of" {
   tab = open_tab("/?edition=morning&story=2")
-  moves = `[{"id":{"row":0,"index":2},"start":0}]`
-  drafts = `[{"id":{"edition":"morning","number":1},"moves":` + moves + `}]`
-  tab.store(:local, "drafts", drafts, is_heard: false)
+  tab.store(:local, "drafts", drafts_with_one_l, is_heard: false)
   tab.click("Earlier story")
   expect pieces_set(tab) == ["L in line 1, columns 1–2"]
   tab.reload()

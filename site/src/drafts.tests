@@ -6,6 +6,7 @@ import ./player {
   type_in,
 }
 import ./rules/frame { PieceId }
+import ./samples { drafts_with_one_l }
 
 fn morning(number: StoryNumber) -> StoryId { StoryId { edition: :morning, number } }
 
@@ -130,9 +131,7 @@ test "another tab's move ends this one's Undo and hint, if it's on the same stor
 test "a tab that slept through another's moves catches up when it's shown" with test_tabs {
   tab = open_tab("/")
   tab.hide()
-  moves = `[{"id":{"row":0,"index":2},"start":0}]`
-  drafts = `[{"id":{"edition":"morning","number":1},"moves":` + moves + `}]`
-  tab.store(:local, "drafts", drafts, is_heard: false)
+  tab.store(:local, "drafts", drafts_with_one_l, is_heard: false)
   tab.show()
   expect pieces_set(tab) == ["L in line 1, columns 1–2"]
 }

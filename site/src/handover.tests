@@ -2,24 +2,14 @@ import random
 import test_tabs { BrowserTab, css, open_blank_tab, open_tab, role }
 import ./news/story { pick }
 import ./player {
-  Turn, coach, copied_link, copy_my_work, faces_on_offer, headline, note, notes_shown, pieces_set,
-  set_at, set_count, story_number, take_turn, type_in, work_shown,
+  Turn, WorkShown, coach, copied_link, copy_my_work, faces_on_offer, headline, note, notes_shown,
+  pieces_set, set_at, set_count, story_number, take_turn, type_in, work_shown,
 }
+import ./samples { first_story, lob, lob_link, lob_work }
 
 with test_tabs
 
 const damaged = "The work in that link is damaged."
-const first_story = "/?edition=morning&story=1"
-
-// It has LOB, and a note of B or S in line 2 at column 9.
-const lob_work = "60130000000000000000000000000003000000000028eb024e"
-const lob_link = "{first_story}&work={lob_work}"
-
-const lob: List<Text> = [
-  "L in line 1, columns 1–2",
-  "O in line 1, columns 3–5",
-  "B in line 1, columns 6–7",
-]
 
 fn follow(link: Str) -> BrowserTab {
   tab = open_tab(link, browser: "laptop")
@@ -28,8 +18,6 @@ fn follow(link: Str) -> BrowserTab {
 }
 
 fn is_asking(tab: BrowserTab) -> Bool { tab.is_visible("Carry on from this link?") }
-
-fn is_blank(tab: BrowserTab) -> Bool { set_count(tab) == 0 and notes_shown(tab).is_empty() }
 
 fn expect_lob_and_its_note(tab: BrowserTab) {
   expect pieces_set(tab) == lob and notes_shown(tab) == ["Note in line 2, column 9: B or S"]
@@ -93,7 +81,7 @@ test "later moves don't alter a link, and Undo steps stay with the sender" {
   phone.click("Undo")
   expect pieces_set(phone) == lob[..2]
   laptop.press("ctrl+z")
-  expect is_blank(laptop) and laptop.is_disabled("Undo")
+  expect work_shown(laptop).is_empty() and laptop.is_disabled("Undo")
 }
 
 // Goes up and down each probe in turn, and types every face that's offered.
@@ -129,7 +117,7 @@ test "a solved Late Final with every note fits in a link, which prints nothing" 
   expect laptop.has_text(css("dialog"), "Nothing has gone to press yet.")
   for button in ["Close", "Print", "Copy puzzle link"] { laptop.click(button) }
   friend = open_tab(copied_link(laptop), browser: "friend")
-  expect story_number(friend) == "No. 7" and is_blank(friend) and not is_asking(friend)
+  expect story_number(friend) == "No. 7" and work_shown(friend).is_empty() and not is_asking(friend)
   for button in ["Put it down", "Clear"] { laptop.click(button) }
   expect all_notes.size == 60 and notes_shown(laptop) == all_notes
 }
@@ -137,7 +125,7 @@ test "a solved Late Final with every note fits in a link, which prints nothing" 
 test "a damaged link opens its story with none of its work, and leaves the player's own" {
   work = each(lob_work[..49], lob_work[..47], "~~~", "", "%ff%00", "7{lob_work[1..]}")
   tab = open_tab("{first_story}&work={work}")
-  expect tab.is_visible(damaged) and is_blank(tab) and not is_asking(tab)
+  expect tab.is_visible(damaged) and work_shown(tab).is_empty() and not is_asking(tab)
   expect tab.address() == first_story and tab.is_visible("L in tray 1")
   type_in(tab, "r")
   tab.visit("{first_story}&work={work}")
@@ -148,13 +136,13 @@ test "a damaged link opens its story with none of its work, and leaves the playe
 
 test "one story's work is damaged in a link to another" {
   tab = open_tab("/?edition=morning&story=2&work={lob_work}")
-  expect tab.is_visible(damaged) and is_blank(tab) and story_number(tab) == "No. 2"
+  expect tab.is_visible(damaged) and work_shown(tab).is_empty() and story_number(tab) == "No. 2"
 }
 
 test "the work is ignored in a link that names no story" {
   (query, is_bad) = each(("edition=noon&story=1&", true), ("story=1&", true), ("", false))
   tab = open_tab("/?{query}work={each(lob_work, "~~~")}")
-  expect tab.address() == first_story and is_blank(tab) and not is_asking(tab)
+  expect tab.address() == first_story and work_shown(tab).is_empty() and not is_asking(tab)
   expect tab.is_visible("That link doesn't name a story.") == is_bad and not tab.is_visible(damaged)
 }
 
@@ -273,7 +261,7 @@ test "Undo reaches the replaced work after 1,100 changes" {
   tab.click("Carry on")
   expect set_count(tab) == 8
   tab.click("Clear")
-  expect is_blank(tab)
+  expect work_shown(tab).is_empty()
   for _ in 0..550 {
     for key in ["l", "backspace"] { tab.press(key) }
   }
@@ -296,7 +284,7 @@ test "whatever two tabs do after Carry on, Undo reaches the replaced work and Re
       take_turn(if ends_promise or rng.below(2) == 0 { other } else { tab }, turn)
     }
 
-    var undone = List<List<Text>>()
+    var undone = List<WorkShown>()
     while tab.is_enabled("Undo") {
       undone.push(work_shown(tab))
       tab.click("Undo")

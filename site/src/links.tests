@@ -1,6 +1,7 @@
-import test_tabs { BrowserTab, css, open_tab, wait }
+import test_tabs { css, open_tab, wait }
 import ./player {
-  coach, copy_my_work, note, notes_shown, pieces_set, solve_first_story, symbols_for, type_in,
+  coach, copy_my_work, note, notes_shown, pieces_set, solve_first_story, symbols_for, texts_stored,
+  type_in,
 }
 
 with test_tabs
@@ -26,17 +27,13 @@ test "the link names the story, and then has its work" {
   expect tab.is_visible(copied)
 }
 
-fn all_that_is_kept(tab: BrowserTab) -> List<Text?> {
-  tab.stored_keys(:local).map(key => tab.stored(:local, key))
-}
-
 test "copying changes nothing, not even Redo or a held piece" {
   tab = open_tab("/")
   type_in(tab, "lob")
   for button in ["Undo", "R in tray 1"] { tab.click(button) }
-  (kept, pieces, sentence) = (all_that_is_kept(tab), pieces_set(tab), coach(tab))
+  (kept, pieces, sentence) = (texts_stored(tab), pieces_set(tab), coach(tab))
   _ = copy_my_work(tab)
-  expect all_that_is_kept(tab) == kept and pieces_set(tab) == pieces and coach(tab) == sentence
+  expect texts_stored(tab) == kept and pieces_set(tab) == pieces and coach(tab) == sentence
   expect tab.is_enabled("Redo") and tab.address() == "/?edition=morning&story=1"
 }
 

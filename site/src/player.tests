@@ -21,7 +21,7 @@ pub fn set_count(tab: BrowserTab) -> Int { tab.count(css(".set")) }
 // The name of each piece in the frame, which says where it is, in reading order.
 pub fn pieces_set(tab: BrowserTab) -> List<Text> {
   var names = List<Text>()
-  for line in 0..tab.count(css(".line")) {
+  for line in 0..line_count(tab) {
     for at in 1..=tab.count(css("#line-{line} .set")) {
       names.push(tab.name_of(css("#line-{line} .set:nth-child({at})")))
     }
@@ -30,10 +30,28 @@ pub fn pieces_set(tab: BrowserTab) -> List<Text> {
   names
 }
 
-// Lines and columns count from 1, as they do on the page. This points at a column's middle.
-pub fn point_at_column(tab: BrowserTab, line: Int, column: F64) {
+fn line_count(tab: BrowserTab) -> Int { tab.count(css(".line")) }
+
+fn column_count(tab: BrowserTab) -> Int { tab.count(css(".ruler span")) }
+
+// A column's middle, as its line and the pixels across and down that. Lines and columns count from
+// 1, as they do on the page.
+fn find_column(tab: BrowserTab, line: Int, column: F64) -> (Text, F64, F64) {
   target = css("#line-{line - 1}")
-  tab.point_at(target, tab.bounding_box(target).width * (column - 0.5) / 16.0, 30.0)
+  box = tab.bounding_box(target)
+  (target, box.width * (column - 0.5) / F64(column_count(tab)), box.height / 2.0)
+}
+
+pub fn point_at_column(tab: BrowserTab, line: Int, column: F64) {
+  (target, x, y) = find_column(tab, line, column)
+  tab.point_at(target, x, y)
+}
+
+// `aside` is in pixels, to the right of the column's middle.
+pub fn tap_column(tab: BrowserTab, line: Int, column: F64, aside: F64 = 0.0) {
+  (target, x, y) = find_column(tab, line, column)
+  tab.finger_down(target, x + aside, y)
+  tab.finger_up()
 }
 
 pub fn click_column(tab: BrowserTab, line: Int, column: F64) {
@@ -43,6 +61,11 @@ pub fn click_column(tab: BrowserTab, line: Int, column: F64) {
 }
 
 pub fn choose_edition(tab: BrowserTab, title: Str) { tab.click(css("[role=tab] b", text: title)) }
+
+pub fn enter_story_number(tab: BrowserTab, text: Str) {
+  tab.type("Story number", text)
+  tab.press("enter")
+}
 
 pub fn type_in(tab: BrowserTab, symbols: Str) {
   for symbol in symbols.chars { tab.press("{symbol}") }
@@ -67,7 +90,7 @@ pub fn headline(tab: BrowserTab) -> List<Text> {
 // The name of each note that shows, in reading order.
 pub fn notes_shown(tab: BrowserTab) -> List<Text> {
   var names = List<Text>()
-  for line in 0..tab.count(css(".line")) {
+  for line in 0..line_count(tab) {
     for at in 1..=tab.count(css("#line-{line} .note")) {
       names.push(tab.name_of(css("#line-{line} .note:nth-of-type({at})")))
     }
@@ -81,7 +104,7 @@ pub fn note(tab: BrowserTab, line: Int, column: Int, symbols: Str) {
   tab.press(".")
   probes = tab.texts(css(".ruler .probed"))
   probe = probes.find("{column}") else panic("no probe is there")
-  for _ in 1..tab.count(css(".line")) { tab.press("up") }
+  for _ in 1..line_count(tab) { tab.press("up") }
   for _ in 1..probes.size { tab.press("left") }
   for _ in 1..line { tab.press("down") }
   for _ in 0..probe { tab.press("right") }
@@ -99,8 +122,8 @@ pub fn faces_on_offer(tab: BrowserTab) -> List<Text> {
 
 // Sets pieces side by side from this line and column.
 pub fn set_at(tab: BrowserTab, line: Int, column: Int, symbols: Str) {
-  for _ in 0..2 { tab.press("up") }
-  for _ in 0..16 { tab.press("left") }
+  for _ in 1..line_count(tab) { tab.press("up") }
+  for _ in 0..column_count(tab) { tab.press("left") }
   for _ in 1..line { tab.press("down") }
   for _ in 1..column { tab.press("right") }
   type_in(tab, symbols)
@@ -117,7 +140,17 @@ pub fn copied_link(tab: BrowserTab) -> Text {
   link.cut_text("page.test").1 else panic("the link leads to another site")
 }
 
-pub fn work_shown(tab: BrowserTab) -> List<Text> { pieces_set(tab) + notes_shown(tab) }
+pub data WorkShown { pieces: List<Text>, notes: List<Text> }
+
+pub fn WorkShown.is_empty(self) -> Bool { @pieces.is_empty() and @notes.is_empty() }
+
+pub fn work_shown(tab: BrowserTab) -> WorkShown {
+  WorkShown { pieces: pieces_set(tab), notes: notes_shown(tab) }
+}
+
+pub fn texts_stored(tab: BrowserTab) -> Map<Text, Text?> {
+  Map.of(tab.stored_keys(:local), key => (key, tab.stored(:local, key)))
+}
 
 pub type Turn = hint | note | undo | redo | clear | leaf | reload
 

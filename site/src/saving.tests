@@ -1,14 +1,8 @@
 import random { Rng }
 import test_tabs { BrowserTab, css, open_tab }
-import ./player { choose_edition, notes_shown, pieces_set, solve_first_story, type_in }
+import ./player { choose_edition, enter_story_number, solve_first_story, type_in, work_shown }
 
 with test_tabs
-
-// Stories count from 0 here.
-fn go_to(tab: BrowserTab, story: Int) {
-  tab.type("Story number", "{story + 1}")
-  tab.press("enter")
-}
 
 // Sets a piece in line 1, or ticks a face in line 3, where no piece hides it.
 fn make_a_change(tab: BrowserTab, story: Int, edit rng: Rng) {
@@ -22,8 +16,6 @@ fn make_a_change(tab: BrowserTab, story: Int, edit rng: Rng) {
     tab.press(".")
   }
 }
-
-fn halves(tab: BrowserTab) -> List<List<Text>> { [pieces_set(tab), notes_shown(tab)] }
 
 // A plain record of a story's pieces, or of its notes. For each tab that couldn't save, it has what
 // that tab showed, and what was saved at the time.
@@ -39,12 +31,14 @@ test "with room, a change saves all that its tab couldn't, and keeps what anothe
     reader.set_storage_full(is_full)
     if rng.below(2) == 0 { stories[at] = rng.below(3) }
     (tab, story) = (tabs[at], stories[at])
-    go_to(tab, story)
-    earlier = halves(tab)
-    expect earlier == record[story].map(half => half.unsaved[at]?.0 else half.saved)
+    enter_story_number(tab, "{story + 1}")
+    earlier = work_shown(tab)
+    expect [earlier.pieces, earlier.notes].list()
+      == record[story].map(half => half.unsaved[at]?.0 else half.saved)
     make_a_change(tab, story, edit rng)
-    shown = halves(tab)
-    if shown == earlier { continue }
+    later = work_shown(tab)
+    if later == earlier { continue }
+    shown = [later.pieces, later.notes]
 
     for number in 0..3 {
       for part in 0..2 {
@@ -64,8 +58,9 @@ test "with room, a change saves all that its tab couldn't, and keeps what anothe
 
     if is_full { continue }
     for number in 0..3 {
-      go_to(reader, number)
-      expect halves(reader) == record[number].map(half => half.saved)
+      enter_story_number(reader, "{number + 1}")
+      read = work_shown(reader)
+      expect [read.pieces, read.notes].list() == record[number].map(half => half.saved)
     }
   }
 }

@@ -1,10 +1,8 @@
 import test_tabs { css, open_tab }
 import ./player { note, notes_shown, pieces_set, set_count, type_in, work_shown }
+import ./samples { first_story, lob_link }
 
 with test_tabs
-
-const first_story = "/?edition=morning&story=1"
-const lob_link = "{first_story}&work=60130000000000000000000000000003000000000028eb024e"
 
 test "Undo goes back just 1,000 steps" {
   set_time_limit(10m)

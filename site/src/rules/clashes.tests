@@ -1,10 +1,9 @@
 import ./frame { Move, PieceId }
-import ./notes { faces_offered }
 import ./play { tickets }
-import ./samples { lobster }
+import ./samples { lobster, scribbled_notes }
 
 // Sets pieces and notes faces anywhere in the first story. A drop is a line, a place in its tray
-// and a column. A stroke is a line, a probe and one of the faces on offer.
+// and a column.
 fn scribbled(drops: [(u8, u8, u8)], strokes: [(u8, u8, u8)]) -> (Frame, Notes) {
   puzzle = lobster()
   moves = drops.map(((row, index, start)) => Move {
@@ -12,14 +11,7 @@ fn scribbled(drops: [(u8, u8, u8)], strokes: [(u8, u8, u8)]) -> (Frame, Notes) {
     start: start % 16,
   })
 
-  var notes = Notes()
-  for (row, probe, choice) in strokes {
-    at = Crossing { row: row % 3, column: puzzle.probes[probe % 7] }
-    offered = faces_offered(puzzle, at)
-    notes.toggle(puzzle, at, offered[choice % offered.size])
-  }
-
-  (Frame.restored(puzzle.lines, puzzle.width, moves), notes)
+  (Frame.restored(puzzle.lines, puzzle.width, moves), scribbled_notes(strokes))
 }
 
 const answer = ["LLOOOBBSSTTEERRR", "SSNNNUUUBBSS AAA", " CCCOOOMMMMEETT "]

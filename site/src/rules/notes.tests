@@ -1,4 +1,4 @@
-import ./samples { crossing, lobster, pencilled }
+import ./samples { crossing, lobster, pencilled, scribbled_notes }
 
 fn offered_at(line: Int, column: Int) -> Text {
   faces_offered(lobster(), crossing(line, column)).map(face => "{face}").join("")
@@ -44,13 +44,6 @@ test "notes come leftmost first, and then topmost" {
 }
 
 test "any notes come back just as they were saved" (strokes: List<(u8, u8, u8)>) {
-  puzzle = lobster()
-  var notes = Notes()
-  for (row, probe, choice) in strokes {
-    at = Crossing { row: row % 3, column: puzzle.probes[probe % 7] }
-    offered = faces_offered(puzzle, at)
-    notes.toggle(puzzle, at, offered[choice % offered.size])
-  }
-
+  (puzzle, notes) = (lobster(), scribbled_notes(strokes))
   expect Notes.restored(puzzle, json.decode<List<Note>>(json.encode(notes.list()))) == notes
 }

@@ -1,5 +1,5 @@
 import ./frame { Frame, Move, PieceId }
-import ./notes { Crossing, Notes }
+import ./notes { Crossing, Notes, faces_offered }
 import ./pieces { spell }
 import ./puzzle { Puzzle }
 
@@ -35,6 +35,20 @@ pub fn pencilled(puzzle: Puzzle, strokes: [(Int, Int, Str)]) -> Notes {
   var notes = Notes()
   for (line, column, faces) in strokes {
     for face in faces.chars { notes.toggle(puzzle, crossing(line, column), face) }
+  }
+
+  notes
+}
+
+// Toggles faces anywhere in the first story. A stroke is a line, a probe and one of the faces on
+// offer.
+pub fn scribbled_notes(strokes: [(u8, u8, u8)]) -> Notes {
+  puzzle = lobster()
+  var notes = Notes()
+  for (row, probe, choice) in strokes {
+    at = Crossing { row: row % 3, column: puzzle.probes[probe % 7] }
+    offered = faces_offered(puzzle, at)
+    notes.toggle(puzzle, at, offered[choice % offered.size])
   }
 
   notes

@@ -1,5 +1,5 @@
 import test_tabs { BrowserTab, css, open_tab, role, wait }
-import ../player { coach, faces_on_offer, open_on_phone }
+import ../player { coach, faces_on_offer, open_on_phone, tap_column }
 
 with test_tabs
 
@@ -16,20 +16,14 @@ fn expect_all_to_show(tab: BrowserTab) {
   expect bottom <= 800.0
 }
 
-fn tap_late_column(tab: BrowserTab, line: Int, column: F64) {
-  target = css("#line-{line - 1}")
-  tab.finger_down(target, tab.bounding_box(target).width * (column - 0.5) / 24.0, 20.0)
-  tab.finger_up()
-}
-
 test "on a phone, five faces can be ticked and read, and a hint covers nothing" {
   set_time_limit(120s)
   tab = open_on_phone("/?edition=late&story=7")
   tab.tap("Pencil")
-  tap_late_column(tab, 4, 21.0)
+  tap_column(tab, 4, 21.0)
   expect tab.is_visible(role(:group, "Faces to note in line 4, column 23"))
   expect faces_on_offer(tab) == ["N", "S", "space"]
-  tap_late_column(tab, 4, 16.0)
+  tap_column(tab, 4, 16.0)
   expect faces_on_offer(tab) == ["A", "E", "H", "S", "space"]
   for face in faces_on_offer(tab) { tab.tap(role(:checkbox, face)) }
 

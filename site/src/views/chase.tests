@@ -1,16 +1,7 @@
-import test_tabs { BrowserTab, css, role }
-import ../player { coach, faces_on_offer, open_on_phone, type_in }
+import test_tabs { css, role }
+import ../player { coach, faces_on_offer, open_on_phone, tap_column, type_in }
 
 with test_tabs
-
-// Lines and columns count from 1. `aside` is in pixels, to the right of the column's middle.
-fn tap_column(tab: BrowserTab, line: Int, column: Int, aside: F64) {
-  target = css("#line-{line - 1}")
-  box = tab.bounding_box(target)
-  unit = box.width / F64(tab.count(css(".ruler span")))
-  tab.finger_down(target, unit * (F64(column) - 0.5) + aside, box.height / 2.0)
-  tab.finger_up()
-}
 
 test "a tap fills a gap of one column, and knocks out neither neighbor" {
   set_time_limit(120s)
@@ -19,7 +10,7 @@ test "a tap fills a gap of one column, and knocks out neither neighbor" {
   tab.press("right")
   type_in(tab, "hugs")
   tab.tap("1-unit space in tray 3")
-  tap_column(tab, 3, 13, each(-5.0, 0.0, 5.0))
+  tap_column(tab, 3, 13.0, aside: each(-5.0, 0.0, 5.0))
   expect tab.is_visible("1-unit space in line 3, column 13")
   expect tab.is_visible("D in line 3, columns 10–12")
   expect tab.is_visible("H in line 3, columns 14–16")
@@ -31,7 +22,7 @@ test "a tap beside a set piece leaves it there" {
   tab = open_on_phone("/")
   type_in(tab, "lobstersnubs")
   tab.tap(css("#tray-1 [aria-label^='1-unit']"))
-  tap_column(tab, 2, 13, -4.0)
+  tap_column(tab, 2, 13.0, aside: -4.0)
   expect tab.is_visible("1-unit space in line 2, column 13")
   expect tab.is_visible("S in line 2, columns 11–12")
 }
@@ -41,7 +32,7 @@ test "with the pencil on, a tap on a probe beside a set piece chooses that probe
   tab = open_on_phone("/?edition=late&story=7")
   type_in(tab, "4")
   tab.tap("Pencil")
-  tap_column(tab, 1, 5, 0.0)
+  tap_column(tab, 1, 5.0)
   expect tab.is_visible(role(:group, "Faces to note in line 1, column 5"))
   expect faces_on_offer(tab) == ["A", "J"]
 }

@@ -1,23 +1,20 @@
-import test_tabs { BrowserTab, css, open_blank_tab, open_tab, role }
-import ../player { choose_edition, click_column, pieces_set, set_count, story_number, type_in }
+import test_tabs { css, open_blank_tab, open_tab, role }
+import ../player {
+  choose_edition, click_column, enter_story_number, pieces_set, set_count, story_number, type_in,
+}
 
 with test_tabs
 
 const field = "Story number"
 const wanted = "Type a whole number from 1 to 9223372036854775807."
 
-fn enter(tab: BrowserTab, text: Str) {
-  tab.type(field, text)
-  tab.press("enter")
-}
-
 test "a number opens its story, and its digits set no spaces" {
   tab = open_tab("/?edition=morning&story=2")
   expect tab.is_visible("2-unit space in tray 1") and tab.is_visible("3-unit space in tray 1")
-  enter(tab, "23")
+  enter_story_number(tab, "23")
   expect story_number(tab) == "No. 23" and tab.address() == "/?edition=morning&story=23"
   expect set_count(tab) == 0
-  enter(tab, "2")
+  enter_story_number(tab, "2")
   expect tab.address() == "/?edition=morning&story=2" and set_count(tab) == 0
 }
 
@@ -25,7 +22,7 @@ test "anything else leaves the story open, and says what's wanted" {
   tab = open_tab("/")
   type_in(tab, "l")
   for text in ["0", "x", "1.5", "", "9223372036854775808", "-3", "2 3"] {
-    enter(tab, text)
+    enter_story_number(tab, text)
     expect tab.texts(role(:alert)) == [wanted] and tab.address() == "/?edition=morning&story=1"
     expect pieces_set(tab) == ["L in line 1, columns 1–2"]
   }
@@ -34,17 +31,17 @@ test "anything else leaves the story open, and says what's wanted" {
   expect story_number(tab) == "No. 5" and not tab.is_visible(wanted)
   tab.press("escape")
   expect story_number(tab) == "No. 1" and tab.address() == "/?edition=morning&story=1"
-  enter(tab, "9223372036854775807")
+  enter_story_number(tab, "9223372036854775807")
   expect story_number(tab) == "No. 9223372036854775807" and tab.is_disabled("Later story")
 }
 
 test "the story is of the same edition, becomes the player's place, and can be typed in at once" {
   tab = open_tab("/?edition=evening&story=9")
-  enter(tab, " 1 ")
+  enter_story_number(tab, " 1 ")
   for title in ["Morning", "Evening"] { choose_edition(tab, title) }
   expect tab.address() == "/?edition=evening&story=1"
   choose_edition(tab, "Morning")
-  enter(tab, "2")
+  enter_story_number(tab, "2")
   type_in(tab, "2")
   expect pieces_set(tab) == ["2-unit space in line 1, columns 1–2"] and story_number(tab) == "No. 2"
 }
@@ -52,13 +49,13 @@ test "the story is of the same edition, becomes the player's place, and can be t
 test "entering the open story's own number keeps its Undo" {
   tab = open_tab("/")
   type_in(tab, "l")
-  enter(tab, "1")
+  enter_story_number(tab, "1")
   expect tab.is_enabled("Undo")
 }
 
 test "leaving the number cancels it, and takes its complaint away" {
   tab = open_tab("/")
-  if each(true, false) { enter(tab, "x") } else { tab.type(field, "5") }
+  if each(true, false) { enter_story_number(tab, "x") } else { tab.type(field, "5") }
   match each("tab", "frame", "drag") {
     "tab" => tab.press("tab")
     "frame" => click_column(tab, 3, 8.0)
@@ -107,7 +104,7 @@ test "a click or a tap selects the number, so that typing replaces it" {
 test "the longest number and the complaint fit a phone" {
   tab = open_tab("/?edition=morning&story=9223372036854775807")
   tab.resize(340, 700)
-  enter(tab, "92233720368547758070")
+  enter_story_number(tab, "92233720368547758070")
   box = tab.bounding_box(role(:alert))
   expect not tab.overflows_horizontally(css("html")) and box.x >= 0.0 and box.x + box.width <= 340.0
 }
