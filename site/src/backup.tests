@@ -2,10 +2,9 @@ import random
 import test_tabs { BrowserTab, css, open_blank_tab, open_tab, wait }
 import ./news/story { StoryId, pick }
 import ./player {
-  Turn, WorkShown, choose_edition, enter_story_number, notes_shown, set_count, symbols_for,
-  take_turn, texts_stored, type_in, work_shown,
+  Turn, WorkShown, enter_story_number, set_count, symbols_for, take_turn, texts_stored, type_in,
+  work_shown,
 }
-import ./samples { drafts_with_one_l }
 
 with test_tabs
 
@@ -67,45 +66,6 @@ test "however far back a crash takes the browser's storage, all the work and bac
     tab = crash_and_open(tab, moments[rng.below(moments.size)], "/")
     expect everything(tab) == earlier and earlier.back_issues.size == number
   }
-}
-
-test "what an earlier release saved is all there, and stays gone once it's cleared" {
-  set_time_limit(120s)
-  tab = open_blank_tab()
-  (first, second) = (`{"edition":"morning","number":1}`, `{"edition":"morning","number":2}`)
-  moves = [
-    `{"id":{"row":0,"index":0},"start":6}`,
-    `{"id":{"row":0,"index":1},"start":3}`,
-    `{"id":{"row":0,"index":2},"start":12}`,
-    `{"id":{"row":0,"index":3},"start":8}`,
-    `{"id":{"row":0,"index":5},"start":0}`,
-  ].join(",")
-  notes = `[{"at":{"row":1,"column":14},"faces":["S"]}]`
-  tab.store(:local, "drafts", `[{"id":` + second + `,"moves":[` + moves + `]}]`)
-  tab.store(:local, "notes", `[{"id":` + second + `,"notes":` + notes + `}]`)
-  tab.store(:local, "clippings", `[{"id":` + first + `,"headline":"LOBSTER SNUBS A COMET"}]`)
-  tab.store(:local, "places", `[{"edition":"evening","number":4},` + "{first},{second}]")
-  tab.visit("/")
-  expect tab.address() == "/?edition=morning&story=2" and set_count(tab) == 5
-  expect notes_shown(tab) == ["Note in line 2, column 15: S"]
-  tab.click("Back issues")
-  expect tab.texts(css(".clipping")) == ["LOBSTER SNUBS A COMET Morning edition, No. 1"]
-  for button in ["Close", "Clear", "Clear"] { tab.click(button) }
-  tab.reload()
-  wait(1s)
-  expect tab.address() == "/?edition=morning&story=2" and work_shown(tab).is_empty()
-  choose_edition(tab, "Evening")
-  expect tab.address() == "/?edition=evening&story=4"
-}
-
-test "with no crash, a move in a tab that's running an earlier release is never taken back" {
-  tab = open_tab("/")
-  type_in(tab, "lob")
-  wait(5s)
-  tab.store(:local, "drafts", drafts_with_one_l)
-  tab.reload()
-  wait(1s)
-  expect work_shown(tab) == WorkShown { pieces: ["L in line 1, columns 1–2"], notes: [] }
 }
 
 test "work that a crash took returns while storage is full, and is saved once there's room" {

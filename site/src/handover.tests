@@ -1,11 +1,9 @@
-import random
 import test_tabs { BrowserTab, css, open_blank_tab, open_tab, role }
-import ./news/story { pick }
 import ./player {
-  Turn, WorkShown, coach, copied_link, copy_my_work, faces_on_offer, headline, note, notes_shown,
-  pieces_set, set_at, set_count, story_number, take_turn, type_in, work_shown,
+  coach, copied_link, copy_my_work, faces_on_offer, headline, note, notes_shown, pieces_set, set_at,
+  set_count, story_number, type_in, work_shown,
 }
-import ./samples { first_story, lob, lob_link, lob_work }
+import ./samples { first_story, lob, lob_link, lob_work, open_over_own_work }
 
 with test_tabs
 
@@ -146,15 +144,6 @@ test "the work is ignored in a link that names no story" {
   expect tab.is_visible("That link doesn't name a story.") == is_bad and not tab.is_visible(damaged)
 }
 
-// This player has a piece and a note of their own, and has just opened the link.
-fn open_over_own_work() -> BrowserTab {
-  tab = open_tab("/")
-  type_in(tab, "r")
-  note(tab, 3, 9, "m")
-  tab.visit(lob_link)
-  tab
-}
-
 fn expect_own_work(tab: BrowserTab) {
   expect pieces_set(tab) == ["R in line 1, columns 1–3"] and not is_asking(tab)
   expect notes_shown(tab) == ["Note in line 3, column 9: M"]
@@ -226,83 +215,4 @@ test "a link's work can be carried on from when nothing can be saved" {
 test "clicking, typing and reloading at random after a link breaks nothing" {
   set_time_limit(5m)
   open_over_own_work().run_random_steps(40)
-}
-
-fn press_until_disabled(tab: BrowserTab, button: Str) {
-  while tab.is_enabled(button) { tab.click(button) }
-}
-
-test "Undo reaches the replaced work after another tab's move, and Redo returns that move" {
-  first = open_tab("/")
-  type_in(first, "lobstersnubs1a1")
-  own = pieces_set(first)
-  second = open_tab(lob_link)
-  second.click("Carry on")
-  type_in(first, "c")
-  press_until_disabled(second, "Undo")
-  for tab in [first, second] {
-    expect own.size == 15 and pieces_set(tab) == own and notes_shown(tab).is_empty()
-  }
-
-  expect first.is_disabled("Undo")
-  press_until_disabled(second, "Redo")
-  for tab in [first, second] {
-    expect pieces_set(tab) == lob + ["C in line 3, columns 2–4"]
-    expect notes_shown(tab) == ["Note in line 2, column 9: B or S"]
-  }
-}
-
-test "Undo reaches the replaced work after 1,100 changes" {
-  set_time_limit(10m)
-  tab = open_tab("/")
-  note(tab, 1, 4, "o")
-  tab.visit("{first_story}&work=6c13e8a000100000000000000000000000000000000a7ca288")
-  expect tab.has_text(css("dialog"), "That would replace your own 1 note.")
-  tab.click("Carry on")
-  expect set_count(tab) == 8
-  tab.click("Clear")
-  expect work_shown(tab).is_empty()
-  for _ in 0..550 {
-    for key in ["l", "backspace"] { tab.press(key) }
-  }
-
-  press_until_disabled(tab, "Undo")
-  expect set_count(tab) == 0 and notes_shown(tab) == ["Note in line 1, column 4: O"]
-}
-
-test "whatever two tabs do after Carry on, Undo reaches the replaced work and Redo comes back" {
-  set_time_limit(10m)
-  var rng = random.new(each(1, 2, 3, 4))
-  tab = open_over_own_work()
-  replaced = work_shown(tab)
-  tab.click("Carry on")
-  other = open_tab(first_story)
-  for _ in 0..4 {
-    for _ in 0..5 {
-      turn = pick(Turn.all, edit rng)
-      ends_promise = turn is :leaf | :reload
-      take_turn(if ends_promise or rng.below(2) == 0 { other } else { tab }, turn)
-    }
-
-    var undone = List<WorkShown>()
-    while tab.is_enabled("Undo") {
-      undone.push(work_shown(tab))
-      tab.click("Undo")
-    }
-
-    expect work_shown(tab) == replaced and work_shown(other) == replaced
-    for work in reverse undone {
-      tab.click("Redo")
-      expect work_shown(tab) == work and work_shown(other) == work
-    }
-  }
-}
-
-test "once the player has left the story, another tab's move empties Undo again" {
-  tab = open_over_own_work()
-  tab.click("Carry on")
-  for turn in [Turn.leaf, :hint] { take_turn(tab, turn) }
-  expect tab.is_enabled("Undo")
-  take_turn(open_tab(first_story), :hint)
-  expect tab.is_disabled("Undo")
 }

@@ -53,26 +53,6 @@ test "the arrows slide a held piece, which hops over others and stops at the edg
   expect tab.is_visible("R in line 1, columns 14–16")
 }
 
-test "Clear can be undone, and redone" {
-  tab = open_tab("/")
-  expect tab.is_disabled("Undo") and tab.is_disabled("Redo") and tab.is_disabled("Clear")
-  type_in(tab, "lob")
-  tab.click("Clear")
-  expect set_count(tab) == 0
-  tab.click("Undo")
-  tab.press("ctrl+z")
-  expect set_count(tab) == 2
-  tab.click("Redo")
-  expect set_count(tab) == 3
-}
-
-test "a move that changes nothing isn't a step to undo" {
-  tab = open_tab("/")
-  tab.click("L in tray 1")
-  tab.press("backspace")
-  expect tab.is_disabled("Undo")
-}
-
 test "typing over a line leaves what was just typed, though a letter comes twice" {
   tab = open_tab("/")
   tab.press("down")

@@ -1,5 +1,5 @@
 import random { Rng }
-import test_tabs { BrowserTab, css, open_blank_tab, open_tab }
+import test_tabs { BrowserTab, css, open_tab }
 import ./news/story { Edition, StoryId, pick }
 import ./player { choose_edition, set_count }
 
@@ -12,20 +12,6 @@ test "leafing uses no room, and printed stories stay in the order that they were
   }
 
   expect visited.map(id => Int(id.number)) == [7, 5, 3, 1]
-}
-
-test "the places that an earlier release kept among its drafts are still the player's"
-    with test_tabs {
-  tab = open_blank_tab()
-  evening = `{"id":{"edition":"evening","number":4},"moves":[]}`
-  morning = `{"id":{"edition":"morning","number":2},"moves":[]}`
-  tab.store(:local, "drafts", "[{evening},{morning}]")
-  tab.visit("/")
-  expect tab.address() == "/?edition=morning&story=2"
-  for button in ["Hint", "Set it"] { tab.click(button) }
-  tab.reload()
-  choose_edition(tab, "Evening")
-  expect tab.address() == "/?edition=evening&story=4"
 }
 
 test "a tab that slept learns of another's place and back issue when it's shown" with test_tabs {

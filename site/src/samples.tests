@@ -1,4 +1,6 @@
 // Saved work and links that several page tests start from.
+import test_tabs { BrowserTab, open_tab }
+import ./player { note, type_in }
 
 pub const first_story = "/?edition=morning&story=1"
 
@@ -15,3 +17,12 @@ pub const lob: List<Text> = [
   "O in line 1, columns 3–5",
   "B in line 1, columns 6–7",
 ]
+
+// This player has a piece and a note of their own, and has just opened `lob_link`.
+pub fn open_over_own_work() -> BrowserTab {
+  tab = open_tab("/")
+  type_in(tab, "r")
+  note(tab, 3, 9, "m")
+  tab.visit(lob_link)
+  tab
+}

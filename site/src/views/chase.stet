@@ -7,7 +7,7 @@ import ../hinting
 import ../measuring { columns_across }
 import ../pencil
 import ../pointing
-import ../rules/frame { Move, PieceId }
+import ../rules/frame { Move }
 import ./glyphs { Metal }
 import ./pencil_notes { LineNotes }
 
