@@ -45,32 +45,36 @@ async function checkEmptyFrame(tab, theme) {
   }
 }
 
-// Each state's class, on the first element that has it, has to make a difference that can be seen.
-// `.part.state` is compared with a plain part, and `.part` with nothing.
-async function checkShown(tab, theme, selectors) {
-  for (const selector of selectors) {
-    const [box] = await tab.boxes(selector);
-    assert(box, `there's no ${selector}`);
-    const shown = await photograph(tab, box);
-    await tab.run(selector => {
-      const element = document.querySelector(selector), state = selector.split(".")[2];
-      const attribute = state ? "class" : selector.includes("[") ? "aria-pressed" : "style";
-      const value = element.getAttribute(attribute);
-      window.putBack = () => attribute === "style" ? element.style.opacity = "" : element.setAttribute(attribute, value);
-      if (state) element.classList.remove(state);
-      else if (attribute === "style") element.style.opacity = 0;
-      else element.ariaPressed = "false";
-    }, selector);
+// A marking is the first element that a selector finds, and a way to switch it off and on again.
+// `turn` runs in the page.
+const part = selector => ({ selector, turn: (element, isOn) => { element.style.opacity = isOn ? "" : 0 } });
+const pressed = base => ({
+  selector: `${base}[aria-pressed=true]`,
+  turn: (element, isOn) => { element.ariaPressed = `${isOn}` },
+});
+const state = (base, name) => ({
+  selector: `${base}.${name}`,
+  name,
+  turn: (element, isOn, name) => { element.classList.toggle(name, isOn) },
+});
 
-    const plain = await photograph(tab, box);
-    await tab.run(() => window.putBack());
-    const changed = shown.all.filter((pixel, at) => contrast(pixel, plain.all[at])).length;
-    if (changed < 20) unseen.push(`${selector} in the ${theme} theme`);
-  }
+// Whether switching the marking off makes a difference that can be seen.
+async function isShown(tab, { selector, name, turn }) {
+  const [box] = await tab.boxes(selector);
+  assert(box, `there's no ${selector}`);
+  const shown = await photograph(tab, box);
+
+  // Once it's off, the selector may no longer find it.
+  await tab.run(selector => { window.marked = document.querySelector(selector) }, selector);
+  const turnTo = isOn => tab.run(`(isOn, name) => (${turn})(window.marked, isOn, name)`, isOn, name);
+  await turnTo(false);
+  const plain = await photograph(tab, box);
+  await turnTo(true);
+  return shown.all.filter((pixel, at) => contrast(pixel, plain.all[at])).length >= 20;
 }
 
-const unseen = [];
-await Promise.all(["light", "dark"].map(async theme => {
+// Plays until each marking has appeared, and returns those that couldn't be seen.
+async function findUnseen(theme) {
   const tab = await launch().openTab();
   const screen = { width: 1280, height: 800, deviceScaleFactor: 1, mobile: false };
   await tab.send("Emulation.setDeviceMetricsOverride", screen);
@@ -79,41 +83,47 @@ await Promise.all(["light", "dark"].map(async theme => {
   await tab.send("Emulation.setEmulatedMedia", { features });
   await tab.visit("/");
   await checkEmptyFrame(tab, theme);
-  const check = (...selectors) => checkShown(tab, theme, selectors);
+
+  const unseen = [];
+  async function check(...markings) {
+    for (const marking of markings) {
+      if (!await isShown(tab, marking)) unseen.push(`${marking.selector} in the ${theme} theme`);
+    }
+  }
 
   await tab.activate("Hint");
-  await check(".outline", ".loose.hinted");
+  await check(part(".outline"), state(".loose", "hinted"));
   await tab.press([..."lobs", "ArrowDown", "a", "ArrowRight"]);
-  await check(".cursor");
+  await check(part(".cursor"));
   await tab.press(["ArrowLeft"]);
-  await check(".set", ".set.stray", ".probe.broken", ".mark.found");
+  await check(part(".set"), state(".set", "stray"), state(".probe", "broken"), state(".mark", "found"));
   assert.match((await tab.labels(".broken .ticket")).join(), /^Column 11 /);
   await tab.activate("Hint");
   assert.deepEqual(await tab.labels(".set.hinted"), ["A in line 2, columns 10–12"]);
-  await check(".set.hinted");
+  await check(state(".set", "hinted"));
   await tab.activate("Lift it");
 
   await tab.press([".", "ArrowDown", "e"]);
-  await check(".chosen", ".note", ".mark.noted", ".ghost[aria-pressed=true]");
+  await check(part(".chosen"), part(".note"), state(".mark", "noted"), pressed(".ghost"));
   await tab.press(["ArrowUp", "ArrowUp", ...Array(4).fill("ArrowLeft"), ..."o."]);
-  await check(".note.clash");
+  await check(state(".note", "clash"));
   await tab.activate("Hint");
-  await check(".note.hinted");
+  await check(state(".note", "hinted"));
 
   await tab.activate("M in tray 3");
-  await check(".loose[aria-pressed=true]", ".line.target", ".mark.sought");
+  await check(pressed(".loose"), state(".line", "target"), state(".mark", "sought"));
   const [line] = await tab.boxes("#line-2");
   await tab.send("Input.dispatchMouseEvent", { type: "mouseMoved", x: line.x + 300, y: line.y + 30 });
-  await check(".preview");
+  await check(part(".preview"));
   await tab.activate("L in line 1, columns 1–2");
-  await check(".set[aria-pressed=true]");
+  await check(pressed(".set"));
 
   await tab.activate("Clear");
   await tab.press("lobstersnubs1a1comet1");
   assert.equal((await tab.boxes(".met")).length, 7);
-  await check(".probe.met");
-}));
+  await check(state(".probe", "met"));
+  return unseen;
+}
 
-assert.deepEqual(unseen, []);
-
+assert.deepEqual((await Promise.all(["light", "dark"].map(findUnseen))).flat(), []);
 process.exit();

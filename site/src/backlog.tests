@@ -2,8 +2,8 @@
 import random { Rng }
 import test_tabs { BrowserTab, css, open_blank_tab, open_tab }
 import ./player {
-  choose_edition, coach, enter_story_number, note, notes_shown, set_count, solve_first_story,
-  type_in, work_shown,
+  WorkShown, choose_edition, coach, enter_story_number, note, notes_shown, set_count,
+  solve_first_story, type_in, work_shown,
 }
 
 with test_tabs
@@ -82,7 +82,7 @@ test "a back issue and a place that couldn't be saved go with the next change, b
     == ["LOBSTER SNUBS A COMET", "MOODY PUFFIN WEDS THE OPERA!"]
 }
 
-// Sets a piece in line 1, or ticks a face in line 3, where no piece hides it.
+// Sets a piece in line 1, or ticks a face in line 3, where no piece hides it. Stories count from 0.
 fn make_a_change(tab: BrowserTab, story: Int, edit rng: Rng) {
   if rng.below(2) == 0 {
     for key in ["left", "left", ["l", "e", "b"][story]] { tab.press(key) }
@@ -95,15 +95,32 @@ fn make_a_change(tab: BrowserTab, story: Int, edit rng: Rng) {
   }
 }
 
-// A plain record of a story's pieces, or of its notes. For each tab that couldn't save, it has what
-// that tab showed, and what was saved at the time.
-data Half { saved: List<Text> = [], unsaved: List<(List<Text>, List<Text>)?> = [none, none] }
+// What a tab showed when it couldn't save, and what was saved at the time.
+data Failure { shown: List<Text>, saved_then: List<Text> }
+
+// A plain record of a story's pieces, or of its notes. It has a place for each tab's failure.
+data Half { saved: List<Text> = [], failures: List<Failure?> = [none, none] }
+
+fn Half.shown_in(self, tab: Int) -> List<Text> { @failures[tab]?.shown else @saved }
+
+fn Half.change(edit self, tab: Int, shown: List<Text>) {
+  @failures[tab] = if shown == @saved { none } else { Failure { shown, saved_then: @saved } }
+}
+
+// Each change in a tab, on any story, tries to save all that the tab couldn't, unless the other
+// tab has saved its own since.
+fn Half.try_to_save(edit self, tab: Int, is_full: Bool) {
+  if @failures[tab] is some(failure) and failure.saved_then != @saved { @failures[tab] = none }
+  if not is_full and @failures[tab].take() is some(failure) { @saved = failure.shown }
+}
+
+data StoryRecord { pieces: Half = Half {}, notes: Half = Half {} }
 
 test "with room, a change saves all that its tab couldn't, and keeps what another tab has saved" {
   set_time_limit(10m)
   var rng = random.new(each(1, 2, 3, 4))
   (tabs, reader) = ([open_tab("/"), open_tab("/")], open_tab("/"))
-  var record = List.filled(3, List.filled(2, Half {})), stories = [0, 0]
+  var records = List.filled(3, StoryRecord {}), stories = [0, 0]
   for _ in 0..20 {
     (at, is_full) = (rng.below(2), rng.below(2) == 0)
     reader.set_storage_full(is_full)
@@ -111,34 +128,24 @@ test "with room, a change saves all that its tab couldn't, and keeps what anothe
     (tab, story) = (tabs[at], stories[at])
     enter_story_number(tab, "{story + 1}")
     earlier = work_shown(tab)
-    expect [earlier.pieces, earlier.notes].list()
-      == record[story].map(half => half.unsaved[at]?.0 else half.saved)
+    expect earlier.pieces == records[story].pieces.shown_in(at)
+    expect earlier.notes == records[story].notes.shown_in(at)
     make_a_change(tab, story, edit rng)
     later = work_shown(tab)
     if later == earlier { continue }
-    shown = [later.pieces, later.notes]
 
-    for number in 0..3 {
-      for part in 0..2 {
-        edit half = record[number][part]
-        if number == story {
-          half.unsaved[at] = if shown[part] == half.saved {
-            none
-          } else {
-            (shown[part], half.saved)
-          }
-        }
-
-        if half.unsaved[at] is some((_, over)) and over != half.saved { half.unsaved[at] = none }
-        if not is_full and half.unsaved[at].take() is some((work, _)) { half.saved = work }
-      }
+    records[story].pieces.change(at, later.pieces)
+    records[story].notes.change(at, later.notes)
+    for edit record in records {
+      record.pieces.try_to_save(at, is_full)
+      record.notes.try_to_save(at, is_full)
     }
 
     if is_full { continue }
-    for number in 0..3 {
-      enter_story_number(reader, "{number + 1}")
-      read = work_shown(reader)
-      expect [read.pieces, read.notes].list() == record[number].map(half => half.saved)
+    for index, record in records {
+      enter_story_number(reader, "{index + 1}")
+      expect work_shown(reader)
+        == WorkShown { pieces: record.pieces.saved, notes: record.notes.saved }
     }
   }
 }
