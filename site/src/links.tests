@@ -1,5 +1,7 @@
 import test_tabs { css, open_tab, wait }
-import ./player { coach, copy_my_work, note, pieces_set, solve_first_story, symbols_for, texts_stored, type_in }
+import ./player {
+  coach, copy_my_work, note, pieces_set, solve_first_story, symbols_for, texts_stored, type_in,
+}
 
 with test_tabs
 

@@ -12,7 +12,7 @@ pub spec fn uses_same_pieces(lines: [Line], original: [Line]) -> Bool {
 pub spec fn reads_the_same(lines: [Line], original: [Line], probes: [Int]) -> Bool {
   every column in probes {
     every face: Char {
-      crossings(lines, column, face) == crossings(original, column, face)
+      face_count(lines, column, face) == face_count(original, column, face)
     }
   }
 }
@@ -22,13 +22,14 @@ pub spec fn is_answer(lines: [Line], original: [Line], probes: [Int]) -> Bool {
   uses_same_pieces(lines, original) and reads_the_same(lines, original, probes)
 }
 
-pub spec fn crossings(lines: [Line], column: Int, face: Char) -> Int {
+// How many of the lines have this face in the column.
+pub spec fn face_count(lines: [Line], column: Int, face: Char) -> Int {
   lines.count(line => face_under(line, column) == face)
 }
 
 // The faces that a probe crosses, from top to bottom.
 spec fn faces_under(lines: [Line], column: Int) -> [Char] {
-  claim every face: Char { result.count_of(face) == crossings(lines, column, face) }
+  claim every face: Char { result.count_of(face) == face_count(lines, column, face) }
 
   last = lines.last() else return []
   above = faces_under(lines[..lines.size - 1], column)
@@ -45,7 +46,7 @@ pub spec fn is_only_answer(original: [Line], probes: [Int]) -> Bool {
 pub spec fn has_no_strays(lines: [Line], original: [Line], probes: [Int]) -> Bool {
   every column in probes {
     every face: Char {
-      crossings(lines, column, face) <= crossings(original, column, face)
+      face_count(lines, column, face) <= face_count(original, column, face)
     }
   }
 }
@@ -57,7 +58,7 @@ pub proof fn no_strays_is_an_answer(lines: [Line], original: [Line], probes: [In
 
   prove every column in probes {
     every face: Char {
-      crossings(lines, column, face) == crossings(original, column, face)
+      face_count(lines, column, face) == face_count(original, column, face)
     }
   } by {
     crosses_as_many(lines, original, column)
@@ -76,8 +77,8 @@ proof fn crosses_as_many(lines: [Line], original: [Line], column: Int) {
   }
 }
 
-fn count_crossings(lines: [Line], column: Int, face: Char) -> Int {
-  claim result == crossings(lines, column, face)
+fn count_faces(lines: [Line], column: Int, face: Char) -> Int {
+  claim result == face_count(lines, column, face)
 
   lines.count(line => face_at(line, column) == face)
 }
@@ -128,12 +129,12 @@ data Want { column: Int, faces: List<Char> }
 fn still_wanted(original: [Line], done: [Line], column: Int) -> Want {
   claim result.column == column
   claim every face: Char {
-    result.faces.has(face) == (crossings(done, column, face) < crossings(original, column, face))
+    result.faces.has(face) == (face_count(done, column, face) < face_count(original, column, face))
   }
 
   faces = original
     .filter_map(line => face_at(line, column))
-    .filter(face => count_crossings(done, column, face) < count_crossings(original, column, face))
+    .filter(face => count_faces(done, column, face) < count_faces(original, column, face))
   Want { column, faces }
 }
 

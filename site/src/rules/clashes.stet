@@ -1,6 +1,6 @@
 // How notes compare with the pieces and the tickets. None of this goes by which line of the answer
 // has which face, so a wrong note looks like any other.
-import ./answers { crossings }
+import ./answers { face_count }
 import ./frame { Frame }
 import ./notes { Crossing, Notes, is_no_later }
 import ./pieces { blank, face_at, face_name }
@@ -42,7 +42,7 @@ pub fn clash_at(puzzle: Puzzle, frame: Frame, notes: Notes, at: Crossing) -> Cla
   claim every face: Char {
     (result == some(:overclaims(face)))
       == (has_lone_note(frame, notes, at, face)
-        and claims_on(frame, notes, at.column, face) > crossings(puzzle.lines, at.column, face))
+        and claims_on(frame, notes, at.column, face) > face_count(puzzle.lines, at.column, face))
   }
 
   if not notes.has(at) { return none }
@@ -164,7 +164,7 @@ proof fn right_claims_are_named(
   claim range_list(0, count).count(row => {
     has_piece(frame, Crossing { row, column }, face)
       or has_lone_note(frame, notes, Crossing { row, column }, face)
-  }) <= crossings(puzzle.lines[..count], column, face)
+  }) <= face_count(puzzle.lines[..count], column, face)
 
   decreases count
 

@@ -122,7 +122,7 @@ pub fn Frame.loose_count(self) -> Int {
 
 // The faces that are set in a column, from top to bottom.
 pub fn Frame.faces_in(self, column: Int) -> List<Char> {
-  claim every face: Char { result.count_of(face) == @crossings(column, face) }
+  claim every face: Char { result.count_of(face) == @face_count(column, face) }
 
   @rows.filter_map(row => row.index_at(column).map(index => row.pieces[index].face))
 }
@@ -161,7 +161,7 @@ pub spec fn Frame.has_empty_trays(self) -> Bool {
 }
 
 // How many pieces with this face are set in the column.
-pub spec fn Frame.crossings(self, column: Int, face: Char) -> Int {
+pub spec fn Frame.face_count(self, column: Int, face: Char) -> Int {
   @rows.count(row => row.has_face(column, face))
 }
 

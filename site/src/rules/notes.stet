@@ -1,6 +1,6 @@
 // Pencil notes, each of which says "the probe meets one of these faces here".
 import json { Json }
-import ./answers { crossings }
+import ./answers { face_count }
 import ./pieces { face_at, face_under }
 import ./puzzle { Puzzle }
 import ./reports { faces_named, is_in_order }
@@ -54,7 +54,7 @@ pub fn faces_offered(puzzle: Puzzle, at: Crossing) -> List<Char> {
 // Both the ticket and the line's pieces have this face.
 pub spec fn may_note(puzzle: Puzzle, at: Crossing, face: Char) -> Bool {
   is_crossing(puzzle, at)
-    and crossings(puzzle.lines, at.column, face) > 0
+    and face_count(puzzle.lines, at.column, face) > 0
     and any piece in puzzle.lines[at.row] { piece.face == face }
 }
 

@@ -1,5 +1,5 @@
 // A puzzle and the player's frame together: what the tickets say, and whether it's solved.
-import ./answers { crossings, has_no_strays, is_answer, no_strays_is_an_answer, uses_same_pieces }
+import ./answers { face_count, has_no_strays, is_answer, no_strays_is_an_answer, uses_same_pieces }
 import ./deduction { Deduction, deductions }
 import ./frame { Frame, Move, PieceId, spilled_pieces_add_up }
 import ./hints { Hint, next_hint }
@@ -27,7 +27,7 @@ pub fn is_solved(puzzle: Puzzle, frame: Frame) -> Bool {
   proof if frame.is_for(puzzle.lines) { spilled_pieces_add_up(frame, puzzle.lines) }
   lines = frame.lines() else return false
   proof if is_finished(puzzle, frame) {
-    crossings_of_part(frame, puzzle.lines)
+    face_count_of_part(frame, puzzle.lines)
     no_strays_is_the_answer(puzzle, frame, lines)
   }
 

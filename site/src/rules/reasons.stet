@@ -1,5 +1,5 @@
 // What each reason for a move means. This says nothing of how deduction finds one.
-import ./answers { crossings }
+import ./answers { face_count }
 import ./counting { count_by_index }
 import ./frame { Frame, Move }
 import ./pieces { Line, Piece, face_under, probe_meets_piece, stands_in, total_width }

@@ -1,5 +1,5 @@
 // What each probe names, and how that compares with the pieces that have been set.
-import ./answers { crossings }
+import ./answers { face_count }
 import ./frame { Frame }
 import ./pieces { Line, blank, face_at, face_under }
 
@@ -13,7 +13,7 @@ pub type Verdict = open | met | broken
 // The faces that a probe crosses. They're sorted, with spaces last, to hide which line has which.
 pub fn faces_named(lines: [Line], column: Int) -> List<Char> {
   claim is_permutation(result, lines.filter_map(line => face_under(line, column)))
-  claim every face: Char { result.count_of(face) == crossings(lines, column, face) }
+  claim every face: Char { result.count_of(face) == face_count(lines, column, face) }
   claim every at in 1..result.size { is_in_order(result[at - 1], result[at]) }
 
   lines.filter_map(line => face_at(line, column)).sorted_by(face => (face == blank, face))
@@ -31,7 +31,7 @@ pub fn report(lines: [Line], column: Int, frame: Frame) -> Report {
   for done, face in named {
     invariant marks.size == done and every at in 0..done { marks[at].face == named[at] }
     invariant every other: Char {
-      tallies(marks, strays, other, named[..done].count_of(other), frame.crossings(column, other))
+      tallies(marks, strays, other, named[..done].count_of(other), frame.face_count(column, other))
     }
 
     found = strays.find(face)
@@ -45,7 +45,13 @@ pub fn report(lines: [Line], column: Int, frame: Frame) -> Report {
 // It names what its probe crosses in these lines, and compares that with what's set in the frame.
 pub spec fn Report.is_true_of(self, lines: [Line], frame: Frame) -> Bool {
   every face: Char {
-    tallies(@marks, @strays, face, crossings(lines, @column, face), frame.crossings(@column, face))
+    tallies(
+      @marks,
+      @strays,
+      face,
+      face_count(lines, @column, face),
+      frame.face_count(@column, face),
+    )
   }
 }
 
@@ -74,17 +80,17 @@ pub fn Report.verdict(self) -> Verdict {
 pub proof fn verdict_follows_counts(ticket: Report, lines: [Line], frame: Frame) {
   require ticket.is_true_of(lines, frame)
   claim (ticket.verdict() == :broken) == any face: Char {
-    frame.crossings(ticket.column, face) > crossings(lines, ticket.column, face)
+    frame.face_count(ticket.column, face) > face_count(lines, ticket.column, face)
   }
 
   claim (ticket.verdict() == :met) == every face: Char {
-    frame.crossings(ticket.column, face) == crossings(lines, ticket.column, face)
+    frame.face_count(ticket.column, face) == face_count(lines, ticket.column, face)
   }
 
   if ticket.strays.first() is some(face) {
-    prove frame.crossings(ticket.column, face) > crossings(lines, ticket.column, face)
+    prove frame.face_count(ticket.column, face) > face_count(lines, ticket.column, face)
   } else if ticket.marks.first_where(mark => not mark.is_met) is some(unmet) {
     prove ticket.lacks(unmet.face) > 0
-    prove frame.crossings(ticket.column, unmet.face) < crossings(lines, ticket.column, unmet.face)
+    prove frame.face_count(ticket.column, unmet.face) < face_count(lines, ticket.column, unmet.face)
   }
 }

@@ -1,30 +1,30 @@
 // Why the tickets and the press always agree, and why hints never run out.
 part of play
 
-proof fn crossings_of_part(frame: Frame, lines: [Line]) {
+proof fn face_count_of_part(frame: Frame, lines: [Line]) {
   require frame.is_part_of(lines)
   claim every column: Int {
     every face: Char {
-      frame.crossings(column, face) <= crossings(lines, column, face)
+      frame.face_count(column, face) <= face_count(lines, column, face)
         and (not frame.has_empty_trays()
-          or frame.crossings(column, face) == crossings(lines, column, face))
+          or frame.face_count(column, face) == face_count(lines, column, face))
     }
   } by {
-    crossings_of_top(frame, lines, lines.size, column, face)
+    face_count_of_top(frame, lines, lines.size, column, face)
   }
 }
 
-proof fn crossings_of_top(frame: Frame, lines: [Line], count: Int, column: Int, face: Char) {
+proof fn face_count_of_top(frame: Frame, lines: [Line], count: Int, column: Int, face: Char) {
   require frame.is_part_of(lines) and 0 <= count <= lines.size
 
   spec set = frame.rows[..count].count(row => row.has_face(column, face))
-  claim set <= crossings(lines[..count], column, face)
-  claim if frame.has_empty_trays() { set == crossings(lines[..count], column, face) }
+  claim set <= face_count(lines[..count], column, face)
+  claim if frame.has_empty_trays() { set == face_count(lines[..count], column, face) }
 
   decreases count
 
   if count > 0 {
-    crossings_of_top(frame, lines, count - 1, column, face)
+    face_count_of_top(frame, lines, count - 1, column, face)
     set_faces_are_the_lines(frame.rows[count - 1], lines[count - 1], column)
   }
 }
@@ -33,13 +33,13 @@ proof fn no_strays_is_the_answer(puzzle: Puzzle, frame: Frame, lines: List<Line>
   require frame.is_for(puzzle.lines) and frame.has_empty_trays() and frame.is_part_of(lines)
   require every column in puzzle.probes {
     every face: Char {
-      frame.crossings(column, face) <= crossings(puzzle.lines, column, face)
+      frame.face_count(column, face) <= face_count(puzzle.lines, column, face)
     }
   }
 
   claim lines == puzzle.lines
 
-  crossings_of_part(frame, lines)
+  face_count_of_part(frame, lines)
   no_strays_is_an_answer(lines, puzzle.lines, puzzle.probes)
 }
 
@@ -48,7 +48,7 @@ proof fn right_pieces_break_no_ticket(puzzle: Puzzle, frame: Frame, shown: [Repo
   claim every ticket in shown {
     ticket.verdict() != :broken and (not frame.has_empty_trays() or ticket.verdict() == :met)
   } by {
-    crossings_of_part(frame, puzzle.lines)
+    face_count_of_part(frame, puzzle.lines)
     verdict_follows_counts(ticket, puzzle.lines, frame)
   }
 }
@@ -67,7 +67,7 @@ proof fn a_misprint_breaks_a_ticket(
     // A ticket that isn't red has no face too often.
     prove every at, column in puzzle.probes {
       every face: Char {
-        frame.crossings(column, face) <= crossings(puzzle.lines, column, face)
+        frame.face_count(column, face) <= face_count(puzzle.lines, column, face)
       }
     } by {
       verdict_follows_counts(shown[at], puzzle.lines, frame)

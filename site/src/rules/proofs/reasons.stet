@@ -102,7 +102,7 @@ spec fn owes(lines: [Line], frame: Frame, at: Int, column: Int, face: Char) -> B
 // A probe lacks a face once for each line that has yet to set it there.
 proof fn lacks_what_is_owed(lines: [Line], frame: Frame, count: Int, column: Int, face: Char) {
   require frame.is_part_of(lines) and 0 <= count <= lines.size
-  claim crossings(lines[..count], column, face)
+  claim face_count(lines[..count], column, face)
       - frame.rows[..count].count(row => row.has_face(column, face))
     == range_list(0, count).count(at => owes(lines, frame, at, column, face))
   decreases count
