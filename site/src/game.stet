@@ -27,7 +27,7 @@ var has_carried_on = false
 // This counts the changes to the work.
 pub var revision = 0
 
-pub live reports = play.tickets(@puzzle, @frame)
+pub live tickets = play.tickets(@puzzle, @frame)
 pub live is_solved = play.is_solved(@puzzle, @frame)
 pub live shown_notes = clashes.shown_notes(@puzzle, @frame, @notes)
 

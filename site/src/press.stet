@@ -23,8 +23,8 @@ pub fn print() {
 
     @printout = Printout { id: game.id, outcome: :correct(game.story) }
   } else {
-    broken = game.reports.filter(report => report.verdict() == :broken)
-    columns = broken.map(report => report.column)
+    broken = game.tickets.filter(ticket => ticket.verdict() == :broken)
+    columns = broken.map(ticket => ticket.column)
     @printout = Printout { id: game.id, outcome: :misprint(lines, columns) }
   }
 

@@ -1,7 +1,7 @@
 import tasks
 import ../rules/deduction { deductions }
 import ../rules/frame { Frame }
-import ../rules/reports { report }
+import ../rules/tickets { ticket_for }
 
 test "a story has its edition's size, and is the same each time" {
   id = StoryId {
@@ -20,7 +20,7 @@ test "forced moves lead to the headline, in whatever order they're made" {
   puzzle = write_story(id).puzzle
   var frame = Frame.spilled(puzzle.lines, puzzle.width), rng = id.rng()
   for _ in 0..puzzle.lines.sum(line => line.size) {
-    forced = deductions(frame, puzzle.probes.map(column => report(puzzle.lines, column, frame)))
+    forced = deductions(frame, puzzle.probes.map(column => ticket_for(puzzle.lines, column, frame)))
     frame.set(pick(forced, edit rng).move)
   }
 

@@ -6,8 +6,8 @@ import ./notes { Crossing, Notes, is_no_later }
 import ./pieces { blank, face_at, face_name }
 import ./play { is_finished, is_solved }
 import ./puzzle { Puzzle }
-import ./reports { Report }
 import ./row { set_faces_are_the_lines }
+import ./tickets { Ticket }
 
 // The first has the face of the piece that covers the note, and the second the note's own.
 pub type Clash = forbids(Char) | overclaims(Char)
@@ -111,7 +111,7 @@ pub fn shown_notes(puzzle: Puzzle, frame: Frame, notes: Notes) -> List<ShownNote
 }
 
 // Whether each of a ticket's marks is underlined.
-pub fn underlines(ticket: Report, shown: [ShownNote]) -> List<Bool> {
+pub fn underlines(ticket: Ticket, shown: [ShownNote]) -> List<Bool> {
   claim result.size == ticket.marks.size
   claim every at in 0..result.size { not (result[at] and ticket.marks[at].is_met) }
 

@@ -1,5 +1,5 @@
 // Reasons as a person would, one forced piece at a time. It's given the frame and the probes'
-// reports, and never the answer, so whatever it solves can be solved without guessing or words.
+// tickets, and never the answer, so whatever it solves can be solved without guessing or words.
 import ./counting { one_item_to_spare }
 import ./frame { Frame, Move, PieceId }
 import ./pieces { Line, Piece, stands_in }
@@ -7,8 +7,8 @@ import ./reasons {
   Reason, can_fill, could_go, could_supply, forced_moves_are_right, has_other_filler, is_on_track,
   is_allowed, is_first_copy, is_open, is_over, leaves_fillable_gaps, other_places, other_suppliers,
 }
-import ./reports { Report }
 import ./row { Row }
+import ./tickets { Ticket }
 
 part proofs/deduction
 
@@ -18,52 +18,52 @@ pub data Deduction { move: Move, reason: Reason }
 data Option { move: Move, piece: Piece }
 
 // All the moves that are forced right now, supposing that the pieces which are set are right.
-pub fn deductions(frame: Frame, reports: [Report]) -> List<Deduction> {
-  claim every step in result { step.reason.holds(step.move, frame, reports) }
+pub fn deductions(frame: Frame, tickets: [Ticket]) -> List<Deduction> {
+  claim every step in result { step.reason.holds(step.move, frame, tickets) }
   claim every lines: List<Line> {
     every step in result {
-      if is_on_track(lines, frame, reports) {
+      if is_on_track(lines, frame, tickets) {
         stands_in(lines[step.move.id.row], frame.piece(step.move.id), step.move.start)
       }
     }
   } by {
-    forced_moves_are_right(step.reason, step.move, lines, frame, reports)
+    forced_moves_are_right(step.reason, step.move, lines, frame, tickets)
   }
 
-  options = all_options(frame, reports)
+  options = all_options(frame, tickets)
   options.filter_map(option => {
-    Deduction { move: option.move, reason: try reason_for(option, options, frame, reports) }
+    Deduction { move: option.move, reason: try reason_for(option, options, frame, tickets) }
   })
 }
 
-fn reason_for(option: Option, options: [Option], frame: Frame, reports: [Report]) -> Reason? {
+fn reason_for(option: Option, options: [Option], frame: Frame, tickets: [Ticket]) -> Reason? {
   proved require options.has(option)
     and option.is_in(frame)
-    and misses_none(options, frame, reports)
-  claim if result is some(reason) { reason.holds(option.move, frame, reports) }
+    and misses_none(options, frame, tickets)
+  claim if result is some(reason) { reason.holds(option.move, frame, tickets) }
 
   (piece, start, at) = (option.piece, option.move.start, option.move.id.row)
   copies = frame.rows[at].count_loose(piece)
   places = options.count(other => other.move.id.row == at and other.piece == piece)
   if places == copies {
-    proof only_place_holds(option, options, frame, reports, copies)
+    proof only_place_holds(option, options, frame, tickets, copies)
     return :only_place(copies)
   }
 
   for column in start..start + piece.width {
     fillers = options.count(other => other.move.id.row == at and other.covers(column))
     if fillers == 1 {
-      proof only_filler_holds(option, options, frame, reports, column)
+      proof only_filler_holds(option, options, frame, tickets, column)
       return :only_filler(column)
     }
   }
 
-  for report in reports {
-    if not option.covers(report.column) { continue }
-    ways = options.count(other => other.piece.face == piece.face and other.covers(report.column))
-    if ways == report.lacks(piece.face) {
-      proof probe_needs_it_holds(option, options, frame, reports, report)
-      return :probe_needs_it(report.column)
+  for ticket in tickets {
+    if not option.covers(ticket.column) { continue }
+    ways = options.count(other => other.piece.face == piece.face and other.covers(ticket.column))
+    if ways == ticket.lacks(piece.face) {
+      proof probe_needs_it_holds(option, options, frame, tickets, ticket)
+      return :probe_needs_it(ticket.column)
     }
   }
 
@@ -72,18 +72,18 @@ fn reason_for(option: Option, options: [Option], frame: Frame, reports: [Report]
 
 fn Option.covers(self, column: Int) -> Bool { @piece.covers(@move.start, column) }
 
-fn all_options(frame: Frame, reports: [Report]) -> List<Option> {
-  claim misses_none(result, frame, reports) and every option in result { option.is_in(frame) }
+fn all_options(frame: Frame, tickets: [Ticket]) -> List<Option> {
+  claim misses_none(result, frame, tickets) and every option in result { option.is_in(frame) }
 
   var options = List<Option>()
-  for at in 0..frame.rows.size { options.append(options_in(frame, at, reports)) }
+  for at in 0..frame.rows.size { options.append(options_in(frame, at, tickets)) }
 
   options
 }
 
-fn options_in(frame: Frame, at: Int, reports: [Report]) -> List<Option> {
+fn options_in(frame: Frame, at: Int, tickets: [Ticket]) -> List<Option> {
   require 0 <= at < frame.rows.size
-  claim covers_row(result, frame.rows[at], at, reports)
+  claim covers_row(result, frame.rows[at], at, tickets)
     and every option in result { option.is_in(frame) }
 
   row = frame.rows[at]
@@ -95,24 +95,24 @@ fn options_in(frame: Frame, at: Int, reports: [Report]) -> List<Option> {
 
     invariant every done in 0..index {
       every start in 0..row.width {
-        if is_allowed(row, reports, done, start) { offers(options, at, row.pieces[done], start) }
+        if is_allowed(row, tickets, done, start) { offers(options, at, row.pieces[done], start) }
       }
     }
 
     if row.starts[index] is not none or seen.has(piece) { continue }
     seen.push(piece)
     id = PieceId { row: at, index }
-    options.append(places_for(row, index, reports)
+    options.append(places_for(row, index, tickets)
       .map(start => Option { move: Move { id, start }, piece }))
   }
 
   options
 }
 
-fn places_for(row: Row, index: Int, reports: [Report]) -> List<Int> {
+fn places_for(row: Row, index: Int, tickets: [Ticket]) -> List<Int> {
   require 0 <= index < row.pieces.size and row.starts[index] is none
   claim every start in 0..row.width {
-    if is_allowed(row, reports, index, start) { result.has(start) }
+    if is_allowed(row, tickets, index, start) { result.has(start) }
   }
 
   claim every start in result { row.is_clear(start, start + row.pieces[index].width) }
@@ -121,10 +121,10 @@ fn places_for(row: Row, index: Int, reports: [Report]) -> List<Int> {
   var places = List<Int>()
   for start in 0..row.width {
     invariant every done in 0..start {
-      if is_allowed(row, reports, index, done) { places.has(done) }
+      if is_allowed(row, tickets, index, done) { places.has(done) }
     }
 
-    if not row.has_room(index, start) or not probes_allow(reports, piece, start) { continue }
+    if not row.has_room(index, start) or not probes_allow(tickets, piece, start) { continue }
     (before, after) = (gap(row, start - 1, -1), gap(row, start + piece.width, 1))
     if fillable[before] and fillable[after] { places.push(start) }
   }
@@ -132,8 +132,8 @@ fn places_for(row: Row, index: Int, reports: [Report]) -> List<Int> {
   places
 }
 
-fn probes_allow(reports: [Report], piece: Piece, start: Int) -> Bool {
-  reports.all(report => not piece.covers(start, report.column) or report.lacks(piece.face) > 0)
+fn probes_allow(tickets: [Ticket], piece: Piece, start: Int) -> Bool {
+  tickets.all(ticket => not piece.covers(start, ticket.column) or ticket.lacks(piece.face) > 0)
 }
 
 // For each size of gap, whether some of the tray's other pieces add up to it.

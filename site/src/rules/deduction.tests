@@ -1,11 +1,11 @@
 import ./pieces { Line, spell, total_width }
-import ./reports { report }
+import ./tickets { ticket_for }
 
 // Each move that's forced in an empty frame, as its row, its piece's name, its start and why.
 fn first_steps(symbols: [Str], probes: [Int]) -> List<(Int, Text, Int, Reason)> {
   lines: List<Line> = symbols.map(spell)
   frame = Frame.spilled(lines, total_width(lines[0]))
-  deductions(frame, probes.map(column => report(lines, column, frame)))
+  deductions(frame, probes.map(column => ticket_for(lines, column, frame)))
     .map(step => (step.move.id.row, frame.piece(step.move.id).name(), step.move.start, step.reason))
 }
 

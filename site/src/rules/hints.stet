@@ -4,12 +4,12 @@ import ./frame { Frame, Move, right_moves_make_a_part }
 import ./notes { Crossing }
 import ./pieces { Line, face_name, stands_in, total_width }
 import ./reasons { is_on_track }
-import ./reports { Report }
+import ./tickets { Ticket }
 
 pub type Hint = misplaced(Move) | wrong_note(Crossing) | forced(Deduction)
 
 // Deductions from a wrong piece would be wrong too, so such a piece is pointed out first.
-pub fn next_hint(lines: [Line], frame: Frame, reports: [Report]) -> Hint? {
+pub fn next_hint(lines: [Line], frame: Frame, tickets: [Ticket]) -> Hint? {
   claim if frame.is_for(lines) {
     (result is some(:misplaced(_))) == not frame.is_part_of(lines)
   }
@@ -18,9 +18,9 @@ pub fn next_hint(lines: [Line], frame: Frame, reports: [Report]) -> Hint? {
     frame.has_made(move) and not stands_in(lines[move.id.row], frame.piece(move.id), move.start)
   }
 
-  claim if result is none { deductions(frame, reports).is_empty() }
-  claim if result is some(:forced(step)) { step.reason.holds(step.move, frame, reports) }
-  claim if result is some(:forced(step)) and is_on_track(lines, frame, reports) {
+  claim if result is none { deductions(frame, tickets).is_empty() }
+  claim if result is some(:forced(step)) { step.reason.holds(step.move, frame, tickets) }
+  claim if result is some(:forced(step)) and is_on_track(lines, frame, tickets) {
     stands_in(lines[step.move.id.row], frame.piece(step.move.id), step.move.start)
   }
 
@@ -31,7 +31,7 @@ pub fn next_hint(lines: [Line], frame: Frame, reports: [Report]) -> Hint? {
   proof if frame.is_for(lines) { right_moves_make_a_part(frame, lines) }
 
   // The more probes a piece crosses, the easier it is to see why it goes there.
-  :forced(try deductions(frame, reports).max_by(step => probes_crossed(step.move, frame, reports)))
+  :forced(try deductions(frame, tickets).max_by(step => probes_crossed(step.move, frame, tickets)))
 }
 
 fn is_right(move: Move, lines: [Line], frame: Frame) -> Bool {
@@ -41,8 +41,8 @@ fn is_right(move: Move, lines: [Line], frame: Frame) -> Bool {
   }
 }
 
-fn probes_crossed(move: Move, frame: Frame, reports: [Report]) -> Int {
-  reports.count(report => frame.piece(move.id).covers(move.start, report.column))
+fn probes_crossed(move: Move, frame: Frame, tickets: [Ticket]) -> Int {
+  tickets.count(ticket => frame.piece(move.id).covers(move.start, ticket.column))
 }
 
 pub fn Hint.move(self) -> Move? {

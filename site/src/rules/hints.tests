@@ -1,14 +1,14 @@
 import ./frame { PieceId }
 import ./pieces { spell }
-import ./reports { report }
 import ./samples { set_text }
+import ./tickets { ticket_for }
 
 // The hint that's given after `begun` has been set at the start of the first line.
 fn hint_after(begun: Str, symbols: [Str], probes: [Int]) -> Text? {
   lines: List<Line> = symbols.map(spell)
   var frame = Frame.spilled(lines, total_width(lines[0]))
   set_text(edit frame, 0, 0, begun)
-  next_hint(lines, frame, probes.map(column => report(lines, column, frame)))?.explain(frame)
+  next_hint(lines, frame, probes.map(column => ticket_for(lines, column, frame)))?.explain(frame)
 }
 
 test "a wrong piece is pointed out, even if no probe objects to it" {

@@ -3,7 +3,7 @@ import json { Json }
 import ./answers { face_count }
 import ./pieces { face_at, face_under }
 import ./puzzle { Puzzle }
-import ./reports { faces_named, is_in_order }
+import ./tickets { faces_named, is_in_order }
 
 // Where a probe passes through a line.
 pub data Crossing { row: Int, column: Int }

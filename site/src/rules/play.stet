@@ -6,9 +6,9 @@ import ./hints { Hint, next_hint }
 import ./pieces { Line, stands_in }
 import ./reasons { is_open, missing_piece_is_in_tray }
 import ./puzzle { Puzzle }
-import ./reports { Report, report, verdict_follows_counts }
 import ./row { full_when_tray_is_empty, set_faces_are_the_lines }
 import ./solution { Step, can_be_deduced, leads_to, solve }
+import ./tickets { Ticket, ticket_for, verdict_follows_counts }
 
 part proofs/play
 
@@ -39,7 +39,7 @@ pub spec fn is_finished(puzzle: Puzzle, frame: Frame) -> Bool {
   frame.has_empty_trays() and frame.is_part_of(puzzle.lines)
 }
 
-pub fn tickets(puzzle: Puzzle, frame: Frame) -> List<Report> {
+pub fn tickets(puzzle: Puzzle, frame: Frame) -> List<Ticket> {
   claim are_tickets(result, puzzle, frame)
   claim every ticket in result { ticket.is_sorted() }
 
@@ -50,11 +50,11 @@ pub fn tickets(puzzle: Puzzle, frame: Frame) -> List<Report> {
     right_pieces_break_no_ticket(puzzle, frame, result)
   }
 
-  puzzle.probes.map(column => report(puzzle.lines, column, frame))
+  puzzle.probes.map(column => ticket_for(puzzle.lines, column, frame))
 }
 
-// There's a true report for each of the puzzle's probes.
-pub spec fn are_tickets(shown: [Report], puzzle: Puzzle, frame: Frame) -> Bool {
+// There's a true ticket for each of the puzzle's probes.
+pub spec fn are_tickets(shown: [Ticket], puzzle: Puzzle, frame: Frame) -> Bool {
   shown.size == puzzle.probes.size and every at in 0..shown.size {
     shown[at].column == puzzle.probes[at] and shown[at].is_true_of(puzzle.lines, frame)
   }

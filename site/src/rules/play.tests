@@ -1,6 +1,6 @@
 import ./pieces { spell }
-import ./reports { Verdict }
 import ./samples { set_text }
+import ./tickets { Verdict }
 
 // The tickets' verdicts, and whether it's solved, when the top line of CAT / OX is set like this.
 fn standing(top: Str) -> (List<Verdict>, Bool) {

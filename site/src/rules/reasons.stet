@@ -3,8 +3,8 @@ import ./answers { face_count }
 import ./counting { count_by_index }
 import ./frame { Frame, Move }
 import ./pieces { Line, Piece, face_under, probe_meets_piece, stands_in, total_width }
-import ./reports { Report }
 import ./row { Row, set_faces_are_the_lines }
+import ./tickets { Ticket }
 
 part proofs/vacancies
 part proofs/reasons
@@ -12,20 +12,20 @@ part proofs/reasons
 pub type Reason = only_place(copies: Int) | only_filler(column: Int) | probe_needs_it(column: Int)
 
 // The move takes a piece from its tray to empty columns, and the reason is true of it.
-pub spec fn Reason.holds(self, move: Move, frame: Frame, reports: [Report]) -> Bool {
+pub spec fn Reason.holds(self, move: Move, frame: Frame, tickets: [Ticket]) -> Bool {
   if not is_open(move, frame) { return false }
   (row, piece, start) = (frame.rows[move.id.row], frame.piece(move.id), move.start)
   match self {
     // The tray has this many copies, and too few other places for them.
     :only_place(copies) =>
-      copies == row.copies_in_tray(piece) and other_places(row, reports, piece, start) < copies
+      copies == row.copies_in_tray(piece) and other_places(row, tickets, piece, start) < copies
     // The piece covers this column, and nothing else could.
     :only_filler(column) =>
-      is_over(piece, start, column) and not has_other_filler(row, reports, piece, start, column)
+      is_over(piece, start, column) and not has_other_filler(row, tickets, piece, start, column)
     // The piece crosses a probe in this column, which can't otherwise get all that it lacks.
-    :probe_needs_it(column) => is_over(piece, start, column) and any report in reports {
-      report.column == column
-        and other_suppliers(frame, reports, move, piece, column) < report.lacks(piece.face)
+    :probe_needs_it(column) => is_over(piece, start, column) and any ticket in tickets {
+      ticket.column == column
+        and other_suppliers(frame, tickets, move, piece, column) < ticket.lacks(piece.face)
     }
   }
 }
@@ -36,21 +36,21 @@ pub proof fn forced_moves_are_right(
   move: Move,
   lines: [Line],
   frame: Frame,
-  reports: [Report],
+  tickets: [Ticket],
 ) {
-  require is_on_track(lines, frame, reports) and reason.holds(move, frame, reports)
+  require is_on_track(lines, frame, tickets) and reason.holds(move, frame, tickets)
   claim stands_in(lines[move.id.row], frame.piece(move.id), move.start)
 
   match reason {
-    :only_place(copies) => only_place_is_right(move, copies, lines, frame, reports)
-    :only_filler(column) => empty_column_has_a_filler(lines, frame, reports, move.id.row, column)
-    :probe_needs_it(column) => probe_needs_it_is_right(move, column, lines, frame, reports)
+    :only_place(copies) => only_place_is_right(move, copies, lines, frame, tickets)
+    :only_filler(column) => empty_column_has_a_filler(lines, frame, tickets, move.id.row, column)
+    :probe_needs_it(column) => probe_needs_it_is_right(move, column, lines, frame, tickets)
   }
 }
 
-// The frame holds only right pieces, and the reports are true.
-pub spec fn is_on_track(lines: [Line], frame: Frame, reports: [Report]) -> Bool {
-  frame.is_part_of(lines) and every report in reports { report.is_true_of(lines, frame) }
+// The frame holds only right pieces, and the tickets are true.
+pub spec fn is_on_track(lines: [Line], frame: Frame, tickets: [Ticket]) -> Bool {
+  frame.is_part_of(lines) and every ticket in tickets { ticket.is_true_of(lines, frame) }
 }
 
 pub spec fn is_open(move: Move, frame: Frame) -> Bool {
@@ -63,20 +63,20 @@ pub spec fn is_over(piece: Piece, start: Int, column: Int) -> Bool {
   start <= column < start + piece.width
 }
 
-pub spec fn other_places(row: Row, reports: [Report], piece: Piece, start: Int) -> Int {
-  range_list(0, row.width).count(place => place != start and could_go(row, reports, piece, place))
+pub spec fn other_places(row: Row, tickets: [Ticket], piece: Piece, start: Int) -> Int {
+  range_list(0, row.width).count(place => place != start and could_go(row, tickets, piece, place))
 }
 
 pub spec fn has_other_filler(
   row: Row,
-  reports: [Report],
+  tickets: [Ticket],
   piece: Piece,
   start: Int,
   column: Int,
 ) -> Bool {
   any other: Piece {
     any place in 0..row.width {
-      could_go(row, reports, other, place)
+      could_go(row, tickets, other, place)
         and is_over(other, place, column)
         and (other != piece or place != start)
     }
@@ -86,17 +86,17 @@ pub spec fn has_other_filler(
 // How many lines could put the piece's face in this column, by some other move than this one.
 pub spec fn other_suppliers(
   frame: Frame,
-  reports: [Report],
+  tickets: [Ticket],
   move: Move,
   piece: Piece,
   column: Int,
 ) -> Int {
-  range_list(0, frame.rows.size).count(at => could_supply(frame, reports, move, piece, column, at))
+  range_list(0, frame.rows.size).count(at => could_supply(frame, tickets, move, piece, column, at))
 }
 
 pub spec fn could_supply(
   frame: Frame,
-  reports: [Report],
+  tickets: [Ticket],
   move: Move,
   piece: Piece,
   column: Int,
@@ -104,7 +104,7 @@ pub spec fn could_supply(
 ) -> Bool {
   0 <= at < frame.rows.size and any other: Piece {
     any place in 0..frame.rows[at].width {
-      could_go(frame.rows[at], reports, other, place)
+      could_go(frame.rows[at], tickets, other, place)
         and other.face == piece.face
         and is_over(other, place, column)
         and (at != move.id.row or other != piece or place != move.start)
@@ -113,22 +113,22 @@ pub spec fn could_supply(
 }
 
 // The tray has such a piece, and nothing rules out this place for it.
-pub spec fn could_go(row: Row, reports: [Report], piece: Piece, start: Int) -> Bool {
+pub spec fn could_go(row: Row, tickets: [Ticket], piece: Piece, start: Int) -> Bool {
   opaque
 
   any index in 0..row.pieces.size {
-    row.pieces[index] == piece and is_allowed(row, reports, index, start)
+    row.pieces[index] == piece and is_allowed(row, tickets, index, start)
   }
 }
 
 // It has room, crosses no probe that doesn't need it, and leaves no gap that the tray can't fill.
 // The first of the tray's identical pieces stands for them all.
-pub spec fn is_allowed(row: Row, reports: [Report], index: Int, start: Int) -> Bool {
+pub spec fn is_allowed(row: Row, tickets: [Ticket], index: Int, start: Int) -> Bool {
   if not is_first_copy(row, index) { return false }
   piece = row.pieces[index]
   row.is_clear(start, start + piece.width)
-    and (every report in reports {
-      not is_over(piece, start, report.column) or report.lacks(piece.face) > 0
+    and (every ticket in tickets {
+      not is_over(piece, start, ticket.column) or ticket.lacks(piece.face) > 0
     })
     and leaves_fillable_gaps(row, index, start, start + piece.width)
 }

@@ -4,8 +4,8 @@ import ./deduction { Deduction, deductions }
 import ./frame { Frame, Move, right_moves_make_a_part }
 import ./pieces { Line, Piece, order_keeps_width, stands_in, total_width }
 import ./reasons { Reason, forced_moves_are_right, is_on_track }
-import ./reports { Report, report }
 import ./row { full_row_has_one_line }
+import ./tickets { Ticket, ticket_for }
 
 part proofs/solution
 
@@ -31,12 +31,12 @@ pub fn solve(lines: [Line], width: Int, probes: [Int]) -> List<Step>? {
       leads_to(steps, frame, lines) and has_no_guess(steps, lines, probes)
     }
 
-    reports = probes.map(column => report(lines, column, frame))
-    prove if is_full { is_on_track(lines, frame, reports) } by {
+    tickets = probes.map(column => ticket_for(lines, column, frame))
+    prove if is_full { is_on_track(lines, frame, tickets) } by {
       right_moves_make_a_part(frame, lines)
     }
 
-    forced = deductions(frame, reports)
+    forced = deductions(frame, tickets)
     if forced.is_empty() { return none }
     spec before = frame
     for found in forced {
@@ -50,7 +50,7 @@ pub fn solve(lines: [Line], width: Int, probes: [Int]) -> List<Step>? {
           steps[earlier.size],
           found.move,
           before,
-          reports,
+          tickets,
           lines,
           probes,
         )
@@ -112,7 +112,7 @@ spec fn is_forced(step: Step, earlier: [Step], lines: [Line], probes: [Int]) -> 
   opaque
 
   any frame: Frame {
-    any shown: List<Report> {
+    any shown: List<Ticket> {
       any move: Move {
         leads_to(earlier, frame, lines)
           and are_probed(shown, frame, lines, probes)
@@ -122,13 +122,13 @@ spec fn is_forced(step: Step, earlier: [Step], lines: [Line], probes: [Int]) -> 
   }
 }
 
-spec fn are_probed(shown: [Report], frame: Frame, lines: [Line], probes: [Int]) -> Bool {
+spec fn are_probed(shown: [Ticket], frame: Frame, lines: [Line], probes: [Int]) -> Bool {
   every ticket in shown {
     probes.has(ticket.column) and ticket.is_true_of(lines, frame)
   }
 }
 
-spec fn Step.explains(self, move: Move, frame: Frame, shown: [Report]) -> Bool {
+spec fn Step.explains(self, move: Move, frame: Frame, shown: [Ticket]) -> Bool {
   @reason.holds(move, frame, shown)
     and @row == move.id.row
     and @piece == frame.piece(move.id)
@@ -140,7 +140,7 @@ proof fn forced_step_is_no_guess(
   step: Step,
   move: Move,
   frame: Frame,
-  shown: List<Report>,
+  shown: List<Ticket>,
   lines: [Line],
   probes: [Int],
 ) {

@@ -20,7 +20,7 @@ pub view Bench() {
     style.--lines={game.puzzle.lines.size}
     on.mount={pointing.intercept_while_aiming(element)}
   >
-    <div class="stone"><Probes reports={game.reports} notes={game.shown_notes}/><Chase/></div>
+    <div class="stone"><Probes tickets={game.tickets} notes={game.shown_notes}/><Chase/></div>
     <div class="case">
       if pencil.chosen is some(at) { <FacePicker at={at}/> }
       <Trays/>

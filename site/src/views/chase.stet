@@ -66,8 +66,8 @@ view FrameLine(at: Int) {
 
 view SetPiece(move: Move) {
   live piece = game.frame.piece(move.id)
-  live is_stray = game.reports.any(
-    report => @piece.covers(move.start, report.column) and report.strays.has(@piece.face)
+  live is_stray = game.tickets.any(
+    ticket => @piece.covers(move.start, ticket.column) and ticket.strays.has(@piece.face)
   )
 
   <button

@@ -3,7 +3,7 @@ import ../game
 import ../hand
 import ../hinting
 import ../rules/pieces { face_name }
-import ../rules/reports { Report }
+import ../rules/tickets { Ticket }
 
 pub view Coach() {
   <p class="coach" class.hint={hinting.hint is not none} role="status">{advice()}</p>
@@ -17,8 +17,8 @@ fn advice() -> Text {
   }
 
   if game.is_solved { return "Every probe agrees. Roll the press!" }
-  if game.reports.first_where(report => report.verdict() == :broken) is some(report) {
-    return complaint(report)
+  if game.tickets.first_where(ticket => ticket.verdict() == :broken) is some(ticket) {
+    return complaint(ticket)
   }
 
   for note in game.shown_notes {
@@ -33,13 +33,13 @@ fn advice() -> Text {
     return "Drag each tray’s pieces into its line. A ticket names what its probe must cross, in no particular order."
   }
 
-  met = game.reports.count(report => report.verdict() == :met)
-  "{game.frame.loose_count().with_noun("piece", "pieces")} to set. {met} of {game.reports.size} probes satisfied."
+  met = game.tickets.count(ticket => ticket.verdict() == :met)
+  "{game.frame.loose_count().with_noun("piece", "pieces")} to set. {met} of {game.tickets.size} probes satisfied."
 }
 
-fn complaint(report: Report) -> Text {
-  stray = report.strays[0]
-  named = report.marks.count(mark => mark.face == stray)
+fn complaint(ticket: Ticket) -> Text {
+  stray = ticket.strays[0]
+  named = ticket.marks.count(mark => mark.face == stray)
   amount = if named == 0 { "no" } else { "no other" }
-  "The ticket for column {report.column + 1} names {amount} {face_name(stray)}."
+  "The ticket for column {ticket.column + 1} names {amount} {face_name(stray)}."
 }

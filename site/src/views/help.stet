@@ -3,15 +3,15 @@ import widgets/shortcuts
 import ../keys
 import ../rules/frame { Frame }
 import ../rules/pieces { Line, spell, total_width }
-import ../rules/reports { report }
+import ../rules/tickets { ticket_for }
 import ./glyphs { Metal }
 import ./probes { Probes }
 
 const sample: List<Line> = [spell("CAT"), spell("OX2")]
 const sample_width = total_width(sample[0])
 
-const sample_reports =
-  [0, 3].map(column => report(sample, column, Frame.spilled(sample, sample_width)))
+const sample_tickets =
+  [0, 3].map(column => ticket_for(sample, column, Frame.spilled(sample, sample_width)))
 
 pub view Help(on.close) {
   <dialog.Dialog class="help" aria-label="How to play" on.close={on.close()}>
@@ -96,7 +96,7 @@ view AboutLinks() {
 view Example() {
   <figure>
     <div class="sample" style.--columns={sample_width} style.--lines={sample.size}>
-      <Probes reports={sample_reports} notes={[]}/>
+      <Probes tickets={sample_tickets} notes={[]}/>
       for row, line in sample key row {
         <div class="sample-line">
           for at, piece in line key at { <Metal piece={piece}/> }

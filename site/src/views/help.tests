@@ -1,4 +1,4 @@
 import ../rules/answers { has_one_answer }
 
 // The worked example is a fair puzzle too.
-expect has_one_answer(sample, sample_reports.map(shown => shown.column))
+expect has_one_answer(sample, sample_tickets.map(shown => shown.column))

@@ -2,20 +2,20 @@
 import ../hand
 import ../rules/clashes { ShownNote, underlines }
 import ../rules/pieces { blank, face_name }
-import ../rules/reports { Report }
+import ../rules/tickets { Ticket }
 
-pub view Probes(reports: [Report], notes: [ShownNote]) {
+pub view Probes(tickets: [Ticket], notes: [ShownNote]) {
   <ul class="probes" aria-label="Probes">
-    for report in reports {
-      <Probe report={report} underlined={underlines(report, notes)}/>
+    for ticket in tickets {
+      <Probe ticket={ticket} underlined={underlines(ticket, notes)}/>
     }
   </ul>
 }
 
-view Probe(report: Report, underlined: [Bool]) {
-  <li class="probe {report.verdict().name}" style.--column={report.column}>
-    <div class="ticket" role="img" aria-label={describe(report, underlined)}>
-      for at, mark in report.marks key at {
+view Probe(ticket: Ticket, underlined: [Bool]) {
+  <li class="probe {ticket.verdict().name}" style.--column={ticket.column}>
+    <div class="ticket" role="img" aria-label={describe(ticket, underlined)}>
+      for at, mark in ticket.marks key at {
         <span
           class="mark"
           class.sought={hand.piece?.face == mark.face}
@@ -30,14 +30,14 @@ view Probe(report: Report, underlined: [Bool]) {
   </li>
 }
 
-fn describe(report: Report, underlined: [Bool]) -> Text {
+fn describe(ticket: Ticket, underlined: [Bool]) -> Text {
   var marks = List<Text>()
-  for at, mark in report.marks {
+  for at, mark in ticket.marks {
     state = if mark.is_met { " (set)" } else if underlined[at] { " (noted)" } else { "" }
     marks.push("{face_name(mark.face)}{state}")
   }
 
-  named = "Column {report.column + 1} names {marks.join(", ")}"
-  if report.strays.is_empty() { return named }
-  "{named}. It has a stray {report.strays.map(face_name).join(" and ")}"
+  named = "Column {ticket.column + 1} names {marks.join(", ")}"
+  if ticket.strays.is_empty() { return named }
+  "{named}. It has a stray {ticket.strays.map(face_name).join(" and ")}"
 }

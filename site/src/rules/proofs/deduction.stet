@@ -11,37 +11,37 @@ spec fn offers(options: [Option], at: Int, piece: Piece, start: Int) -> Bool {
   }
 }
 
-spec fn covers_row(options: [Option], row: Row, at: Int, reports: [Report]) -> Bool {
+spec fn covers_row(options: [Option], row: Row, at: Int, tickets: [Ticket]) -> Bool {
   every piece: Piece {
     every start in 0..row.width {
-      if could_go(row, reports, piece, start) { offers(options, at, piece, start) }
+      if could_go(row, tickets, piece, start) { offers(options, at, piece, start) }
     }
   }
 }
 
 // Wherever a piece could go, there's an option for it.
-spec fn misses_none(options: [Option], frame: Frame, reports: [Report]) -> Bool {
-  every at in 0..frame.rows.size { covers_row(options, frame.rows[at], at, reports) }
+spec fn misses_none(options: [Option], frame: Frame, tickets: [Ticket]) -> Bool {
+  every at in 0..frame.rows.size { covers_row(options, frame.rows[at], at, tickets) }
 }
 
 proof fn only_place_holds(
   option: Option,
   options: [Option],
   frame: Frame,
-  reports: [Report],
+  tickets: [Ticket],
   copies: Int,
 ) {
-  require options.has(option) and option.is_in(frame) and misses_none(options, frame, reports)
+  require options.has(option) and option.is_in(frame) and misses_none(options, frame, tickets)
   require copies == options.count(
     other => other.move.id.row == option.move.id.row and other.piece == option.piece
   )
-  claim other_places(frame.rows[option.move.id.row], reports, option.piece, option.move.start)
+  claim other_places(frame.rows[option.move.id.row], tickets, option.piece, option.move.start)
     < copies
 
   row = frame.rows[option.move.id.row]
   one_item_to_spare(
     row.width,
-    place => place != option.move.start and could_go(row, reports, option.piece, place),
+    place => place != option.move.start and could_go(row, tickets, option.piece, place),
     options,
     other => other.move.id.row == option.move.id.row and other.piece == option.piece,
     other => other.move.start,
@@ -53,10 +53,10 @@ proof fn only_filler_holds(
   option: Option,
   options: [Option],
   frame: Frame,
-  reports: [Report],
+  tickets: [Ticket],
   column: Int,
 ) {
-  require options.has(option) and option.is_in(frame) and misses_none(options, frame, reports)
+  require options.has(option) and option.is_in(frame) and misses_none(options, frame, tickets)
   require is_over(option.piece, option.move.start, column)
   require 1 == options.count(
     other => other.move.id.row == option.move.id.row
@@ -64,7 +64,7 @@ proof fn only_filler_holds(
   )
   claim not has_other_filler(
     frame.rows[option.move.id.row],
-    reports,
+    tickets,
     option.piece,
     option.move.start,
     column,
@@ -75,22 +75,22 @@ proof fn probe_needs_it_holds(
   option: Option,
   options: [Option],
   frame: Frame,
-  reports: [Report],
-  report: Report,
+  tickets: [Ticket],
+  ticket: Ticket,
 ) {
-  require options.has(option) and option.is_in(frame) and misses_none(options, frame, reports)
-  require is_over(option.piece, option.move.start, report.column)
-  claim other_suppliers(frame, reports, option.move, option.piece, report.column) < options.count(
+  require options.has(option) and option.is_in(frame) and misses_none(options, frame, tickets)
+  require is_over(option.piece, option.move.start, ticket.column)
+  claim other_suppliers(frame, tickets, option.move, option.piece, ticket.column) < options.count(
     other => other.piece.face == option.piece.face
-      and is_over(other.piece, other.move.start, report.column)
+      and is_over(other.piece, other.move.start, ticket.column)
   )
 
   one_item_to_spare(
     frame.rows.size,
-    at => could_supply(frame, reports, option.move, option.piece, report.column, at),
+    at => could_supply(frame, tickets, option.move, option.piece, ticket.column, at),
     options,
     other => other.piece.face == option.piece.face
-      and is_over(other.piece, other.move.start, report.column),
+      and is_over(other.piece, other.move.start, ticket.column),
     other => other.move.id.row,
     option,
   )

@@ -43,7 +43,7 @@ proof fn no_strays_is_the_answer(puzzle: Puzzle, frame: Frame, lines: List<Line>
   no_strays_is_an_answer(lines, puzzle.lines, puzzle.probes)
 }
 
-proof fn right_pieces_break_no_ticket(puzzle: Puzzle, frame: Frame, shown: [Report]) {
+proof fn right_pieces_break_no_ticket(puzzle: Puzzle, frame: Frame, shown: [Ticket]) {
   require frame.is_part_of(puzzle.lines) and are_tickets(shown, puzzle, frame)
   claim every ticket in shown {
     ticket.verdict() != :broken and (not frame.has_empty_trays() or ticket.verdict() == :met)
@@ -57,7 +57,7 @@ proof fn a_misprint_breaks_a_ticket(
   puzzle: Puzzle,
   frame: Frame,
   lines: List<Line>,
-  shown: [Report],
+  shown: [Ticket],
 ) {
   require frame.is_for(puzzle.lines) and frame.has_empty_trays() and frame.is_part_of(lines)
   require are_tickets(shown, puzzle, frame)

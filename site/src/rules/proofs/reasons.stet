@@ -116,24 +116,24 @@ proof fn lacks_what_is_owed(lines: [Line], frame: Frame, count: Int, column: Int
 proof fn vacancy_is_not_ruled_out(
   lines: [Line],
   frame: Frame,
-  reports: [Report],
+  tickets: [Ticket],
   at: Int,
   piece: Piece,
   start: Int,
 ) {
-  require is_on_track(lines, frame, reports) and 0 <= at < lines.size
+  require is_on_track(lines, frame, tickets) and 0 <= at < lines.size
   require is_vacancy(frame.rows[at], lines[at], piece, start)
-  claim 0 <= start < frame.rows[at].width and could_go(frame.rows[at], reports, piece, start)
+  claim 0 <= start < frame.rows[at].width and could_go(frame.rows[at], tickets, piece, start)
 
   (row, line) = (frame.rows[at], lines[at])
   stands_alone(line, piece, start, start)
   filled_wholly_or_not(row, line, piece, start)
-  prove every report in reports {
-    if is_over(piece, start, report.column) { report.lacks(piece.face) > 0 }
+  prove every ticket in tickets {
+    if is_over(piece, start, ticket.column) { ticket.lacks(piece.face) > 0 }
   } by {
-    probe_meets_piece(line, piece, start, report.column)
-    lacks_what_is_owed(lines, frame, lines.size, report.column, piece.face)
-    prove owes(lines, frame, range_list(0, lines.size)[at], report.column, piece.face)
+    probe_meets_piece(line, piece, start, ticket.column)
+    lacks_what_is_owed(lines, frame, lines.size, ticket.column, piece.face)
+    prove owes(lines, frame, range_list(0, lines.size)[at], ticket.column, piece.face)
   }
 
   tray_matches_vacancies(row, line, piece)
@@ -167,22 +167,22 @@ proof fn vacancy_leaves_fillable_gaps(row: Row, line: [Piece], index: Int, start
 proof fn empty_column_has_a_filler(
   lines: [Line],
   frame: Frame,
-  reports: [Report],
+  tickets: [Ticket],
   at: Int,
   column: Int,
 ) {
-  require is_on_track(lines, frame, reports)
+  require is_on_track(lines, frame, tickets)
     and 0 <= at < lines.size
     and frame.rows[at].is_empty_at(column)
 
   spec piece = lines[at][index_under(lines[at], column)]
   spec start = edge(lines[at], index_under(lines[at], column))
-  claim 0 <= start < frame.rows[at].width and could_go(frame.rows[at], reports, piece, start)
+  claim 0 <= start < frame.rows[at].width and could_go(frame.rows[at], tickets, piece, start)
   claim stands_in(lines[at], piece, start)
     and is_over(piece, start, column)
     and face_under(lines[at], column) == piece.face
 
-  vacancy_is_not_ruled_out(lines, frame, reports, at, piece, start)
+  vacancy_is_not_ruled_out(lines, frame, tickets, at, piece, start)
   probe_meets_piece(lines[at], piece, start, column)
 }
 
@@ -191,26 +191,26 @@ proof fn only_place_is_right(
   copies: Int,
   lines: [Line],
   frame: Frame,
-  reports: [Report],
+  tickets: [Ticket],
 ) {
-  require is_on_track(lines, frame, reports)
-    and Reason.only_place(copies).holds(move, frame, reports)
+  require is_on_track(lines, frame, tickets)
+    and Reason.only_place(copies).holds(move, frame, tickets)
   claim stands_in(lines[move.id.row], frame.piece(move.id), move.start)
 
   (row, line, piece) = (frame.rows[move.id.row], lines[move.id.row], frame.piece(move.id))
   if stands_in(line, piece, move.start) { return }
   tray_matches_vacancies(row, line, piece)
   prove every place in 0..row.width {
-    if is_vacancy(row, line, piece, place) { could_go(row, reports, piece, place) }
+    if is_vacancy(row, line, piece, place) { could_go(row, tickets, piece, place) }
   } by {
-    vacancy_is_not_ruled_out(lines, frame, reports, move.id.row, piece, place)
+    vacancy_is_not_ruled_out(lines, frame, tickets, move.id.row, piece, place)
   }
 
   // Were the move wrong, the vacancies alone would be enough other places for all the copies.
   counting.count_at_most(
     row.width,
     place => is_vacancy(row, line, piece, place),
-    place => place != move.start and could_go(row, reports, piece, place),
+    place => place != move.start and could_go(row, tickets, piece, place),
   )
 }
 
@@ -219,10 +219,10 @@ proof fn probe_needs_it_is_right(
   column: Int,
   lines: [Line],
   frame: Frame,
-  reports: [Report],
+  tickets: [Ticket],
 ) {
-  require is_on_track(lines, frame, reports)
-    and Reason.probe_needs_it(column).holds(move, frame, reports)
+  require is_on_track(lines, frame, tickets)
+    and Reason.probe_needs_it(column).holds(move, frame, tickets)
   claim stands_in(lines[move.id.row], frame.piece(move.id), move.start)
 
   piece = frame.piece(move.id)
@@ -230,16 +230,16 @@ proof fn probe_needs_it_is_right(
   lacks_what_is_owed(lines, frame, lines.size, column, piece.face)
   prove every at in 0..lines.size {
     if owes(lines, frame, at, column, piece.face) {
-      could_supply(frame, reports, move, piece, column, at)
+      could_supply(frame, tickets, move, piece, column, at)
     }
   } by {
-    empty_column_has_a_filler(lines, frame, reports, at, column)
+    empty_column_has_a_filler(lines, frame, tickets, at, column)
   }
 
   counting.count_at_most(
     lines.size,
     at => owes(lines, frame, at, column, piece.face),
-    at => could_supply(frame, reports, move, piece, column, at),
+    at => could_supply(frame, tickets, move, piece, column, at),
   )
 }
 

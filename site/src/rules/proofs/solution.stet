@@ -58,7 +58,7 @@ proof fn rival_takes_forced_step(
   claim takes(rival, step)
 
   prove every frame: Frame {
-    every shown: List<Report> {
+    every shown: List<Ticket> {
       every move: Move {
         if leads_to(earlier, frame, lines)
             and are_probed(shown, frame, lines, probes)

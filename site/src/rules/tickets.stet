@@ -6,7 +6,7 @@ import ./pieces { Line, blank, face_at, face_under }
 pub data Mark { face: Char, is_met: Bool }
 
 // The strays are faces in the probe's column that it doesn't name, or not so many times.
-pub data Report { key column: Int, marks: List<Mark>, strays: List<Char> }
+pub data Ticket { key column: Int, marks: List<Mark>, strays: List<Char> }
 
 pub type Verdict = open | met | broken
 
@@ -23,7 +23,7 @@ pub spec fn is_in_order(face: Char, next: Char) -> Bool {
   next == blank or (face != blank and face <= next)
 }
 
-pub fn report(lines: [Line], column: Int, frame: Frame) -> Report {
+pub fn ticket_for(lines: [Line], column: Int, frame: Frame) -> Ticket {
   claim result.column == column and result.is_true_of(lines, frame) and result.is_sorted()
 
   named = faces_named(lines, column)
@@ -39,11 +39,11 @@ pub fn report(lines: [Line], column: Int, frame: Frame) -> Report {
     marks.push(Mark { face, is_met: found is not none })
   }
 
-  Report { column, marks, strays }
+  Ticket { column, marks, strays }
 }
 
 // It names what its probe crosses in these lines, and compares that with what's set in the frame.
-pub spec fn Report.is_true_of(self, lines: [Line], frame: Frame) -> Bool {
+pub spec fn Ticket.is_true_of(self, lines: [Line], frame: Frame) -> Bool {
   every face: Char {
     tallies(
       @marks,
@@ -62,22 +62,22 @@ spec fn tallies(marks: [Mark], strays: [Char], face: Char, named: Int, set: Int)
     and strays.count_of(face) == max(set - named, 0)
 }
 
-pub spec fn Report.is_sorted(self) -> Bool {
+pub spec fn Ticket.is_sorted(self) -> Bool {
   every at in 1..@marks.size { is_in_order(@marks[at - 1].face, @marks[at].face) }
 }
 
 // How many more pieces with this face have to cross the probe.
-pub fn Report.lacks(self, face: Char) -> Int {
+pub fn Ticket.lacks(self, face: Char) -> Int {
   @marks.count(mark => mark.face == face and not mark.is_met)
 }
 
-pub fn Report.verdict(self) -> Verdict {
+pub fn Ticket.verdict(self) -> Verdict {
   if not @strays.is_empty() { return :broken }
   if @marks.all(mark => mark.is_met) { :met } else { :open }
 }
 
 // A ticket is red if some face is set too often, and green if each is set just often enough.
-pub proof fn verdict_follows_counts(ticket: Report, lines: [Line], frame: Frame) {
+pub proof fn verdict_follows_counts(ticket: Ticket, lines: [Line], frame: Frame) {
   require ticket.is_true_of(lines, frame)
   claim (ticket.verdict() == :broken) == any face: Char {
     frame.face_count(ticket.column, face) > face_count(lines, ticket.column, face)

@@ -10,15 +10,15 @@ test "each piece crosses off one mark, and a piece too many is a stray" {
   var frame = Frame.spilled(headline(), 8)
   set_text(edit frame, 0, 0, "2")
   set_text(edit frame, 2, 0, "O")
-  so_far = report(headline(), 0, frame)
+  so_far = ticket_for(headline(), 0, frame)
   expect so_far.marks.map(mark => mark.is_met) == [false, true, false, true]
   expect so_far.lacks('O') == 1 and so_far.verdict() == :open
 
   set_text(edit frame, 1, 0, "2")
-  expect report(headline(), 0, frame).strays == [' ']
-  expect report(headline(), 0, frame).verdict() == :broken
+  expect ticket_for(headline(), 0, frame).strays == [' ']
+  expect ticket_for(headline(), 0, frame).verdict() == :broken
 
   set_text(edit frame, 0, 0, "O")
   set_text(edit frame, 3, 0, "C")
-  expect report(headline(), 0, frame).verdict() == :met
+  expect ticket_for(headline(), 0, frame).verdict() == :met
 }
