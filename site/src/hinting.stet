@@ -5,7 +5,11 @@ import ./hand
 // A hint is about the work as it stood when it was asked for, so any change dismisses it.
 var asked_at: Int? = none
 
-pub live hint = if @asked_at == game.revision { game.work.hint(game.puzzle) } else { none }
+pub live hint = if @asked_at == game.revision {
+  game.work.hint_with_notes(game.puzzle)
+} else {
+  none
+}
 
 pub live piece = @hint?.move()?.id
 

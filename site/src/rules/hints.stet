@@ -2,14 +2,15 @@
 import ./deduction { Deduction, deductions }
 import ./frame { Frame, Move, right_moves_make_a_part }
 import ./notes { Crossing }
-import ./pieces { Line, face_name, stands_in, total_width }
+import ./pieces { Line, Piece, face_name, stands_in, total_width }
 import ./reasons { is_on_track }
 import ./tickets { Ticket }
 
 pub type Hint = misplaced(Move) | wrong_note(Crossing) | forced(Deduction)
 
-// Deductions from a wrong piece would be wrong too, so such a piece is pointed out first.
-pub fn next_hint(lines: [Line], frame: Frame, tickets: [Ticket]) -> Hint? {
+// A wrong piece, or else a move that's forced in the frame as it stands. The wrong piece comes
+// first, since deductions from it would be wrong too.
+pub fn hint_from_frame(lines: [Line], frame: Frame, tickets: [Ticket]) -> Hint? {
   claim if frame.is_for(lines) {
     (result is some(:misplaced(_))) == not frame.is_part_of(lines)
   }
@@ -54,11 +55,19 @@ pub fn Hint.move(self) -> Move? {
 }
 
 pub fn Hint.explain(self, frame: Frame) -> Text {
-  if self is :wrong_note(at) { return "Your note in {at.name()} is wrong." }
-  move = @move() else panic("any other hint is about a piece")
-  piece = frame.piece(move.id)
-  (name, line, span) = (piece.name(), move.id.row + 1, piece.span(move.start))
-  :forced(step) = self else return "Line {line}’s {name} doesn’t belong in {span}."
+  match self {
+    :misplaced(move) => explain_misplaced(move, frame.piece(move.id))
+    :wrong_note(at) => "Your note in {at.name()} is wrong."
+    :forced(step) => explain_forced(step, frame.piece(step.move.id))
+  }
+}
+
+fn explain_misplaced(move: Move, piece: Piece) -> Text {
+  "Line {move.id.row + 1}’s {piece.name()} doesn’t belong in {piece.span(move.start)}."
+}
+
+fn explain_forced(step: Deduction, piece: Piece) -> Text {
+  (name, line, span) = (piece.name(), step.move.id.row + 1, piece.span(step.move.start))
   elsewhere = "would cross a probe that doesn’t need it, or leave a gap that the tray can’t fill."
   match step.reason {
     :only_place(1) => "Line {line}’s {name} must go in {span}. Anywhere else, it {elsewhere}"

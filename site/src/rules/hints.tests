@@ -8,7 +8,8 @@ fn hint_after(begun: Str, symbols: [Str], probes: [Int]) -> Text? {
   lines: List<Line> = symbols.map(spell)
   var frame = Frame.spilled(lines, total_width(lines[0]))
   set_text(edit frame, 0, 0, begun)
-  next_hint(lines, frame, probes.map(column => ticket_for(lines, column, frame)))?.explain(frame)
+  hint_from_frame(lines, frame, probes.map(column => ticket_for(lines, column, frame)))
+    ?.explain(frame)
 }
 
 test "a wrong piece is pointed out, even if no probe objects to it" {

@@ -2,7 +2,7 @@
 import ./answers { face_count, has_no_strays, is_answer, no_strays_is_an_answer, uses_same_pieces }
 import ./deduction { Deduction, deductions }
 import ./frame { Frame, Move, PieceId, spilled_pieces_add_up }
-import ./hints { Hint, next_hint }
+import ./hints { Hint, hint_from_frame }
 import ./pieces { Line, stands_in }
 import ./reasons { is_open, missing_piece_is_in_tray }
 import ./puzzle { Puzzle }
@@ -85,7 +85,8 @@ pub proof fn tickets_agree_with_the_press(puzzle: Puzzle, frame: Frame) {
   }
 }
 
-pub fn hint(puzzle: Puzzle, frame: Frame) -> Hint? {
+// The hint from the frame, or where that has none, the solver's next step.
+pub fn hint_with_fallback(puzzle: Puzzle, frame: Frame) -> Hint? {
   spec lines = puzzle.lines
 
   // It goes by the pieces alone.
@@ -117,7 +118,7 @@ pub fn hint(puzzle: Puzzle, frame: Frame) -> Hint? {
     result is not none or is_finished(puzzle, frame)
   }
 
-  if next_hint(puzzle.lines, frame, tickets(puzzle, frame)) is some(found) { return found }
+  if hint_from_frame(puzzle.lines, frame, tickets(puzzle, frame)) is some(found) { return found }
 
   // A right piece that's set early can split a gap, and so hide that the tray can't fill all of it.
   // The first step of the solution that's still to take is forced by pieces that are set even so.

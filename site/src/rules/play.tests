@@ -25,8 +25,8 @@ test "hints still lead to the answer after a right piece is set early" {
   var frame = Frame.spilled(lines, 24), rescues = List<Text>()
   set_text(edit frame, 0, 6, "N")
   for _ in 0..frame.loose_count() {
-    given = hint(puzzle, frame) else panic("the hints ran out")
-    if next_hint(lines, frame, tickets(puzzle, frame)) is none {
+    given = hint_with_fallback(puzzle, frame) else panic("the hints ran out")
+    if hint_from_frame(lines, frame, tickets(puzzle, frame)) is none {
       rescues.push(given.explain(frame))
     }
 

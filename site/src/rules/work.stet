@@ -36,7 +36,7 @@ pub fn Work.clear(edit self) {
 }
 
 // A wrong note comes after any wrong piece, and before a forced move. A solved frame has no hint.
-pub fn Work.hint(self, puzzle: Puzzle) -> Hint? {
+pub fn Work.hint_with_notes(self, puzzle: Puzzle) -> Hint? {
   // No note that has the answer's face is ever called wrong.
   claim if result is some(:wrong_note(first)) {
     @notes.is_wrong_at(puzzle, first) and every at: Crossing {
@@ -51,16 +51,19 @@ pub fn Work.hint(self, puzzle: Puzzle) -> Hint? {
       == (@frame.is_part_of(puzzle.lines) and not @notes.are_right(puzzle))
   }
 
-  claim result is some(:wrong_note(_)) or result == play.hint(puzzle, @frame)
+  claim result is some(:wrong_note(_)) or result == play.hint_with_fallback(puzzle, @frame)
 
-  plain = play.hint(puzzle, @frame)
-  if plain is some(:forced(_)) and @notes.first_wrong(puzzle) is some(at) { return :wrong_note(at) }
-  plain
+  about_pieces = play.hint_with_fallback(puzzle, @frame)
+  if about_pieces is some(:forced(_)) and @notes.first_wrong(puzzle) is some(at) {
+    return :wrong_note(at)
+  }
+
+  about_pieces
 }
 
 // So the page has nothing to uncover when a hint points at a note.
 pub proof fn a_hinted_note_shows(work: Work, puzzle: Puzzle, at: Crossing) {
-  require work.frame.is_for(puzzle.lines) and work.hint(puzzle) == some(:wrong_note(at))
+  require work.frame.is_for(puzzle.lines) and work.hint_with_notes(puzzle) == some(:wrong_note(at))
   claim any note in shown_notes(puzzle, work.frame, work.notes) { note.at == at }
 
   wrong_notes_show(puzzle, work.frame, work.notes, at)
