@@ -1,4 +1,5 @@
-// Drives the built site in Chromium, for what a page test can't do.
+// Drives the built site in Chromium, for what a page test can't do: size a finger, force colors,
+// hold back or refuse files, and kill the browser.
 import { spawn } from "node:child_process";
 import { once } from "node:events";
 import { mkdtempSync, rmSync } from "node:fs";

@@ -1,4 +1,7 @@
 // Makes a story and its puzzle. The same edition and number always give the same one.
+//
+// Links, drafts and back issues find a story by those alone. So a change to the words or the
+// generator would change what they open, which published.tests is there to catch.
 import json { Json }
 import random { Rng }
 import ../rules/pieces { Line }

@@ -1,7 +1,9 @@
 // Work on a story, written in few enough letters and digits to go in a link.
 //
 // There's a symbol for each piece in tray order, then one for each crossing in reading order, and
-// then a checksum. Links that have been sent depend on this, so it must never change.
+// then a CRC-32 of those and the story's name. That catches accidents, though anyone can forge one.
+// Links that have been sent depend on this format, so a new one needs a new name in the address, in
+// place of `&work=`.
 import codec
 import crc
 import ./frame { Frame, Move, PieceId }

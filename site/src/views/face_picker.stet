@@ -1,4 +1,8 @@
 // The faces that the chosen crossing offers, to tick and untick.
+//
+// They're plain checkboxes in a row of their own. A menu or a floating panel would cover the
+// crossings that are tapped next, and a menu or a MultiSelect would take the arrows and the letters
+// that the pencil needs.
 import ../game
 import ../pencil
 import ../rules/notes { Crossing, faces_offered }

@@ -1,4 +1,7 @@
 // Asks whether to carry on from the work in a link.
+//
+// It isn't a `dialog.confirm`, since what it would replace can change in another tab while it
+// waits.
 import widgets/dialog
 import ../game
 import ../handover
