@@ -1,4 +1,5 @@
 import test_tabs { css, open_tab, role }
+import ./player { coach, headline, type_in }
 
 with test_tabs
 
@@ -19,6 +20,20 @@ test "each ticket names what's in its column of the headline" {
     == ["CNO", "BOU", "MSU", "BMS", "MST", "EES", "AR"]
   expect tab.count(css(".mark.blank")) == 1
     and tab.is_visible(role(:img, "Column 16 names A, R, space"))
+}
+
+test "the first story goes as README.md shows" {
+  tab = open_tab("/")
+  tab.click("Hint")
+  expect coach(tab).starts_with("Line 3’s M must go in columns 8–11.")
+  tab.click("Set it")
+  expect tab.texts(css(".mark.found")) == ["M", "M", "M"]
+  for line in ["lobster", "snubs1a", "1comet1"] { type_in(tab, line) }
+  expect coach(tab) == "Every probe agrees. Roll the press!" and tab.count(css(".probe.met")) == 7
+  tab.click("Print")
+  expect tab.is_visible("The Daily Quoin") and headline(tab) == ["LOBSTER", "SNUBS A", "COMET"]
+  tab.click("Next story")
+  expect tab.address() == "/?edition=morning&story=2"
 }
 
 test "the help opens and closes, and keys pressed in it set no type" {
